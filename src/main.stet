@@ -1,0 +1,49 @@
+// A searchable audit trail. NOTES.md lists the rules that must always hold, and README.md says what
+// checks each of them.
+import cores
+import keys
+import settings
+import system
+import server/config
+import server/http
+import server/saved_state
+import ./api_keys
+import ./state { database }
+
+fn add_routes(edit router: http.Router<Text>) {
+  api_keys.add_routes(edit router)
+  router.health("/healthz", () => true)
+}
+
+fn operator_token() -> keys.Key {
+  token = Keys.get("OPERATOR_TOKEN") else fail settings.invalid("OPERATOR_TOKEN", "is required")
+  if not keys.has_min_size(token, 16) {
+    fail settings.invalid("OPERATOR_TOKEN", "must have at least 16 bytes")
+  }
+
+  token
+}
+
+fn main() {
+  system.private_file_modes()  // so that this machine's other users can't read what it saves
+  host = settings.host("HOST") else "127.0.0.1"
+  port = settings.port("PORT") else 8080
+  operator = operator_token()
+  http_config = http.Config { max_body: 65_536, staff_role: api_keys.operator_rank }
+
+  // Check the settings first, since opening the data may upgrade it, and that can't be undone.
+  http_config.validate(host)
+  with saved_state.Store = database.open() {
+    cores.each(config.core_count(port), _ => {
+      http.serve(
+        host,
+        port,
+        http_config,
+        request => api_keys.sign_in(request, operator),
+        http.coded_errors,
+        add_routes,
+        store: database.upkeep(),
+      )
+    })
+  }
+}

@@ -1,0 +1,25 @@
+// Helpers for the tests that run the real server on a simulated network, disk and clock.
+import json
+import server/scenarios { Reply, TestClient, as_user }
+import ./main
+
+const operator_token = "the-operators-long-token"
+
+pub fn with_server(scene: fn()) {
+  scenarios.run(main.main, settings: ["OPERATOR_TOKEN={operator_token}"], scene)
+}
+
+pub fn bearer(name: Str, token: Str) -> TestClient {
+  as_user(name).with_header("authorization", "Bearer {token}")
+}
+
+pub fn operator() -> TestClient { bearer("operator", operator_token) }
+
+pub fn issue_key(role: Str, customer: Str) -> Reply {
+  key = json.object().put("role", role).put("customer", customer).put("label", "{customer} {role}")
+  operator().post("/keys", key.finish())
+}
+
+pub fn holder(role: Str, customer: Str = "acme") -> TestClient {
+  bearer("{customer} {role}", issue_key(role, customer).text_at("token"))
+}

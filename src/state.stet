@@ -1,0 +1,33 @@
+// The stored data, and the rules that every change to it follows.
+import error
+import server/saved_state { Tx }
+import server/store
+import ./api_keys { Key, KeyIndexes }
+
+pub type State {
+  pub keys: store.Table<Text, Key, store.InMemory, KeyIndexes> = store.Table(),  // by id
+}
+
+pub State is store.Tables
+
+pub const database = saved_state.Database<State>.new()
+
+pub State is saved_state.Stored {
+  fn rules(before: State, after: State, edit tx: Tx) {
+    // A new table won't compile until it's listed here.
+    State { keys } = after
+
+    by_operator = tx.role >= api_keys.operator_rank
+    tx.guard_rule(
+      "only the operator issues and revokes keys",
+      keys.all_changes(before.keys, (_, _, _) => by_operator),
+    )
+  }
+
+  // A key can be revoked after its request has signed in.
+  fn check_caller(self, user: saved_state.AppUser, _now: Moment) {
+    if user.key_hash is not none and not @keys.has(user.id) {
+      fail error.new(401, code: "key_revoked")
+    }
+  }
+}
