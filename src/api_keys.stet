@@ -45,7 +45,11 @@ pub fn sign_in(request: http.SignInRequest, operator_token: keys.Key) -> auth.Si
   })
 }
 
-pub fn add_routes(edit router: http.Router<Text>) { router.write("POST /keys", issue) }
+pub fn add_routes(edit router: http.Router<Text>) {
+  router.write("POST /keys", issue)
+  router.read("GET /keys", list)
+  router.write("DELETE /keys/:id", revoke)
+}
 
 data NewKey is Json { role: Role, customer: Scope, label: Label }
 data KeyReply is Json { id: Text, role: Role, customer: Text, label: Text }
@@ -71,5 +75,26 @@ fn issue(operator: Staff<Text>, request: Request, new: NewKey) -> Response {
 
     state.keys.insert(id, key)
     Created(key.reply(id)).respond().with_token("token", token)
+  })
+}
+
+data KeysWanted is http.Query { cursor: Text = "" }
+
+data KeysReply { keys: List<KeyReply>, next: Text? }
+KeysReply is Json { writes_null = true }
+
+fn list(_: Staff<Text>, request: Request, wanted: KeysWanted) -> KeysReply {
+  database.read(request, state => {
+    page = state.keys.all().page(wanted.cursor, 200, (id, key) => some(key.reply(id)))
+    KeysReply { keys: page.items, next: page.next }
+  })
+}
+
+fn revoke(operator: Staff<Text>, request: Request, id: Str) -> Response {
+  database.write(request, operator, (state, tx) => {
+    if not state.keys.has(id) { fail error.not_found() }
+    tx.allow_when_full()
+    state.keys.remove(id)
+    http.empty(204)
   })
 }

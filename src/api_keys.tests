@@ -1,5 +1,5 @@
 import server/scenarios { anonymous, count_writes_containing }
-import ./scenes { bearer, holder, issue_key, with_server }
+import ./scenes { bearer, holder, issue_key, operator, with_server }
 
 with scenarios
 
@@ -30,5 +30,20 @@ test "a key's token is never saved" {
     key = issue_key("auditor", "acme")
     expect count_writes_containing(key.text_at("label")) > 0
     expect count_writes_containing(key.text_at("token")) == 0
+  })
+}
+
+test "a revoked key is no longer listed, and no longer signs in" {
+  with_server(() => {
+    key = issue_key("auditor", "acme")
+    (id, auditor) = (key.text_at("id"), bearer("auditor", key.text_at("token")))
+    expect operator().get("/keys").text_at("keys.0.id") == id
+    expect auditor.get("/keys").status() == 403
+    expect auditor.delete("/keys/{id}").status() == 403
+
+    expect operator().delete("/keys/{id}").status() == 204
+    expect operator().get("/keys").int_at("keys.size") == 0
+    expect auditor.get("/keys").status() == 401
+    expect operator().delete("/keys/{id}").status() == 404
   })
 }
