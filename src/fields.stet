@@ -36,7 +36,7 @@ pub fn flatten(record: json.Node) -> Fields {
 
 type Flattener { fields: Fields = Map(), bytes: Int = 0 }
 
-// The parser limits how deep this goes.
+// allow(may-not-terminate): it walks a document, of which the parser reads at most 100 levels
 fn Flattener.add(edit self, path: FieldPath, node: json.Node) {
   match node.value() {
     :object(members) => {

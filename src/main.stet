@@ -7,11 +7,19 @@ import system
 import server/config
 import server/http
 import server/saved_state
+import server/saved_state_disk
 import ./api_keys
+import ./reading
+import ./recording
 import ./state { database }
+
+// One application may post for every customer, with an idempotency key on each post.
+const store_options = saved_state.Options { max_idempotency_keys_per_caller: system.no_limit }
 
 fn add_routes(edit router: http.Router<Text>) {
   api_keys.add_routes(edit router)
+  recording.add_routes(edit router)
+  reading.add_routes(edit router)
   router.health("/healthz", () => true)
 }
 
@@ -33,7 +41,7 @@ fn main() {
 
   // Check the settings first, since opening the data may upgrade it, and that can't be undone.
   http_config.validate(host)
-  with saved_state.Store = database.open() {
+  with saved_state.Store = saved_state_disk.open(database, store_options) {
     cores.each(config.core_count(port), _ => {
       http.serve(
         host,

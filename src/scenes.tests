@@ -23,3 +23,13 @@ pub fn issue_key(role: Str, customer: Str) -> Reply {
 pub fn holder(role: Str, customer: Str = "acme") -> TestClient {
   bearer("{customer} {role}", issue_key(role, customer).text_at("token"))
 }
+
+pub const entries = "/customers/acme/entries"
+
+// The body that reports a change to the record settings/main.
+pub fn report(actor: Str, before: Str, after: Str) -> Text {
+  """
+    \{"actor": "{actor}", "action": "update", "record": \{"type": "settings", "id": "main"},
+    "before": {before}, "after": {after}}
+    """
+}

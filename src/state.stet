@@ -3,9 +3,11 @@ import error
 import server/saved_state { Tx }
 import server/store
 import ./api_keys { Key, KeyIndexes }
+import ./history { History }
 
 pub type State {
   pub keys: store.Table<Text, Key, store.InMemory, KeyIndexes> = store.Table(),  // by id
+  pub history: History = History(),
 }
 
 pub State is store.Tables
@@ -15,7 +17,8 @@ pub const database = saved_state.Database<State>.new()
 pub State is saved_state.Stored {
   fn rules(before: State, after: State, edit tx: Tx) {
     // A new table won't compile until it's listed here.
-    State { keys } = after
+    State { keys, history: _ } = after
+    history.rules(before.history, after.history, edit tx)
 
     by_operator = tx.role >= api_keys.operator_rank
     tx.guard_rule(

@@ -1,0 +1,53 @@
+// The route by which applications report changes.
+import error
+import json { Json }
+import server/http { Created, Reply, Request, Response, SignedIn }
+import server/verbs { Verbs }
+import ./access
+import ./fields
+import ./history { Record, Report }
+import ./names { Label, Slug }
+import ./state { database }
+
+pub fn add_routes(edit router: http.Router<Text>) {
+  router.with(http.Options { max_body: 4 << 20, cpu: 2s }, group => {
+    group.write("POST /customers/:customer/entries", post)
+  })
+}
+
+data PostedRecord { type: Slug, id: Label }
+
+// `before` and `after` have to be sent even when they're null, so that an application that forgets
+// one doesn't seem to have created or deleted the record.
+data Posted is Json {
+  actor: Label,
+  action: Label,
+  record: PostedRecord,
+  before: json.RawJson,
+  after: json.RawJson,
+}
+
+data PostReply is Json { id: Int }
+
+fn post(caller: SignedIn<Text>, request: Request, customer: Slug, posted: Posted) -> Response {
+  report = request.compute(() => posted.report())
+  database.write(request, caller, (state, tx) => {
+    writer = access.writer(state, tx, customer)
+    Created(PostReply { id: state.history.add(writer, report, tx.now) }).respond()
+  })
+}
+
+fn Posted.report(self) -> Report {
+  Report {
+    actor: @actor,
+    action: @action,
+    record: Record { type: @record.type, id: @record.id },
+    before: read_fields("before", @before),
+    after: read_fields("after", @after),
+  }
+}
+
+fn read_fields(name: Str, record: json.RawJson) -> fields.Fields {
+  parsed = error.check_field(name, json.Doc.read_json(record.text()), "can't be read as a record")
+  fields.flatten(parsed.root()) catch e { fail error.with_field(e, name) }
+}

@@ -1,0 +1,81 @@
+import tasks
+import server/scenarios { TestClient, power_loss, start }
+import ./scenes { entries, holder, report, with_server }
+
+with scenarios
+
+test "an entry says who changed which fields, and survives a power failure" {
+  with_server(() => {
+    (app, admin) = (holder("application"), holder("administrator"))
+    body = report(
+      "ann",
+      `{"plan":"free","mail":{"to":"a","cc":1}}`,
+      `{"plan":"free","mail":{"to":null}}`,
+    )
+    expect app.post(entries, body).int_at("id") == 1
+
+    power_loss()
+    start([])
+    entry = admin.get("{entries}/1")
+    expect entry.text_at("actor") == "ann" and entry.text_at("action") == "update"
+    expect entry.json_at("record") == `{"type":"settings","id":"main"}`
+    expect entry.json_at("changes")
+      == `[{"field":"/mail/cc","before":1},{"field":"/mail/to","before":"a","after":null}]`
+    expect admin.get("{entries}/2").status() == 404
+  })
+}
+
+test "a post that's malformed is refused, and records nothing" {
+  with_server(() => {
+    app = holder("application")
+    expect app.post(entries, report("", "null", "null")).text_at("field") == "actor"
+    expect app.post(entries, report("ann", "[]", "null")).text_at("field") == "before"
+    expect app.post(entries, report("ann", "null", `{"a":1,"a":2}`)).status() == 400
+    no_before = `{"actor":"ann","action":"update","record":{"type":"a","id":"b"},"after":{}}`
+    expect app.post(entries, no_before).text_at("field") == "before"
+    expect app.post(entries, report("ann", "null", `{}`)).int_at("id") == 1
+  })
+}
+
+test "each role has its own job, for its own customers" {
+  with_server(() => {
+    body = report("ann", `{}`, `{}`)
+    expect holder("application", "*").post(entries, body).status() == 201
+    for client in [
+      holder("application", "other"),
+      holder("administrator"),
+      holder("auditor", "*"),
+    ] {
+      expect client.post(entries, body).status() == 403
+    }
+
+    expect holder("auditor", "*").get("{entries}/1").status() == 200
+    for client in [
+      holder("application"),
+      holder("administrator", "other"),
+      holder("auditor", "other"),
+    ] {
+      expect client.get("{entries}/1").status() == 403
+    }
+  })
+}
+
+fn post_once(app: TestClient, actor: Int) -> scenarios.Reply {
+  app.with_header("idempotency-key", "key-{actor}").post(entries, report("{actor}", `{}`, `{}`))
+}
+
+test "whatever fails, an acknowledged entry is kept and a retry doesn't record it twice" {
+  with_server(() => {
+    (app, admin) = (holder("application"), holder("administrator"))
+    replies = simulate(() => tasks.map_index(3, actor => post_once(app, actor)))
+    for actor, reply in replies {
+      if reply.end is :status(201) {
+        expect admin.get("{entries}/{reply.int_at("id")}").text_at("actor") == "{actor}"
+      }
+    }
+
+    ids = tasks.map_index(3, actor => post_once(app, actor).int_at("id"))
+    expect ids.sorted() == [1, 2, 3]
+    expect admin.get("{entries}/4").status() == 404
+  })
+}
