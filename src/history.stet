@@ -2,30 +2,78 @@
 import server/saved_state { Tx }
 import server/store
 import ./access { Reader, Writer }
-import ./fields { Change, Fields }
+import ./entries { Action, Entry, EntryId, Gap, Report }
+import ./fields { Fields }
 
-// Each customer's entries are numbered from 1, in the order that they were recorded.
-pub type EntryId = Int where it >= 1
-
-pub data Record { type: Text, id: Text }
-
-// What an application says that somebody did.
-pub data Report { actor: Text, action: Text, record: Record, before: Fields, after: Fields }
-
-pub data Entry { at: Moment, record: Record, actor: Text, action: Text, changes: List<Change> }
+// How a record's last entry left it.
+data Latest { entry: Int, at: Moment, fields: Fields }
 
 pub type History {
-  entries: store.Table<(Text, Int), Entry, store.OnDisk> = store.Table(),  // by customer and id
+  // by customer and id
+  entries: store.Table<(Text, Int), Entry, store.OnDisk> = store.Table(),
+
+  // by customer, record type and record id
+  latest: store.Table<(Text, Text, Text), Latest, store.OnDisk> = store.Table(),
 }
 
 pub History is store.Tables
 
 pub fn History.new() -> History { History {} }
 
-pub fn History.add(edit self, writer: Writer, report: Report, now: Moment) -> EntryId {
+pub data Added { entry: EntryId, gap: EntryId? }
+
+// Records a report. If it starts from something other than the record's last known state, that
+// difference is recorded first, as a gap.
+pub fn History.add(edit self, writer: Writer, report: Report, now: Moment) -> Added {
+  spec customer = writer.customer
+  spec known = (old @latest).row((customer, report.record.type, report.record.id))
+
+  // The actor is charged with just the changes that were reported, whatever came before.
+  claim @entries.row((customer, result.entry)) is some(entry)
+    and entry.cause is :reported(action)
+    and action.actor == report.actor
+    and entry.record == report.record
+    and fields.is_difference(entry.changes, report.before, report.after)
+
+  // There's a gap just when the report doesn't start where the last one ended.
+  claim (result.gap is not none) == (known is some(last) and last.fields != report.before)
+
+  // The gap holds every unexplained change, and names nobody.
+  claim if result.gap is some(id) {
+    known is some(last)
+      and @entries.row((customer, id)) is some(gap)
+      and gap.cause is :gap(_)
+      and gap.record == report.record
+      and fields.is_difference(gap.changes, last.fields, report.before)
+  }
+
+  // The next report on this record will be compared with this one's result.
+  claim @latest.row((customer, report.record.type, report.record.id)) is some(last)
+    and identical(last.fields, report.after)
+  claim @latest.differs_only_at(old @latest, (customer, report.record.type, report.record.id))
+
   Report { actor, action, record, before, after } = report
-  changes = fields.differences(before, after)
-  @append(writer.customer, Entry { at: now, record, actor, action, changes })
+  record_key = (copy writer.customer, copy record.type, copy record.id)
+
+  var gap: EntryId? = none
+  if @latest.get(record_key) is some(last) and last.fields != before {
+    gap = @append(writer.customer, Entry {
+      at: now,
+      record,
+      cause: :gap(Gap { previous: last.entry, since: last.at }),
+      changes: fields.differences(last.fields, before),
+    })
+  }
+
+  entry = @append(writer.customer, Entry {
+    at: now,
+    record,
+    cause: :reported(Action { actor, name: action }),
+    changes: fields.differences(before, after),
+  })
+
+  @latest.put(record_key, Latest { entry, at: now, fields: after })
+  Added { entry, gap }
 }
 
 fn History.append(edit self, customer: Str, take entry: Entry) -> EntryId {
@@ -40,8 +88,8 @@ pub fn History.entry(self, reader: Reader, id: Int) -> Entry? {
 
 // Part of `State.rules`.
 pub fn rules(before: History, after: History, edit tx: Tx) {
-  History { entries } = after
+  History { entries: _, latest: _ } = after
 
-  is_fixed = entries.all_old_rows(before.entries, _ => false)
+  is_fixed = after.entries.all_old_rows(before.entries, _ => false)
   tx.guard_rule("an entry is never altered or removed", is_fixed)
 }

@@ -4,8 +4,8 @@ import json { Json }
 import server/http { Created, Reply, Request, Response, SignedIn }
 import server/verbs { Verbs }
 import ./access
+import ./entries { Record, Report }
 import ./fields
-import ./history { Record, Report }
 import ./names { Label, Slug }
 import ./state { database }
 
@@ -27,13 +27,16 @@ data Posted is Json {
   after: json.RawJson,
 }
 
-data PostReply is Json { id: Int }
+// An application may not read the history, so this has only ids.
+data PostReply { id: Int, gap: Int? }
+PostReply is Json { writes_null = true }
 
 fn post(caller: SignedIn<Text>, request: Request, customer: Slug, posted: Posted) -> Response {
   report = request.compute(() => posted.report())
   database.write(request, caller, (state, tx) => {
     writer = access.writer(state, tx, customer)
-    Created(PostReply { id: state.history.add(writer, report, tx.now) }).respond()
+    added = state.history.add(writer, report, tx.now)
+    Created(PostReply { id: added.entry, gap: added.gap }).respond()
   })
 }
 

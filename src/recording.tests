@@ -1,5 +1,5 @@
 import tasks
-import server/scenarios { TestClient, power_loss, start }
+import server/scenarios { TestClient, power_loss, start, wait }
 import ./scenes { entries, holder, report, with_server }
 
 with scenarios
@@ -77,5 +77,67 @@ test "whatever fails, an acknowledged entry is kept and a retry doesn't record i
     ids = tasks.map_index(3, actor => post_once(app, actor).int_at("id"))
     expect ids.sorted() == [1, 2, 3]
     expect admin.get("{entries}/4").status() == 404
+  })
+}
+
+test "an edit that bypassed the trail is a gap, and isn't pinned on the next actor" {
+  with_server(() => {
+    (app, admin) = (holder("application"), holder("administrator"))
+    first =
+      app.post(entries, report("ann", `{"plan":"free","seats":1}`, `{"plan":"team","seats":1}`))
+    expect first.body == `{"id":1,"gap":null}`
+    wait(1h)
+    next = app.post(entries, report("bo", `{"plan":"gold","seats":1}`, `{"plan":"gold","seats":2}`))
+    expect next.body == `{"id":3,"gap":2}`
+
+    gap = admin.get("{entries}/2")
+    expect gap.text_at("kind") == "gap" and not gap.contains("actor") and not gap.contains(`"bo"`)
+    expect gap.json_at("changes") == `[{"field":"/plan","before":"team","after":"gold"}]`
+    expect gap.int_at("previous") == 1
+    expect gap.text_at("since") == admin.get("{entries}/1").text_at("at")
+    expect admin.get("{entries}/3").json_at("changes")
+      == `[{"field":"/seats","before":1,"after":2}]`
+
+    // It's only reported once.
+    last = app.post(entries, report("bo", `{"seats":2.0,"plan":"gold"}`, "null"))
+    expect last.body == `{"id":4,"gap":null}`
+  })
+}
+
+test "a record that was deleted or brought back unreported leaves a gap" {
+  with_server(() => {
+    (app, admin) = (holder("application"), holder("administrator"))
+    _ = app.post(entries, report("ann", "null", `{}`))
+    expect app.post(entries, report("bo", "null", "null")).int_at("gap") == 2
+    expect admin.get("{entries}/2").json_at("changes") == `[{"field":"","before":{}}]`
+    expect app.post(entries, report("bo", `{}`, `{}`)).int_at("gap") == 4
+    expect admin.get("{entries}/4").json_at("changes") == `[{"field":"","after":{}}]`
+  })
+}
+
+test "each record of each customer has a chain of its own" {
+  with_server(() => {
+    app = holder("application", "*")
+    body = report("ann", `{"a":1}`, `{"a":2}`)
+    for (path, posted) in [
+      (entries, copy body),
+      ("/customers/other/entries", copy body),
+      (entries, body.replace("main", "spare")),
+      (entries, body.replace("settings", "user")),
+    ] {
+      expect app.post(path, posted).json_at("gap") == "null"
+    }
+  })
+}
+
+test "when two reports start from the same state, the one that arrives second follows a gap" {
+  with_server(() => {
+    app = holder("application")
+    _ = app.post(entries, report("ann", "null", `{"a":0}`))
+    replies = simulate(only: [], () => {
+      tasks.map_index(2, i => app.post(entries, report("{i}", `{"a":0}`, `{"a":1}`)).body)
+    })
+
+    expect replies.sorted() == [`{"id":2,"gap":null}`, `{"id":4,"gap":3}`]
   })
 }

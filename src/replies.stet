@@ -1,7 +1,7 @@
 // How entries are written in JSON.
 import json { Json }
+import ./entries { Entry, Kind }
 import ./fields { Change, Value }
-import ./history { Entry }
 import ./pointers
 
 data RecordReply { type: Text, id: Text }
@@ -9,24 +9,32 @@ data RecordReply { type: Text, id: Text }
 // A value is left out if the field wasn't there, which isn't the same as null.
 data ChangeReply { field: Text, before: json.RawJson?, after: json.RawJson? }
 
+// A change has an actor and an action, and a gap has `previous` and `since`.
 pub data EntryReply {
   id: Int,
+  kind: Kind,
   at: Moment,
   record: RecordReply,
-  actor: Text,
-  action: Text,
+  actor: Text?,
+  action: Text?,
+  previous: Int?,
+  since: Moment?,
   changes: List<ChangeReply>,
 }
 
 pub EntryReply is Json
 
 pub fn entry(id: Int, shown: Entry) -> EntryReply {
+  (action, gap) = (shown.cause.as_action(), shown.cause.as_gap())
   EntryReply {
     id,
+    kind: shown.cause.kind(),
     at: shown.at,
     record: RecordReply { type: shown.record.type, id: shown.record.id },
-    actor: shown.actor,
-    action: shown.action,
+    actor: action?.actor,
+    action: action?.name,
+    previous: gap?.previous,
+    since: gap?.since,
     changes: shown.changes.map(change_reply),
   }
 }
