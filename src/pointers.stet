@@ -7,5 +7,17 @@ pub fn format(path: FieldPath) -> Text {
   pointer
 }
 
+// Returns none if the text isn't a pointer.
+pub fn parse(pointer: Str) -> FieldPath? {
+  if pointer.is_empty() { return some([]) }
+  if pointer.count("~") != pointer.count("~0") + pointer.count("~1") { return none }
+  names = try pointer.strip_prefix("/")
+  names.split('/').map(name => name.replace("~1", "/").replace("~0", "~"))
+}
+
+test "a path reads back from its pointer" (path: FieldPath) { expect parse(format(path)) == path }
+
+expect parse("/mail//a~1b~01") == some(["mail", "", "a/b~1"])
+expect parse(each("mail", "/a~", "/a~2", "/~~0")) is none
 expect format([]) == ""
 expect format(["mail", "", "a/b~1"]) == "/mail//a~1b~01"

@@ -1,0 +1,36 @@
+import ./fields { fields_of }
+import ./pointers
+
+fn masked_between(before: Str, after: Str, patterns: [Str]) -> Masked {
+  parsed = patterns.map(pattern => pointers.parse(pattern) else panic("it's a pointer"))
+  mask(fields.differences(fields_of(before), fields_of(after)), parsed)
+}
+
+test "a sensitive field looks the same whatever it held, or even if it wasn't there" {
+  secret = each(`"pin":1,`, `"pin":{"x":1,"y":[2,3]},`, `"pin":null,`, "")
+  (one, other) = ("\{{secret}\"name\":1}", `{"pin":0,"name":2}`)
+  for left in [masked_between(one, other, ["/pin"]), masked_between(other, one, ["/pin"])] {
+    expect left.masked.keys() == [["pin"]]
+    expect left.changes.map(change => pointers.format(change.path)) == ["/name"]
+  }
+}
+
+test "a star stands for any one name or index" {
+  cards = `{"cards":[{"kind":"visa","number":"4111"},{"number":"5500"}]}`
+  left = masked_between(`{"cards":[]}`, cards, ["/cards/*/number"])
+  expect left.masked.map(pointers.format) == ["/cards/0/number", "/cards/1/number"]
+  expect left.changes.map(change => pointers.format(change.path))
+    == ["/cards/0", "/cards/0/kind", "/cards/1"]
+}
+
+test "the outermost sensitive field is the one that's named" {
+  patterns = each(["/a/b", "/a"], ["/a", "/a/b"])
+  expect masked_between(`{"a":{"b":1}}`, `{"a":{"b":2}}`, patterns).masked.keys() == [["a"]]
+
+  whole = masked_between(`{"a":1}`, `{"b":1}`, [""])
+  expect whole.changes.is_empty() and whole.masked.map(pointers.format) == [""]
+}
+
+test "a pattern matches whole names" {
+  expect masked_between(`{}`, `{"pins":1,"pi":1,"x":{"pin":1}}`, ["/pin"]).masked.is_empty()
+}
