@@ -1,5 +1,5 @@
 // What's reported to the trail, and the entries that it keeps.
-import ./fields { Change, Fields }
+import ./fields { Change, FieldPath, Fields }
 
 // Each customer's entries are numbered from 1, in the order that they were recorded.
 pub type EntryId = Int where it >= 1
@@ -10,6 +10,17 @@ pub data Record { type: Text, id: Text }
 pub data Report { actor: Text, action: Text, record: Record, before: Fields, after: Fields }
 
 pub data Entry { at: Moment, record: Record, cause: Cause, changes: List<Change> }
+
+// An entry as one reader may see it. `masked` has the fields that changed, but whose values they
+// may not see.
+pub data Visible {
+  id: Int,
+  at: Moment,
+  record: Record,
+  cause: Cause,
+  changes: List<Change>,
+  masked: Set<FieldPath>,
+}
 
 // A gap has no actor, so there's nobody that it could be pinned on.
 pub type Cause = reported(Action) | gap(Gap)

@@ -1,9 +1,12 @@
-// Every customer's entries. The tables are private, so this is the only way in or out.
+// Every customer's entries. Their tables are private, and an entry only leaves this module as a
+// Visible, so the code that filters, counts and replies never has a masked value to give away.
 import server/saved_state { Tx }
 import server/store
 import ./access { Reader, Writer }
-import ./entries { Action, Entry, EntryId, Gap, Report }
+import ./api_keys
+import ./entries { Action, Entry, EntryId, Gap, Report, Visible }
 import ./fields { Fields }
+import ./masking { Pattern }
 
 // How a record's last entry left it.
 data Latest { entry: Int, at: Moment, fields: Fields }
@@ -14,6 +17,9 @@ pub type History {
 
   // by customer, record type and record id
   latest: store.Table<(Text, Text, Text), Latest, store.OnDisk> = store.Table(),
+
+  // By record type. These are applied as entries are read, so they cover the older ones too.
+  pub sensitive: store.Table<Text, List<Pattern>> = store.Table(),
 }
 
 pub History is store.Tables
@@ -82,14 +88,47 @@ fn History.append(edit self, customer: Str, take entry: Entry) -> EntryId {
   id
 }
 
-pub fn History.entry(self, reader: Reader, id: Int) -> Entry? {
-  @entries.get((reader.customer, id))
+pub fn History.entry(self, reader: Reader, id: Int) -> Visible? {
+  spec stored = @entries.row((reader.customer, id))
+  claim (result is none) == (stored is none)
+  claim if result is some(shown) { stored is some(entry) and @is_view(shown, reader, entry) }
+
+  @view(reader, id, try @entries.get((reader.customer, id)))
+}
+
+fn History.view(self, reader: Reader, id: Int, entry: Entry) -> Visible {
+  claim @is_view(result, reader, entry)
+
+  patterns: List<Pattern> = if reader.is_auditor {
+    []
+  } else {
+    @sensitive.get(entry.record.type) else []
+  }
+
+  masking.Masked { changes, masked } = masking.mask(entry.changes, patterns)
+  Visible { id, at: entry.at, record: entry.record, cause: entry.cause, changes, masked }
+}
+
+// An auditor sees every change, and anyone else sees just those that aren't sensitive.
+spec fn History.is_view(self, shown: Visible, reader: Reader, entry: Entry) -> Bool {
+  patterns = @sensitive.row(entry.record.type) else []
+  shown.cause == entry.cause
+    and shown.record == entry.record
+    and shown.changes == entry.changes.filter(
+      change => reader.is_auditor or not masking.is_sensitive(change.path, patterns)
+    )
 }
 
 // Part of `State.rules`.
 pub fn rules(before: History, after: History, edit tx: Tx) {
-  History { entries: _, latest: _ } = after
+  History { entries: _, latest: _, sensitive } = after
 
   is_fixed = after.entries.all_old_rows(before.entries, _ => false)
   tx.guard_rule("an entry is never altered or removed", is_fixed)
+
+  by_operator = tx.role >= api_keys.operator_rank
+  tx.guard_rule(
+    "only the operator says what's sensitive",
+    sensitive.all_changes(before.sensitive, (_, _, _) => by_operator),
+  )
 }

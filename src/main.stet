@@ -11,6 +11,7 @@ import server/saved_state_disk
 import ./api_keys
 import ./reading
 import ./recording
+import ./sensitive
 import ./state { database }
 
 // One application may post for every customer, with an idempotency key on each post.
@@ -18,6 +19,7 @@ const store_options = saved_state.Options { max_idempotency_keys_per_caller: sys
 
 fn add_routes(edit router: http.Router<Text>) {
   api_keys.add_routes(edit router)
+  sensitive.add_routes(edit router)
   recording.add_routes(edit router)
   reading.add_routes(edit router)
   router.health("/healthz", () => true)

@@ -14,6 +14,6 @@ pub fn add_routes(edit router: http.Router<Text>) {
 fn show(caller: SignedIn<Text>, request: Request, customer: Slug, id: Int) -> EntryReply {
   database.read(request, state => {
     reader = access.reader(state, caller, customer)
-    replies.entry(id, error.found(state.history.entry(reader, id)))
+    replies.entry(error.found(state.history.entry(reader, id)))
   })
 }

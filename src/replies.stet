@@ -1,6 +1,6 @@
 // How entries are written in JSON.
 import json { Json }
-import ./entries { Entry, Kind }
+import ./entries { Kind, Visible }
 import ./fields { Change, Value }
 import ./pointers
 
@@ -20,14 +20,15 @@ pub data EntryReply {
   previous: Int?,
   since: Moment?,
   changes: List<ChangeReply>,
+  masked: List<Text>,
 }
 
 pub EntryReply is Json
 
-pub fn entry(id: Int, shown: Entry) -> EntryReply {
+pub fn entry(shown: Visible) -> EntryReply {
   (action, gap) = (shown.cause.as_action(), shown.cause.as_gap())
   EntryReply {
-    id,
+    id: shown.id,
     kind: shown.cause.kind(),
     at: shown.at,
     record: RecordReply { type: shown.record.type, id: shown.record.id },
@@ -36,6 +37,7 @@ pub fn entry(id: Int, shown: Entry) -> EntryReply {
     previous: gap?.previous,
     since: gap?.since,
     changes: shown.changes.map(change_reply),
+    masked: shown.masked.map(pointers.format).sorted(),
   }
 }
 

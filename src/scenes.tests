@@ -33,3 +33,10 @@ pub fn report(actor: Str, before: Str, after: Str) -> Text {
     "before": {before}, "after": {after}}
     """
 }
+
+pub const sensitive_settings = "/record-types/settings/sensitive-fields"
+
+pub fn mark_sensitive(fields: List<Text>) {
+  expect operator().put(sensitive_settings, json.object().put("fields", fields).finish()).status()
+    == 200
+}

@@ -1,0 +1,47 @@
+import server/scenarios
+import ./scenes {
+  entries, holder, mark_sensitive, operator, report, sensitive_settings, with_server,
+}
+
+with scenarios
+
+test "an administrator sees that a sensitive field changed, and an auditor sees how" {
+  with_server(() => {
+    (app, admin, auditor) = (holder("application"), holder("administrator"), holder("auditor"))
+    _ = app.post(
+      entries,
+      report("ann", `{"pin":"old-pin","seats":1}`, `{"pin":"new-pin","seats":2}`),
+    )
+    _ = app.post(
+      entries,
+      report("bo", `{"pin":"odd-pin","seats":2}`, `{"pin":"odd-pin","seats":3}`),
+    )
+
+    // This covers entries that are already there, and gaps too.
+    mark_sensitive(["/pin"])
+    (change, gap) = (admin.get("{entries}/1"), admin.get("{entries}/2"))
+    expect change.json_at("changes") == `[{"field":"/seats","before":1,"after":2}]`
+    expect gap.text_at("kind") == "gap" and gap.json_at("changes") == "[]"
+    for seen in [change, gap] {
+      expect seen.json_at("masked") == `["/pin"]` and not seen.contains("-pin")
+    }
+
+    audited = auditor.get("{entries}/2")
+    expect audited.json_at("changes") == `[{"field":"/pin","before":"new-pin","after":"odd-pin"}]`
+    expect audited.json_at("masked") == "[]"
+  })
+}
+
+test "only the operator says what's sensitive, for each type of record" {
+  with_server(() => {
+    mark_sensitive(["/pin", "/a~1b/*"])
+    for role in ["application", "administrator", "auditor"] {
+      expect holder(role).put(sensitive_settings, `{"fields":[]}`).status() == 403
+    }
+
+    expect operator().put(sensitive_settings, `{"fields":["pin"]}`).status() == 400
+    expect operator().put(sensitive_settings, `{}`).status() == 400
+    expect operator().get(sensitive_settings).body == `{"fields":["/pin","/a~1b/*"]}`
+    expect operator().get("/record-types/user/sensitive-fields").body == `{"fields":[]}`
+  })
+}
