@@ -57,7 +57,7 @@ fn Flattener.add(edit self, path: FieldPath, node: json.Node) {
 }
 
 fn Flattener.put(edit self, path: FieldPath, take value: Value) {
-  @bytes += path.sum(name => name.size + 1) + value.size()
+  @bytes += weight(path, value)
   if @fields.size == max_fields or @bytes > max_bytes {
     fail error.new(
       413,
@@ -75,11 +75,17 @@ fn child(parent: FieldPath, name: Str) -> FieldPath {
   path
 }
 
-fn Value.size(self) -> Size {
+// Returns none for an object or a list.
+pub fn Value.as_text(self) -> Str? {
   match self {
-    :text(text) | :literal(text) => text.size
-    :object | :list => 0
+    :text(text) | :literal(text) => text
+    :object | :list => none
   }
+}
+
+// Roughly how many bytes a field takes.
+pub fn weight(path: FieldPath, value: Value?) -> Int {
+  path.sum(name => name.size + 1) + (value?.as_text()?.size else 0)
 }
 
 // A field that isn't there has none for its value.

@@ -1,0 +1,82 @@
+// What a search asks for. A filter is only ever tested against what its reader may see.
+import error
+import unicode
+import server/http
+import ./entries { Kind, Visible }
+import ./fields { Change, FieldPath, Value }
+import ./names { Label, Slug }
+import ./pointers
+
+// An entry has to meet every condition that's given.
+pub data Conditions {
+  kind: Kind? = none,
+  actor: Label? = none,
+  action: Label? = none,
+  record_type: Slug? = none,
+  record_id: Label? = none,
+  from: Moment? = none,   // inclusive
+  until: Moment? = none,  // exclusive
+
+  // A single change has to meet all three of these.
+  field: Text? = none,
+  value: Text? = none,
+  contains: Text? = none,
+}
+
+// An empty `value` asks for the empty text, and an empty `actor` is refused. Neither is ignored.
+pub Conditions is http.Query { null_is_none = false }
+
+// Conditions, with what can be worked out once for a whole search.
+pub type Filter { pub readonly wanted: Conditions, field: FieldPath?, lowercase_part: Text? }
+
+pub fn Filter.new(wanted: Conditions) -> Filter {
+  Filter {
+    wanted,
+    field: wanted.field.map(field => {
+      error.check_field("field", pointers.parse(field), "must be a JSON Pointer, such as /a/b")
+    }),
+    lowercase_part: wanted.contains.map(part => unicode.lower(part)),
+  }
+}
+
+pub fn Filter.matches(self, entry: Visible) -> Bool {
+  action = entry.cause.as_action()
+  (@wanted.kind is none or @wanted.kind == entry.cause.kind())
+    and (@wanted.actor is none or @wanted.actor == action?.actor)
+    and (@wanted.action is none or @wanted.action == action?.name)
+    and (@wanted.record_type is none or @wanted.record_type == entry.record.type)
+    and (@wanted.record_id is none or @wanted.record_id == entry.record.id)
+    and entry.at >= (@wanted.from else entry.at)
+    and not (@wanted.until is some(until) and entry.at >= until)
+    and @matches_changes(entry)
+}
+
+fn Filter.matches_changes(self, entry: Visible) -> Bool {
+  if @wanted.value is not none or @lowercase_part is not none {
+    return entry.changes.any(change => @matches_field(change) and @matches_either_value(change))
+  }
+
+  field = @field else return true
+
+  // Anything inside a masked field may have changed, so a search for it finds the entry.
+  entry.changes.any(change => @matches_field(change))
+    or entry.masked.any(masked => is_within(masked, field) or is_within(field, masked))
+}
+
+fn Filter.matches_field(self, change: Change) -> Bool {
+  is_within(change.path, @field else return true)
+}
+
+fn Filter.matches_either_value(self, change: Change) -> Bool {
+  @matches_value(change.before) or @matches_value(change.after)
+}
+
+fn Filter.matches_value(self, value: Value?) -> Bool {
+  text = value?.as_text() else return false
+  if @wanted.value is some(wanted) and text != wanted { return false }
+  unicode.lower(text).contains(@lowercase_part else return true)
+}
+
+fn is_within(path: FieldPath, outer: FieldPath) -> Bool {
+  outer.size <= path.size and path[..outer.size] == outer
+}

@@ -1,0 +1,74 @@
+import ./entries { Action, Gap, Record }
+import ./fields { fields_of }
+import ./masking
+
+fn at(seconds: u8) -> Moment { Moment.from_seconds(seconds) }
+
+// Ann changes a plan and two mail settings, and a card that's masked.
+fn ann_s_change() -> Visible {
+  before = fields_of(`{"plan":"Free","mail":{"to":"","limit":5},"card":{"number":"4111"}}`)
+  after = fields_of(`{"plan":"Équipe","mail":{"to":"a@b","limit":6},"card":{"number":"5500"}}`)
+  masking.Masked { changes, masked } = masking.mask(fields.differences(before, after), [["card"]])
+  Visible {
+    id: 1,
+    at: at(10),
+    record: Record { type: "settings", id: "main" },
+    cause: :reported(Action { actor: "ann", name: "update" }),
+    changes,
+    masked,
+  }
+}
+
+fn finds(wanted: Conditions) -> Bool { Filter(wanted).matches(ann_s_change()) }
+
+test "every condition has to be met" {
+  all = Conditions {
+    kind: :change,
+    actor: "ann",
+    action: "update",
+    record_type: "settings",
+    record_id: "main",
+  }
+
+  expect finds(Conditions {}) and finds(all)
+  expect not finds(
+    each(
+      Conditions { ..all, kind: :gap },
+      Conditions { ..all, actor: "Ann" },
+      Conditions { ..all, action: "delete" },
+      Conditions { ..all, record_type: "user" },
+      Conditions { ..all, record_id: "spare" },
+    )
+  )
+}
+
+test "a period includes its start and not its end" {
+  expect finds(Conditions { from: at(10), until: at(11) })
+  expect not finds(Conditions { from: at(11) }) and not finds(Conditions { until: at(10) })
+}
+
+test "a field includes those below it" {
+  expect finds(Conditions { field: each("", "/mail", "/mail/to") })
+  expect not finds(Conditions { field: each("/mai", "/mail/cc", "/mail/to/x", "/to") })
+  expect finds(Conditions { field: "mail" }) fails error.Error { status: 400, .. }
+}
+
+test "a value is found before or after, in the field that's asked for" {
+  expect finds(Conditions { value: each("Free", "Équipe", "5", "") })
+  expect finds(Conditions { contains: each("FRE", "équi", "@") })
+  expect finds(Conditions { field: "/mail", value: "6" })
+  expect not finds(Conditions { value: "free" })
+  expect not finds(Conditions { field: "/plan", value: "6" })
+}
+
+test "a masked field is found by its name, and never by what's in it" {
+  expect finds(Conditions { field: each("/card", "/card/number", "/card/no-such-name") })
+  expect not finds(Conditions { value: each("4111", "5500") })
+  expect not finds(Conditions { field: "/card", contains: each("", "4") })
+}
+
+test "a gap isn't found by any actor or action" {
+  gap = Visible { ..ann_s_change(), cause: :gap(Gap { previous: 1, since: at(0) }) }
+  expect Filter(Conditions { kind: :gap, field: "/plan" }).matches(gap)
+  expect not Filter(each(Conditions { actor: "ann" }, Conditions { action: "update" })).matches(gap)
+}
