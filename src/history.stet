@@ -96,6 +96,26 @@ pub fn History.entry(self, reader: Reader, id: Int) -> Visible? {
   @view(reader, id, try @entries.get((reader.customer, id)))
 }
 
+pub type Order = newest | oldest
+
+// Where a walk goes. It begins with the entry that follows `past` in its order.
+pub data Route { order: Order, past: Int? }
+
+pub type Step = go_on | stop
+
+pub fn History.walk(self, reader: Reader, route: Route, visit: fn(take Visible) -> Step) {
+  past = route.past.map(id => (copy reader.customer, id))
+  all = @entries.all().under(reader.customer)
+  rows = match route.order {
+    :newest => all.before(past).reversed()
+    :oldest => all.after(past)
+  }
+
+  for row in rows {
+    if visit(@view(reader, row.key().1, row.value())) is :stop { return }
+  }
+}
+
 fn History.view(self, reader: Reader, id: Int, entry: Entry) -> Visible {
   claim @is_view(result, reader, entry)
 

@@ -1,19 +1,40 @@
 // The routes by which administrators and auditors read a customer's history.
 import error
+import json { Json }
 import server/http { Request, SignedIn }
 import server/verbs { Verbs }
 import ./access
+import ./filters { Conditions, Filter }
 import ./names { Slug }
 import ./replies { EntryReply }
+import ./search { Paging }
 import ./state { database }
 
 pub fn add_routes(edit router: http.Router<Text>) {
   router.read("GET /customers/:customer/entries/:id", show)
+  router.read("GET /customers/:customer/entries", list)
 }
 
 fn show(caller: SignedIn<Text>, request: Request, customer: Slug, id: Int) -> EntryReply {
   database.read(request, state => {
     reader = access.reader(state, caller, customer)
     replies.entry(error.found(state.history.entry(reader, id)))
+  })
+}
+
+data PageReply { entries: List<EntryReply>, next: Int? }
+PageReply is Json { writes_null = true }
+
+fn list(
+  caller: SignedIn<Text>,
+  request: Request,
+  customer: Slug,
+  wanted: Conditions,
+  paging: Paging,
+) -> PageReply {
+  database.read(request, state => {
+    reader = access.reader(state, caller, customer)
+    page = search.page(state.history, reader, Filter(wanted), paging)
+    PageReply { entries: page.entries.map(replies.entry), next: page.next }
   })
 }

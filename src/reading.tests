@@ -1,0 +1,96 @@
+import tasks
+import server/scenarios { Reply, TestClient, kill, move_clock, start }
+import ./scenes { entries, holder, mark_sensitive, report, with_server }
+
+with scenarios
+
+fn ids_on(page: Reply) -> List<Int> {
+  List.filled_by(page.int_at("entries.size"), i => page.int_at("entries.{i}.id"))
+}
+
+// Follows the cursors to the last page, and calls `between_pages` on the way.
+fn page_through(client: TestClient, query: Str, between_pages: fn()) -> List<Int> {
+  var page = client.get("{entries}?{query}")
+  var ids = ids_on(page)
+  while page.json_at("next") != "null" {
+    between_pages()
+    page = client.get("{entries}?{query}&cursor={page.int_at("next")}")
+    ids.append(ids_on(page))
+  }
+
+  ids
+}
+
+fn touch(app: TestClient, actor: Str) -> Int {
+  app.post(entries, report(actor, `{}`, `{}`)).int_at("id")
+}
+
+test "paging gives each match once, while entries arrive, the clock goes back and the server restarts" {
+  with_server(() => {
+    (app, admin) = (holder("application"), holder("administrator"))
+    for actor in ["ann", "bo", "ann", "ann", "bo", "ann", "ann"] { _ = touch(app, actor) }
+
+    newest_first = page_through(admin, "actor=ann&limit=2", () => {
+      move_clock(-1h)
+      _ = touch(app, "ann")
+    })
+
+    expect newest_first == [7, 6, 4, 3, 1]
+
+    // In this order, the entries that arrive are reached too.
+    oldest_first = page_through(admin, "actor=ann&limit=4&order=oldest", () => {
+      _ = touch(app, "ann")
+      kill()
+      start([])
+    })
+
+    expect oldest_first == [1, 3, 4, 6, 7, 8, 9, 10]
+  })
+}
+
+test "no entry is skipped or repeated when posts race with the pages" {
+  with_server(() => {
+    (app, admin) = (holder("application"), holder("administrator"))
+    for _ in 0..3 { _ = touch(app, "ann") }
+
+    (_, forward, backward) = simulate(
+      only: [],
+      () => tasks.all(
+        () => tasks.map_index(4, _ => touch(app, "bo")),
+        () => page_through(admin, "limit=1&order=oldest", () => {}),
+        () => page_through(admin, "limit=1", () => {}),
+      ),
+    )
+
+    for ids in [forward, backward.reversed()] {
+      expect ids.size >= 3 and ids == List.filled_by(ids.size, i => i + 1)
+    }
+  })
+}
+
+test "a search that's malformed is refused, and doesn't start over or match everything" {
+  with_server(() => {
+    admin = holder("administrator")
+    expect admin.get(entries).body == `{"entries":[],"next":null}`
+    for query in [
+      "cursor=x", "cursor=0", "limit=0", "limit=501", "actor=", "from=today", "field=a",
+    ] {
+      expect admin.get("{entries}?{query}").status() == 400
+    }
+  })
+}
+
+test "large entries end a page early, but only if the reader may see them" {
+  with_server(() => {
+    (app, admin, auditor) = (holder("application"), holder("administrator"), holder("auditor"))
+    mark_sensitive(["/key"])
+    large = "\{\"key\":\"{"x".repeat(600_000)}\"}"
+    for (before, after) in [("null", large[..]), (large[..], "null"), ("null", large[..])] {
+      expect app.post(entries, report("ann", before, after)).status() == 201
+    }
+
+    expect ids_on(auditor.get(entries)) == [3, 2]
+    expect page_through(auditor, "", () => {}) == [3, 2, 1]
+    expect ids_on(admin.get(entries)) == [3, 2, 1]
+  })
+}
