@@ -9,6 +9,9 @@ import ./state { State }
 // Permission to read one customer's history.
 pub check Reader { pub readonly customer: Text, pub readonly is_auditor: Bool }
 
+// Permission to count one customer's entries by actor.
+pub check Auditor { pub readonly reader: Reader }
+
 // Permission to add to one customer's history.
 pub check Writer { pub readonly customer: Text }
 
@@ -25,6 +28,17 @@ pub fn reader(state: State, caller: SignedIn<Text>, customer: Str) -> Reader {
     :auditor => Reader { customer, is_auditor: true }
     :application => fail error.forbidden("An application can't read entries.", code: "wrong_role")
   }
+}
+
+pub fn Reader.as_auditor(self) -> Auditor {
+  claim succeeds == @is_auditor
+  claim if succeeds { result.reader == self }
+
+  if not @is_auditor {
+    fail error.forbidden("Only an auditor can count entries by actor.", code: "wrong_role")
+  }
+
+  Auditor { reader: self }
 }
 
 pub fn writer(state: State, tx: Tx, customer: Str) -> Writer {

@@ -7,12 +7,14 @@ import ./access
 import ./filters { Conditions, Filter }
 import ./names { Slug }
 import ./replies { EntryReply }
-import ./search { Paging }
+import ./search { Activity, Paging }
 import ./state { database }
 
 pub fn add_routes(edit router: http.Router<Text>) {
   router.read("GET /customers/:customer/entries/:id", show)
   router.read("GET /customers/:customer/entries", list)
+  router.read("GET /customers/:customer/count", count)
+  router.read("GET /customers/:customer/activity", activity)
 }
 
 fn show(caller: SignedIn<Text>, request: Request, customer: Slug, id: Int) -> EntryReply {
@@ -36,5 +38,32 @@ fn list(
     reader = access.reader(state, caller, customer)
     page = search.page(state.history, reader, Filter(wanted), paging)
     PageReply { entries: page.entries.map(replies.entry), next: page.next }
+  })
+}
+
+data CountReply is Json { count: Int }
+
+fn count(
+  caller: SignedIn<Text>,
+  request: Request,
+  customer: Slug,
+  wanted: Conditions,
+) -> CountReply {
+  database.read(request, state => {
+    reader = access.reader(state, caller, customer)
+    if wanted.actor is not none { _ = reader.as_auditor() }
+    CountReply { count: search.count(state.history, reader, Filter(wanted)) }
+  })
+}
+
+fn activity(
+  caller: SignedIn<Text>,
+  request: Request,
+  customer: Slug,
+  wanted: Conditions,
+) -> Activity {
+  database.read(request, state => {
+    auditor = access.reader(state, caller, customer).as_auditor()
+    search.activity(state.history, auditor, Filter(wanted))
   })
 }

@@ -94,3 +94,33 @@ test "large entries end a page early, but only if the reader may see them" {
     expect ids_on(admin.get(entries)) == [3, 2, 1]
   })
 }
+
+test "an auditor counts entries by actor, and gaps are nobody's" {
+  with_server(() => {
+    (app, admin, auditor) = (holder("application"), holder("administrator"), holder("auditor"))
+    for actor in ["cy", "bo", "ann", "cy"] { _ = touch(app, actor) }
+    _ = app.post(entries, report("cy", `{"a":1}`, `{"a":1}`))
+
+    actors = `[{"actor":"cy","entries":3},{"actor":"ann","entries":1},{"actor":"bo","entries":1}]`
+    expect auditor.get("/customers/acme/activity").body == "\{\"actors\":{actors},\"gaps\":1}"
+    expect auditor.get("/customers/acme/activity?field=/a").body == `{"actors":[],"gaps":1}`
+    expect auditor.get("/customers/acme/count?actor=cy").int_at("count") == 3
+
+    expect admin.get("/customers/acme/count").int_at("count") == 6
+    expect admin.get("/customers/acme/count?actor=cy").status() == 403
+    expect admin.get("/customers/acme/activity").status() == 403
+  })
+}
+
+test "a right guess at a masked value counts for no more than a wrong one" {
+  with_server(() => {
+    (app, admin, auditor) = (holder("application"), holder("administrator"), holder("auditor"))
+    mark_sensitive(["/pin"])
+    _ = app.post(entries, report("ann", `{"pin":1111}`, `{"pin":4821}`))
+    for guess in ["value=4821", "contains=48", "field=/pin&value=1111"] {
+      expect auditor.get("/customers/acme/count?{guess}").int_at("count") == 1
+      expect admin.get("/customers/acme/count?{guess}").int_at("count") == 0
+      expect ids_on(admin.get("{entries}?{guess}")).is_empty()
+    }
+  })
+}

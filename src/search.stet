@@ -1,6 +1,7 @@
-// Finds the entries that match a filter, a page at a time.
+// Pages through and counts the entries that match a filter.
+import json { Json }
 import server/http
-import ./access { Reader }
+import ./access { Auditor, Reader }
 import ./entries { EntryId, Visible }
 import ./fields
 import ./filters { Filter }
@@ -41,4 +42,36 @@ fn weight(entry: Visible) -> Int {
   entry.masked.keys().sum(path => fields.weight(path, none)) + entry.changes.sum(
     change => fields.weight(change.path, change.before) + fields.weight(change.path, change.after)
   )
+}
+
+pub fn count(trail: History, reader: Reader, filter: Filter) -> Int {
+  var total = 0
+  each_match(trail, reader, filter, _ => { total += 1 })
+  total
+}
+
+pub data ActorActivity { actor: Text, entries: Int }
+
+// Gaps are counted apart, since they're nobody's.
+pub data Activity { actors: List<ActorActivity>, gaps: Int }
+pub Activity is Json
+
+// Lists the busiest actor first, and breaks ties by name.
+pub fn activity(trail: History, auditor: Auditor, filter: Filter) -> Activity {
+  var counts = Map<Text, Int>(), gaps = 0
+  each_match(trail, auditor.reader, filter, entry => match entry.cause {
+    :reported(action) => counts.increment(action.actor)
+    :gap(_) => gaps += 1
+  })
+
+  var actors = counts.map((actor, total) => ActorActivity { actor, entries: total })
+  actors.sort_by(row => (-row.entries, row.actor[..]))
+  Activity { actors, gaps }
+}
+
+fn each_match(trail: History, reader: Reader, filter: Filter, visit: fn(Visible)) {
+  trail.walk(reader, Route { order: :oldest, past: none }, entry => {
+    if filter.matches(entry) { visit(entry) }
+    :go_on
+  })
 }
