@@ -7,7 +7,14 @@ pub type EntryId = Int where it >= 1
 pub data Record { type: Text, id: Text }
 
 // What an application says that somebody did.
-pub data Report { actor: Text, action: Text, record: Record, before: Fields, after: Fields }
+pub data Report {
+  actor: Text,
+  action: Text,
+  correlation: Text?,
+  record: Record,
+  before: Fields,
+  after: Fields,
+}
 
 pub data Entry { at: Moment, record: Record, cause: Cause, changes: List<Change> }
 
@@ -39,7 +46,7 @@ pub fn Cause.as_gap(self) -> Gap? {
   if self is :gap(gap) { gap } else { none }
 }
 
-pub data Action { actor: Text, name: Text }
+pub data Action { actor: Text, name: Text, correlation: Text?, group: Int }
 
 // The record was edited at some time between its previous entry and this one.
 pub data Gap { previous: Int, since: Moment }

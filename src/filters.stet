@@ -12,6 +12,8 @@ pub data Conditions {
   kind: Kind? = none,
   actor: Label? = none,
   action: Label? = none,
+  correlation: Label? = none,
+  group: Int? = none,
   record_type: Slug? = none,
   record_id: Label? = none,
   from: Moment? = none,   // inclusive
@@ -44,6 +46,8 @@ pub fn Filter.matches(self, entry: Visible) -> Bool {
   (@wanted.kind is none or @wanted.kind == entry.cause.kind())
     and (@wanted.actor is none or @wanted.actor == action?.actor)
     and (@wanted.action is none or @wanted.action == action?.name)
+    and (@wanted.correlation is none or @wanted.correlation == action?.correlation)
+    and (@wanted.group is none or @wanted.group == action?.group)
     and (@wanted.record_type is none or @wanted.record_type == entry.record.type)
     and (@wanted.record_id is none or @wanted.record_id == entry.record.id)
     and entry.at >= (@wanted.from else entry.at)

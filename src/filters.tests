@@ -13,7 +13,7 @@ fn ann_s_change() -> Visible {
     id: 1,
     at: at(10),
     record: Record { type: "settings", id: "main" },
-    cause: :reported(Action { actor: "ann", name: "update" }),
+    cause: :reported(Action { actor: "ann", name: "update", correlation: "request-1", group: 1 }),
     changes,
     masked,
   }
@@ -26,6 +26,8 @@ test "every condition has to be met" {
     kind: :change,
     actor: "ann",
     action: "update",
+    correlation: "request-1",
+    group: 1,
     record_type: "settings",
     record_id: "main",
   }
@@ -36,6 +38,8 @@ test "every condition has to be met" {
       Conditions { ..all, kind: :gap },
       Conditions { ..all, actor: "Ann" },
       Conditions { ..all, action: "delete" },
+      Conditions { ..all, correlation: "request-2" },
+      Conditions { ..all, group: 2 },
       Conditions { ..all, record_type: "user" },
       Conditions { ..all, record_id: "spare" },
     )

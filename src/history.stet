@@ -6,6 +6,7 @@ import ./access { Reader, Writer }
 import ./api_keys
 import ./entries { Action, Entry, EntryId, Gap, Report, Visible }
 import ./fields { Fields }
+import ./groups { Groups }
 import ./masking { Pattern }
 
 // How a record's last entry left it.
@@ -18,6 +19,8 @@ pub type History {
   // by customer, record type and record id
   latest: store.Table<(Text, Text, Text), Latest, store.OnDisk> = store.Table(),
 
+  pub readonly groups: Groups = Groups(),
+
   // By record type. These are applied as entries are read, so they cover the older ones too.
   pub sensitive: store.Table<Text, List<Pattern>> = store.Table(),
 }
@@ -26,7 +29,7 @@ pub History is store.Tables
 
 pub fn History.new() -> History { History {} }
 
-pub data Added { entry: EntryId, gap: EntryId? }
+pub data Added { entry: EntryId, group: Int, gap: EntryId? }
 
 // Records a report. If it starts from something other than the record's last known state, that
 // difference is recorded first, as a gap.
@@ -58,7 +61,7 @@ pub fn History.add(edit self, writer: Writer, report: Report, now: Moment) -> Ad
     and identical(last.fields, report.after)
   claim @latest.differs_only_at(old @latest, (customer, report.record.type, report.record.id))
 
-  Report { actor, action, record, before, after } = report
+  Report { actor, action, correlation, record, before, after } = report
   record_key = (copy writer.customer, copy record.type, copy record.id)
 
   var gap: EntryId? = none
@@ -71,19 +74,22 @@ pub fn History.add(edit self, writer: Writer, report: Report, now: Moment) -> Ad
     })
   }
 
+  group = @groups.join(writer, report, @next_id(writer.customer), now)
   entry = @append(writer.customer, Entry {
     at: now,
     record,
-    cause: :reported(Action { actor, name: action }),
+    cause: :reported(Action { actor, name: action, correlation, group }),
     changes: fields.differences(before, after),
   })
 
   @latest.put(record_key, Latest { entry, at: now, fields: after })
-  Added { entry, gap }
+  Added { entry, group, gap }
 }
 
+fn History.next_id(self, customer: Str) -> EntryId { @entries.count_under(customer) + 1 }
+
 fn History.append(edit self, customer: Str, take entry: Entry) -> EntryId {
-  id = @entries.count_under(customer) + 1
+  id = @next_id(customer)
   @entries.insert((customer, id), entry)
   id
 }
@@ -141,7 +147,7 @@ spec fn History.is_view(self, shown: Visible, reader: Reader, entry: Entry) -> B
 
 // Part of `State.rules`.
 pub fn rules(before: History, after: History, edit tx: Tx) {
-  History { entries: _, latest: _, sensitive } = after
+  History { entries: _, latest: _, groups: _, sensitive } = after
 
   is_fixed = after.entries.all_old_rows(before.entries, _ => false)
   tx.guard_rule("an entry is never altered or removed", is_fixed)

@@ -4,10 +4,11 @@ import json { Json }
 import server/http { Request, SignedIn }
 import server/verbs { Verbs }
 import ./access
+import ./entries { EntryId }
 import ./filters { Conditions, Filter }
 import ./names { Slug }
-import ./replies { EntryReply }
-import ./search { Activity, Paging }
+import ./replies { EntryReply, GroupReply }
+import ./search { Activity, PageSize, Paging }
 import ./state { database }
 
 pub fn add_routes(edit router: http.Router<Text>) {
@@ -15,6 +16,7 @@ pub fn add_routes(edit router: http.Router<Text>) {
   router.read("GET /customers/:customer/entries", list)
   router.read("GET /customers/:customer/count", count)
   router.read("GET /customers/:customer/activity", activity)
+  router.read("GET /customers/:customer/groups", list_groups)
 }
 
 fn show(caller: SignedIn<Text>, request: Request, customer: Slug, id: Int) -> EntryReply {
@@ -65,5 +67,27 @@ fn activity(
   database.read(request, state => {
     auditor = access.reader(state, caller, customer).as_auditor()
     search.activity(state.history, auditor, Filter(wanted))
+  })
+}
+
+data GroupPaging is http.Query { cursor: EntryId? = none, limit: PageSize = 50 }
+
+data GroupsReply { groups: List<GroupReply>, next: Int? }
+GroupsReply is Json { writes_null = true }
+
+fn list_groups(
+  caller: SignedIn<Text>,
+  request: Request,
+  customer: Slug,
+  paging: GroupPaging,
+) -> GroupsReply {
+  database.read(request, state => {
+    reader = access.reader(state, caller, customer)
+
+    // The extra one shows whether there's another page.
+    found = state.history.groups.newest(reader, paging.cursor, paging.limit + 1)
+    groups = found.first_items(paging.limit).map(((id, group)) => replies.group(id, group))
+    next = if found.size > paging.limit { groups.last()?.id } else { none }
+    GroupsReply { groups, next }
   })
 }

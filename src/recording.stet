@@ -22,13 +22,14 @@ data PostedRecord { type: Slug, id: Label }
 data Posted is Json {
   actor: Label,
   action: Label,
+  correlation: Label? = none,
   record: PostedRecord,
   before: json.RawJson,
   after: json.RawJson,
 }
 
 // An application may not read the history, so this has only ids.
-data PostReply { id: Int, gap: Int? }
+data PostReply { id: Int, group: Int, gap: Int? }
 PostReply is Json { writes_null = true }
 
 fn post(caller: SignedIn<Text>, request: Request, customer: Slug, posted: Posted) -> Response {
@@ -36,7 +37,7 @@ fn post(caller: SignedIn<Text>, request: Request, customer: Slug, posted: Posted
   database.write(request, caller, (state, tx) => {
     writer = access.writer(state, tx, customer)
     added = state.history.add(writer, report, tx.now)
-    Created(PostReply { id: added.entry, gap: added.gap }).respond()
+    Created(PostReply { id: added.entry, group: added.group, gap: added.gap }).respond()
   })
 }
 
@@ -44,6 +45,7 @@ fn Posted.report(self) -> Report {
   Report {
     actor: @actor,
     action: @action,
+    correlation: @correlation,
     record: Record { type: @record.type, id: @record.id },
     before: read_fields("before", @before),
     after: read_fields("after", @after),

@@ -85,10 +85,10 @@ test "an edit that bypassed the trail is a gap, and isn't pinned on the next act
     (app, admin) = (holder("application"), holder("administrator"))
     first =
       app.post(entries, report("ann", `{"plan":"free","seats":1}`, `{"plan":"team","seats":1}`))
-    expect first.body == `{"id":1,"gap":null}`
+    expect first.body == `{"id":1,"group":1,"gap":null}`
     wait(1h)
     next = app.post(entries, report("bo", `{"plan":"gold","seats":1}`, `{"plan":"gold","seats":2}`))
-    expect next.body == `{"id":3,"gap":2}`
+    expect next.body == `{"id":3,"group":3,"gap":2}`
 
     gap = admin.get("{entries}/2")
     expect gap.text_at("kind") == "gap" and not gap.contains("actor") and not gap.contains(`"bo"`)
@@ -100,7 +100,7 @@ test "an edit that bypassed the trail is a gap, and isn't pinned on the next act
 
     // It's only reported once.
     last = app.post(entries, report("bo", `{"seats":2.0,"plan":"gold"}`, "null"))
-    expect last.body == `{"id":4,"gap":null}`
+    expect last.body == `{"id":4,"group":3,"gap":null}`
   })
 }
 
@@ -138,6 +138,6 @@ test "when two reports start from the same state, the one that arrives second fo
       tasks.map_index(2, i => app.post(entries, report("{i}", `{"a":0}`, `{"a":1}`)).body)
     })
 
-    expect replies.sorted() == [`{"id":2,"gap":null}`, `{"id":4,"gap":3}`]
+    expect replies.sorted() == [`{"id":2,"group":2,"gap":null}`, `{"id":4,"group":4,"gap":3}`]
   })
 }

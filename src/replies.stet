@@ -1,7 +1,8 @@
-// How entries are written in JSON.
+// How entries and groups are written in JSON.
 import json { Json }
 import ./entries { Kind, Visible }
 import ./fields { Change, Value }
+import ./groups { Group }
 import ./pointers
 
 data RecordReply { type: Text, id: Text }
@@ -9,7 +10,7 @@ data RecordReply { type: Text, id: Text }
 // A value is left out if the field wasn't there, which isn't the same as null.
 data ChangeReply { field: Text, before: json.RawJson?, after: json.RawJson? }
 
-// A change has an actor and an action, and a gap has `previous` and `since`.
+// A change has an actor, an action and a group, and a gap has `previous` and `since`.
 pub data EntryReply {
   id: Int,
   kind: Kind,
@@ -17,6 +18,8 @@ pub data EntryReply {
   record: RecordReply,
   actor: Text?,
   action: Text?,
+  correlation: Text?,
+  group: Int?,
   previous: Int?,
   since: Moment?,
   changes: List<ChangeReply>,
@@ -34,6 +37,8 @@ pub fn entry(shown: Visible) -> EntryReply {
     record: RecordReply { type: shown.record.type, id: shown.record.id },
     actor: action?.actor,
     action: action?.name,
+    correlation: action?.correlation,
+    group: action?.group,
     previous: gap?.previous,
     since: gap?.since,
     changes: shown.changes.map(change_reply),
@@ -58,4 +63,27 @@ fn value_reply(value: Value) -> json.RawJson {
   }
 
   json.RawJson.read_json(source) else panic("each of those is JSON")
+}
+
+// It has either a correlation id or an actor.
+pub data GroupReply {
+  id: Int,
+  correlation: Text?,
+  actor: Text?,
+  first_at: Moment,
+  last_at: Moment,
+  size: Int,
+}
+
+pub GroupReply is Json
+
+pub fn group(id: Int, found: Group) -> GroupReply {
+  GroupReply {
+    id,
+    correlation: if found.thread is :correlation(correlation) { correlation } else { none },
+    actor: if found.thread is :actor(actor) { actor } else { none },
+    first_at: found.first_at,
+    last_at: found.last_at,
+    size: found.size,
+  }
 }
