@@ -1,9 +1,7 @@
 // Every customer's entries. Their tables are private, and an entry only leaves this module as a
 // Visible, so the code that filters, counts and replies never has a masked value to give away.
-import server/saved_state { Tx }
 import server/store
 import ./access { Reader, Writer }
-import ./api_keys
 import ./entries { Action, Entry, EntryId, Gap, Report, Visible }
 import ./fields { Fields }
 import ./groups { Groups }
@@ -145,16 +143,13 @@ spec fn History.is_view(self, shown: Visible, reader: Reader, entry: Entry) -> B
     )
 }
 
-// Part of `State.rules`.
-pub fn rules(before: History, after: History, edit tx: Tx) {
-  History { entries: _, latest: _, groups: _, sensitive } = after
+// `State.rules` requires these two of every change. Paging relies on both.
+pub fn History.keeps_entries_of(self, before: History) -> Bool {
+  @entries.all_old_rows(before.entries, _ => false)
+}
 
-  is_fixed = after.entries.all_old_rows(before.entries, _ => false)
-  tx.guard_rule("an entry is never altered or removed", is_fixed)
-
-  by_operator = tx.role >= api_keys.operator_rank
-  tx.guard_rule(
-    "only the operator says what's sensitive",
-    sensitive.all_changes(before.sensitive, (_, _, _) => by_operator),
-  )
+pub fn History.only_extends(self, before: History) -> Bool {
+  @entries.all_changes(before.entries, ((customer, id), _, _) => {
+    before.entries.count_under(customer) < id <= @entries.count_under(customer)
+  })
 }

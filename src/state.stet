@@ -17,13 +17,26 @@ pub const database = saved_state.Database<State>.new()
 pub State is saved_state.Stored {
   fn rules(before: State, after: State, edit tx: Tx) {
     // A new table won't compile until it's listed here.
-    State { keys, history: _ } = after
-    history.rules(before.history, after.history, edit tx)
+    State { keys, history } = after
+
+    kept_entries = tx.keeps_rule(
+      "an entry is never altered or removed",
+      history.keeps_entries_of(before.history),
+    )
+    proved require kept_entries
+
+    kept_order = tx.keeps_rule("a new entry goes at the end", history.only_extends(before.history))
+    proved require kept_order
 
     by_operator = tx.role >= api_keys.operator_rank
     tx.guard_rule(
       "only the operator issues and revokes keys",
       keys.all_changes(before.keys, (_, _, _) => by_operator),
+    )
+
+    tx.guard_rule(
+      "only the operator says what's sensitive",
+      history.sensitive.all_changes(before.history.sensitive, (_, _, _) => by_operator),
     )
   }
 

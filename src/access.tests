@@ -1,0 +1,80 @@
+// These find every route by themselves, including any that's added later.
+import server/access_test { Customer }
+import server/request_search
+import server/scenarios { TestClient }
+import server/two_worlds
+import ./scenes {
+  bearer, entries, holder, issue_key, mark_sensitive, operator, report, with_server,
+}
+
+with scenarios
+
+fn set_up_customer(name: Str) -> Customer {
+  (auditor, admin, app) =
+    (holder("auditor", name), holder("administrator", name), holder("application", name))
+  mark_sensitive(["/pin"])
+  for before in ["null", `{"pin":1}`] {
+    body = report("{name}'s clerk", before, "\{\"pin\":2,\"owner\":\"{name}\"}")
+    expect app.post("/customers/{name}/entries", body).status() == 201
+  }
+
+  correlated =
+    report("{name}'s clerk", `{}`, `{}`).replace(`"action"`, `"correlation": "c", "action"`)
+  expect app.post("/customers/{name}/entries", correlated).status() == 201
+
+  spare = issue_key("auditor", name)
+  Customer {
+    people: [auditor, admin, app],
+    staff: [operator()],
+    staff_only: ["/keys/*", "/record-types/*"],
+    refused: [
+      (app, "GET /customers/*"),
+      (admin, "POST /customers/*"),
+      (admin, "/customers/:customer/activity"),
+      (auditor, "POST /customers/*"),
+    ],
+    leavers: [
+      (
+        bearer("{name} spare", spare.text_at("token")),
+        operator().new_request("DELETE", "/keys/{spare.text_at("id")}", ""),
+      ),
+    ],
+  }
+}
+
+test "each route keeps customers and roles apart" {
+  set_time_limit(5m)
+  access_test.run(with_server, set_up_customer)
+}
+
+test "no sequence of requests breaks a rule" (seed: request_search.Seed) {
+  set_time_limit(5m)
+  request_search.run(with_server, seed, set_up_customer)
+}
+
+// A change to the sensitive field, followed by a gap in it.
+fn post_secrets(app: TestClient, first: Str, second: Str) -> scenarios.Reply {
+  _ = app.post(entries, report("ann", `{"seats":1}`, "\{\"seats\":2,\"pin\":{first}}"))
+  app.post(entries, report("bo", "\{\"seats\":2,\"pin\":{second}}", `{"seats":3}`))
+}
+
+test "an administrator gets the same replies whatever a sensitive field holds" {
+  set_time_limit(5m)
+  two_worlds.run(with_server, worlds => {
+    (app, admin, auditor) = (holder("application"), holder("administrator"), holder("auditor"))
+    mark_sensitive(["/pin"])
+    _ = worlds.secretly_either(
+      owner: auditor,
+      outsiders: [admin],
+      () => post_secrets(app, "4821", `"tulip"`),
+      () => post_secrets(app, `{"digits":[1,2,3]}`, `{"digits":[]}`),
+    )
+
+    expect admin.delete("/keys/{issue_key("auditor", "acme").text_at("id")}").status() == 403
+
+    guesses = ["value=4821", "contains=tul", "field=/pin/digits", "field=/pin/digits/2&value=3"]
+    for route in ["entries", "count"] {
+      worlds.also_get(guesses.map(guess => "/customers/acme/{route}?{guess}"))
+    }
+  })
+}
