@@ -1,0 +1,115 @@
+#!/usr/bin/env python3
+"""Sends the largest records through each route of the built server, with a kill partway."""
+import json
+import os
+import subprocess
+import urllib.error
+import urllib.request
+
+OPERATOR = "the-operators-long-token"
+ACME = "/customers/acme"
+MAX_FIELDS = 10_000
+MAX_BYTES = 1 << 20
+
+
+def start():
+    environment = dict(os.environ, OPERATOR_TOKEN=OPERATOR)
+    server = subprocess.Popen([os.environ["PROGRAM"]], env=environment, stdout=subprocess.PIPE)
+    assert server.stdout.readline(), "the server didn't start"
+    return server
+
+
+def call(token, method, path, body=None, status=200):
+    request = urllib.request.Request(
+        os.environ["URL"] + path,
+        method=method,
+        data=None if body is None else json.dumps(body).encode(),
+        headers={"authorization": "Bearer " + token, "content-type": "application/json"},
+    )
+    try:
+        reply = urllib.request.urlopen(request, timeout=60)
+    except urllib.error.HTTPError as refusal:
+        reply = refusal
+    text = reply.read()
+    assert reply.status == status, (method, path, reply.status, text[:300])
+    return json.loads(text)
+
+
+def issue(role):
+    key = {"role": role, "customer": "acme", "label": role}
+    return call(OPERATOR, "POST", "/keys", key, 201)["token"]
+
+
+def post(app, record, before, after, status=201):
+    report = {
+        "actor": "a" * 500,
+        "action": "b" * 500,
+        "correlation": "c" * 500,
+        "record": {"type": "large", "id": record * 500},
+        "before": before,
+        "after": after,
+    }
+    return call(app, "POST", ACME + "/entries", report, status)
+
+
+def wide(prefix, count=MAX_FIELDS - 1):
+    return {f"{prefix}{i}": "v" * 95 for i in range(count)}
+
+
+def deep(value):
+    record = {str(i): value for i in range(4_500)}
+    for _ in range(97):
+        record = {"n": record}
+    return record
+
+
+def long(character, size=MAX_BYTES - 2):
+    return {"k": character * size}
+
+
+def every_entry(token, query):
+    found, cursor = [], ""
+    while cursor is not None:
+        page = call(token, "GET", f"{ACME}/entries?limit=500&{query}{cursor}")
+        found += page["entries"]
+        cursor = page["next"] and f"&cursor={page['next']}"
+    return found
+
+
+def post_largest(app):
+    patterns = [f"/a{i}" for i in range(100)] + ["/*" * 97 + f"/{i}" for i in range(100)]
+    call(OPERATOR, "PUT", "/record-types/large/sensitive-fields", {"fields": patterns})
+
+    # Each second post follows a gap in which every field differs.
+    for record, shape in [("w", wide), ("d", deep), ("l", long)]:
+        assert post(app, record, shape("a"), shape("b"))["gap"] is None
+        assert post(app, record, shape("c"), shape("d"))["gap"] is not None
+
+    assert post(app, "w", None, wide("a", MAX_FIELDS), 413)["error"] == "record_too_large"
+    assert post(app, "l", None, long("a", MAX_BYTES - 1), 413)["error"] == "record_too_large"
+    assert post(app, "l", None, {"k" * 500_000: [0] * 500_000}, 413)["error"] == "record_too_large"
+
+
+def read_back(app, admin, auditor):
+    assert [entry["id"] for entry in every_entry(auditor, "order=oldest")] == list(range(1, 10))
+    assert len(call(auditor, "GET", ACME + "/entries/1")["changes"]) == 2 * (MAX_FIELDS - 1)
+    seen = every_entry(admin, "order=oldest")
+    assert [len(entry["masked"]) for entry in seen] == [100, 0, 0, 100, 100, 100, 0, 0, 0]
+    assert call(admin, "GET", ACME + "/count?contains=no-such-text")["count"] == 0
+    assert call(auditor, "GET", ACME + "/activity")["gaps"] == 3
+    assert call(admin, "GET", ACME + "/groups")["groups"][0]["size"] == 6
+    assert post(app, "w", wide("d"), None)["gap"] is None
+
+
+server = start()
+try:
+    app, admin, auditor = issue("application"), issue("administrator"), issue("auditor")
+    post_largest(app)
+    server.kill()
+    server.wait()
+    server = start()
+    read_back(app, admin, auditor)
+    server.terminate()
+    assert server.wait(20) == 0, "the server didn't stop cleanly"
+finally:
+    server.kill()
