@@ -36,6 +36,7 @@ test "a correlation id groups actions across actors and time, and is apart from 
     move_clock(48h)
     expect group_of(app, "bo", "ann") == 2
     expect admin.get("/customers/acme/count?group=2").int_at("count") == 2
+    expect admin.get("/customers/acme/count?correlation=ann&action=update").int_at("count") == 2
 
     first = admin.get("/customers/acme/groups?limit=1")
     expect first.text_at("groups.0.correlation") == "ann" and first.int_at("groups.0.size") == 2

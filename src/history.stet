@@ -4,15 +4,17 @@ import server/store
 import ./access { Reader, Writer }
 import ./entries { Action, Entry, EntryId, Gap, Report, Visible }
 import ./fields { Fields }
+import ./filters { Filter }
 import ./groups { Groups }
 import ./masking { Pattern }
+import ./tags { EntryIndexes }
 
 // How a record's last entry left it.
 data Latest { entry: Int, at: Moment, fields: Fields }
 
 pub type History {
   // by customer and id
-  entries: store.Table<(Text, Int), Entry, store.OnDisk> = store.Table(),
+  entries: store.Table<(Text, Int), Entry, store.OnDisk, EntryIndexes> = store.Table(),
 
   // by customer, record type and record id
   latest: store.Table<(Text, Text, Text), Latest, store.OnDisk> = store.Table(),
@@ -107,17 +109,45 @@ pub data Route { order: Order, past: Int? }
 
 pub type Step = go_on | stop
 
-pub fn History.walk(self, reader: Reader, route: Route, visit: fn(take Visible) -> Step) {
-  past = route.past.map(id => (copy reader.customer, id))
-  all = @entries.all().under(reader.customer)
-  rows = match route.order {
-    :newest => all.before(past).reversed()
-    :oldest => all.after(past)
-  }
+// Visits the entries that match the filter, as the reader sees them.
+pub fn History.walk(
+  self,
+  reader: Reader,
+  filter: Filter,
+  route: Route,
+  visit: fn(take Visible) -> Step,
+) {
+  customer = reader.customer
+  past = route.past.map(id => (copy customer, id))
+  rarest = tags.required_by(filter.wanted)
+    .map(tag => tag.key(customer))
+    .sorted_by(key => @entries.count_by(it => it.tag, key))
 
-  for row in rows {
-    if visit(@view(reader, row.key().1, row.value())) is :stop { return }
+  if rarest.first() is some(key) {
+    tagged = @entries.all_with_key(it => it.tag, key)
+    rows = if route.order is :newest { tagged.before(past).reversed() } else { tagged.after(past) }
+    for row in rows {
+      if @offer(reader, filter, row.key().1, row.value(), visit) is :stop { return }
+    }
+  } else {
+    all = @entries.all().under(customer)
+    rows = if route.order is :newest { all.before(past).reversed() } else { all.after(past) }
+    for row in rows {
+      if @offer(reader, filter, row.key().1, row.value(), visit) is :stop { return }
+    }
   }
+}
+
+fn History.offer(
+  self,
+  reader: Reader,
+  filter: Filter,
+  id: Int,
+  entry: Entry,
+  visit: fn(take Visible) -> Step,
+) -> Step {
+  shown = @view(reader, id, entry)
+  if filter.matches(shown) { visit(shown) } else { :go_on }
 }
 
 fn History.view(self, reader: Reader, id: Int, entry: Entry) -> Visible {

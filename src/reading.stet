@@ -13,10 +13,14 @@ import ./state { database }
 
 pub fn add_routes(edit router: http.Router<Text>) {
   router.read("GET /customers/:customer/entries/:id", show)
-  router.read("GET /customers/:customer/entries", list)
-  router.read("GET /customers/:customer/count", count)
-  router.read("GET /customers/:customer/activity", activity)
   router.read("GET /customers/:customer/groups", list_groups)
+
+  // These may read a customer's whole history, which they do at a low priority.
+  router.with(http.Options { slow: :finish }, group => {
+    group.read("GET /customers/:customer/entries", list)
+    group.read("GET /customers/:customer/count", count)
+    group.read("GET /customers/:customer/activity", activity)
+  })
 }
 
 fn show(caller: SignedIn<Text>, request: Request, customer: Slug, id: Int) -> EntryReply {

@@ -22,8 +22,7 @@ const full_page_bytes = 1 << 20
 
 pub fn page(trail: History, reader: Reader, filter: Filter, paging: Paging) -> Page {
   var found = Page {}, bytes = 0
-  trail.walk(reader, Route { order: paging.order, past: paging.cursor }, entry => {
-    if not filter.matches(entry) { return :go_on }
+  trail.walk(reader, filter, Route { order: paging.order, past: paging.cursor }, entry => {
     if found.entries.size == paging.limit or bytes >= full_page_bytes {
       found.next = found.entries.last()?.id
       return :stop
@@ -70,8 +69,8 @@ pub fn activity(trail: History, auditor: Auditor, filter: Filter) -> Activity {
 }
 
 fn each_match(trail: History, reader: Reader, filter: Filter, visit: fn(Visible)) {
-  trail.walk(reader, Route { order: :oldest, past: none }, entry => {
-    if filter.matches(entry) { visit(entry) }
+  trail.walk(reader, filter, Route { order: :oldest, past: none }, entry => {
+    visit(entry)
     :go_on
   })
 }

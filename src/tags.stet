@@ -1,0 +1,71 @@
+// The index that spares a search from reading every entry. Nothing from a record's fields is in it,
+// since a search that's quicker for a right guess would give a masked value away.
+import server/store
+import ./entries { Entry, Visible }
+import ./filters { Conditions, Filter }
+
+pub type Tag =
+  | gap
+  | actor(Text)
+  | action(Text)
+  | correlation(Text)
+  | group(Int)
+  | record_type(Text)
+  | record_id(Text)
+
+pub type TagKey = (Text, Text, Text)
+
+pub fn Tag.key(self, customer: Str) -> TagKey {
+  match self {
+    :gap => (customer, "gap", "")
+    :actor(actor) => (customer, "actor", actor)
+    :action(action) => (customer, "action", action)
+    :correlation(id) => (customer, "correlation", id)
+    :group(id) => (customer, "group", "{id}")
+    :record_type(name) => (customer, "record_type", name)
+    :record_id(id) => (customer, "record_id", id)
+  }
+}
+
+pub data EntryIndexes { tag: store.Index<TagKey> }
+
+pub EntryIndexes is store.Indexes<(Text, Int), Entry> {
+  fn add_keys(edit self, key: (Text, Int), entry: Entry) {
+    for tag in of_entry(entry) { @tag.add(tag.key(key.0)) }
+  }
+}
+
+fn of_entry(entry: Entry) -> List<Tag> {
+  var tags: List<Tag> = [:record_type(entry.record.type), :record_id(entry.record.id)]
+  match entry.cause {
+    :gap(_) => tags.push(:gap)
+    :reported(action) => {
+      tags.append([:actor(action.actor), :action(action.name), :group(action.group)])
+      if action.correlation is some(id) { tags.push(:correlation(id)) }
+    }
+  }
+
+  tags
+}
+
+// An entry can only meet the conditions if it has all of these.
+pub fn required_by(wanted: Conditions) -> List<Tag> {
+  var tags = List<Tag>()
+  if wanted.kind == :gap { tags.push(:gap) }
+  if wanted.actor is some(actor) { tags.push(:actor(actor)) }
+  if wanted.action is some(action) { tags.push(:action(action)) }
+  if wanted.correlation is some(id) { tags.push(:correlation(id)) }
+  if wanted.group is some(id) { tags.push(:group(id)) }
+  if wanted.record_type is some(name) { tags.push(:record_type(name)) }
+  if wanted.record_id is some(id) { tags.push(:record_id(id)) }
+  tags
+}
+
+// The index never hides a match, whatever is masked.
+pub proof fn matches_have_tags(filter: Filter, entry: Entry, shown: Visible) {
+  require shown.record == entry.record and shown.cause == entry.cause
+
+  claim if filter.matches(shown) {
+    every tag in required_by(filter.wanted) { of_entry(entry).has(tag) }
+  }
+}
