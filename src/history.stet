@@ -4,10 +4,11 @@ import server/store
 import ./access { Reader, Writer }
 import ./entries { Action, Entry, EntryId, Gap, Report, Visible }
 import ./fields { Fields }
-import ./filters { Filter }
+import ./filters { Conditions, Filter }
 import ./groups { Groups }
 import ./masking { Pattern }
 import ./tags { EntryIndexes }
+import ./timeline { IdRange, Timeline }
 
 // How a record's last entry left it.
 data Latest { entry: Int, at: Moment, fields: Fields }
@@ -19,6 +20,7 @@ pub type History {
   // by customer, record type and record id
   latest: store.Table<(Text, Text, Text), Latest, store.OnDisk> = store.Table(),
 
+  timeline: Timeline = Timeline(),
   pub readonly groups: Groups = Groups(),
 
   // By record type. These are applied as entries are read, so they cover the older ones too.
@@ -90,6 +92,7 @@ fn History.next_id(self, customer: Str) -> EntryId { @entries.count_under(custom
 
 fn History.append(edit self, customer: Str, take entry: Entry) -> EntryId {
   id = @next_id(customer)
+  @timeline.add(customer, id, entry.at)
   @entries.insert((customer, id), entry)
   id
 }
@@ -105,7 +108,7 @@ pub fn History.entry(self, reader: Reader, id: Int) -> Visible? {
 pub type Order = newest | oldest
 
 // Where a walk goes. It begins with the entry that follows `past` in its order.
-pub data Route { order: Order, past: Int? }
+pub data Route { order: Order, past: EntryId? }
 
 pub type Step = go_on | stop
 
@@ -118,24 +121,44 @@ pub fn History.walk(
   visit: fn(take Visible) -> Step,
 ) {
   customer = reader.customer
-  past = route.past.map(id => (copy customer, id))
+  ids = @ids_to_read(customer, filter, route) else return
+  first = (copy customer, ids.first)
+  last = (copy customer, ids.last)
   rarest = tags.required_by(filter.wanted)
     .map(tag => tag.key(customer))
     .sorted_by(key => @entries.count_by(it => it.tag, key))
 
   if rarest.first() is some(key) {
-    tagged = @entries.all_with_key(it => it.tag, key)
-    rows = if route.order is :newest { tagged.before(past).reversed() } else { tagged.after(past) }
+    tagged = @entries.all_with_key(it => it.tag, key).from(first).through(last)
+    rows = if route.order is :newest { tagged.reversed() } else { tagged }
     for row in rows {
       if @offer(reader, filter, row.key().1, row.value(), visit) is :stop { return }
     }
   } else {
-    all = @entries.all().under(customer)
-    rows = if route.order is :newest { all.before(past).reversed() } else { all.after(past) }
+    all = @entries.all().from(first).through(last)
+    rows = if route.order is :newest { all.reversed() } else { all }
     for row in rows {
       if @offer(reader, filter, row.key().1, row.value(), visit) is :stop { return }
     }
   }
+}
+
+// Returns none if there's nothing left to read.
+fn History.ids_to_read(self, customer: Str, filter: Filter, route: Route) -> IdRange? {
+  Conditions { from, until, .. } = filter.wanted
+  var ids = if from is none and until is none {
+    IdRange { first: 1, last: @entries.count_under(customer) }
+  } else {
+    try @timeline.ids_between(customer, from, until)
+  }
+
+  match (route.order, route.past) {
+    (_, none) => {}
+    (:newest, some(past)) => ids.last = min(ids.last, past - 1)
+    (:oldest, some(past)) => ids.first = max(ids.first, try past.checked_add(1))
+  }
+
+  if ids.first <= ids.last { ids } else { none }
 }
 
 fn History.offer(

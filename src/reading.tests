@@ -124,3 +124,24 @@ test "a right guess at a masked value counts for no more than a wrong one" {
     }
   })
 }
+
+test "a cursor or a period may be far outside the history" {
+  with_server(() => {
+    (app, admin) = (holder("application"), holder("administrator"))
+    _ = touch(app, "ann")
+    for query in [
+      "cursor={Int.max_value()}",
+      "from=0000-01-01T00:00:00Z&until=9999-12-31T23:59:59Z",
+    ] {
+      expect ids_on(admin.get("{entries}?{query}")) == [1]
+    }
+
+    for query in [
+      "cursor={Int.max_value()}&order=oldest",
+      "cursor=1",
+      "from=9999-12-31T23:59:59Z",
+    ] {
+      expect ids_on(admin.get("{entries}?{query}")).is_empty()
+    }
+  })
+}
