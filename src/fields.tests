@@ -67,3 +67,8 @@ test "two records have no differences just when their JSON has the same value" (
   expect changed(before, after).is_empty() == (json.normalize(before) == json.normalize(after))
   expect changed(before, json.normalize(before)).is_empty()
 }
+
+test "a number of any size is kept exactly" {
+  expect changed(`{"a":1e99999999999999999999}`, `{"a":10e99999999999999999998}`).is_empty()
+  expect changed(`{"a":1e99999999999999999999}`, `{"a":1e99999999999999999998}`).size == 1
+}

@@ -186,14 +186,21 @@ fn History.view(self, reader: Reader, id: Int, entry: Entry) -> Visible {
   Visible { id, at: entry.at, record: entry.record, cause: entry.cause, changes, masked }
 }
 
-// An auditor sees every change, and anyone else sees just those that aren't sensitive.
+// An auditor sees every change. Anyone else sees those that aren't sensitive, and the outermost
+// sensitive field that each of the others is in.
 spec fn History.is_view(self, shown: Visible, reader: Reader, entry: Entry) -> Bool {
   patterns = @sensitive.row(entry.record.type) else []
-  shown.cause == entry.cause
+  shown.at == entry.at
+    and shown.cause == entry.cause
     and shown.record == entry.record
-    and shown.changes == entry.changes.filter(
-      change => reader.is_auditor or not masking.is_sensitive(change.path, patterns)
-    )
+    and shown.changes == entry.changes.filter(change => {
+      reader.is_auditor or not masking.is_sensitive(change.path, patterns)
+    })
+    and every field: fields.FieldPath {
+      shown.masked.has(field)
+        == (not reader.is_auditor
+          and entry.changes.any(change => masking.sensitive_field(change.path, patterns) == field))
+    }
 }
 
 // `State.rules` requires these two of every change. Paging relies on both.

@@ -1,4 +1,4 @@
-import server/scenarios
+import server/scenarios { checkpoint }
 import ./scenes {
   entries, holder, mark_sensitive, operator, report, sensitive_settings, with_server,
 }
@@ -43,5 +43,19 @@ test "only the operator says what's sensitive, for each type of record" {
     expect operator().put(sensitive_settings, `{}`).status() == 400
     expect operator().get(sensitive_settings).body == `{"fields":["/pin","/a~1b/*"]}`
     expect operator().get("/record-types/user/sensitive-fields").body == `{"fields":[]}`
+  })
+}
+
+test "a record's values stay out of the log, even if a request is refused" {
+  with_server(() => {
+    (app, auditor) = (holder("application"), holder("auditor"))
+    since = checkpoint()
+    for record in [`{"pin":"tulip"}`, `"tulip"`, `{"pin":tulip}`, `{"tulip":1,"tulip":2}`] {
+      _ = app.post(entries, report("ann", record, "null"))
+    }
+
+    expect auditor.get("{entries}?value=tulip").int_at("entries.size") == 1
+    expect auditor.get("{entries}?value=tulip&limit=0").status() == 400
+    expect since.was_logged("/entries") and since.places_reached("tulip").is_empty()
   })
 }
