@@ -5,8 +5,9 @@
   whole record. Otherwise a field that was deleted behind the trail's back would go unnoticed. An
   application that posts only part of a record will cause gaps.
 - **May an administrator know that a sensitive field changed?** Taken as yes, since "who changed our
-  password?" is the question that the service is for. They learn who and when, and nothing else. If
-  they already knew the value of a yes-or-no field, that does tell them the new one.
+  password?" is the question that the service is for. They learn who and when, and nothing else.
+  That does tell them whether two successive values were equal, which is enough to follow a
+  yes-or-no field from a value that they know.
 - **Who says which fields are sensitive?** Taken as whoever runs the service, for each type of
   record. A field isn't sensitive until they say so.
 - **Which actions are related?** Taken as those that the application gives the same correlation id,
@@ -24,3 +25,27 @@
 6. An entry that was acknowledged is never lost or altered, and a retry doesn't record it twice.
 
 ## Other rules
+- A list is compared index by index, so removing its first item changes all the later ones.
+- An object or a list that appears or disappears is a change of its own, shown as `{}` or `[]`,
+  beside the changes to its contents. The field `""` is the record itself.
+- Numbers are compared by exact value, and shown and searched in one spelling: 1.0 is `1`. The
+  filter `value=1` also finds the text "1". Half a surrogate pair is read as U+FFFD.
+- A record's first report never follows a gap, since the record may be older than the trail.
+- A gap is only found at the record's next report. A report whose before and after are the same is
+  recorded too, so an application can post one to check a record.
+- An entry's time is when the service recorded it, and `from` and `until` go by that. For a gap,
+  that's when it was found.
+- An application is told whether there was a gap, even one that's only in a sensitive field.
+- Marking or unmarking a sensitive field applies at once, to every customer and to older entries.
+- A name that a `*` matches is shown. Actors, actions, correlation ids and record ids are never
+  masked, so they mustn't hold secrets.
+- A search for a field inside a masked one finds every entry in which the masked one changed.
+- A group has the id of its first entry. A correlation id's group never closes, and its actions
+  aren't part of any actor's run.
+- A customer needs no setting up. The operator's own token can't read or post entries.
+- An unknown query parameter is ignored, and an unknown member of a body is refused.
+- A customer or a record type is 1 to 100 ASCII letters, digits, `.`, `_` or `-`, and doesn't begin
+  with `.`. Other names have 1 to 500 bytes, and are compared exactly.
+- A post may have 4 MiB. Each version of a record may have 10,000 fields, counting objects, lists
+  and itself, 100 levels, and 1 MiB of paths and values. A type may have 200 sensitive fields.
+- Entries are kept for good. There's no quota, since only the company's applications can post.
