@@ -97,11 +97,33 @@ pub fn differences(before: Fields, after: Fields) -> List<Change> {
 
   altered = before.keys().filter(path => before.get(path) != after.get(path))
   added = after.keys().filter(path => not before.has(path))
-  (altered + added).sorted()
-    .map(path => Change { path, before: before.get(path), after: after.get(path) })
+  paths = in_order(altered + added)
+  paths.map(path => Change { path, before: before.get(path), after: after.get(path) })
+}
+
+fn in_order(take paths: List<FieldPath>) -> List<FieldPath> {
+  proved require paths.all_distinct(path => path)
+  claim is_permutation(result, old paths)
+  claim every j in 0..result.size {
+    every i in 0..j { result[i] < result[j] }
+  }
+
+  spec unsorted = paths
+  paths.sort()
+  proof permutation_distinct(paths, unsorted, path => path)
+  prove every j in 0..paths.size {
+    every i in 0..j { paths[i] != paths[j] }
+  }
+
+  prove every j in 0..paths.size {
+    every i in 0..j { not (paths[j] < paths[i]) }
+  }
+
+  paths
 }
 
 // Each change is real and has the field's true values, and no field that differs is left out.
+// They're in the order of their paths, so none is listed twice.
 pub spec fn is_difference(changes: [Change], before: Fields, after: Fields) -> Bool {
   (every change in changes {
     change.before == before.get(change.path)
@@ -113,4 +135,7 @@ pub spec fn is_difference(changes: [Change], before: Fields, after: Fields) -> B
         any change in changes { change.path == path }
       }
     })
+    and every j in 0..changes.size {
+      every i in 0..j { changes[i].path < changes[j].path }
+    }
 }

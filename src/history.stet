@@ -100,7 +100,7 @@ fn History.append(edit self, customer: Str, take entry: Entry) -> EntryId {
 pub fn History.entry(self, reader: Reader, id: Int) -> Visible? {
   spec stored = @entries.row((reader.customer, id))
   claim (result is none) == (stored is none)
-  claim if result is some(shown) { stored is some(entry) and @is_view(shown, reader, entry) }
+  claim if result is some(shown) { stored is some(entry) and @is_view(shown, reader, id, entry) }
 
   @view(reader, id, try @entries.get((reader.customer, id)))
 }
@@ -174,7 +174,7 @@ fn History.offer(
 }
 
 fn History.view(self, reader: Reader, id: Int, entry: Entry) -> Visible {
-  claim @is_view(result, reader, entry)
+  claim @is_view(result, reader, id, entry)
 
   patterns: List<Pattern> = if reader.is_auditor {
     []
@@ -188,9 +188,10 @@ fn History.view(self, reader: Reader, id: Int, entry: Entry) -> Visible {
 
 // An auditor sees every change. Anyone else sees those that aren't sensitive, and the outermost
 // sensitive field that each of the others is in.
-spec fn History.is_view(self, shown: Visible, reader: Reader, entry: Entry) -> Bool {
+spec fn History.is_view(self, shown: Visible, reader: Reader, id: Int, entry: Entry) -> Bool {
   patterns = @sensitive.row(entry.record.type) else []
-  shown.at == entry.at
+  shown.id == id
+    and shown.at == entry.at
     and shown.cause == entry.cause
     and shown.record == entry.record
     and shown.changes == entry.changes.filter(change => {
