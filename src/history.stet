@@ -38,28 +38,54 @@ pub data Added { entry: EntryId, group: Int, gap: EntryId? }
 pub fn History.add(edit self, writer: Writer, report: Report, now: Moment) -> Added {
   spec customer = writer.customer
   spec known = (old @latest).row((customer, report.record.type, report.record.id))
+  spec last_id = (old self).last_id(customer)
 
   // The actor is charged with just the changes that were reported, whatever came before.
   claim @entries.row((customer, result.entry)) is some(entry)
+    and entry.at == now
     and entry.cause is :reported(action)
     and action.actor == report.actor
+    and action.name == report.action
+    and action.correlation == report.correlation
+    and action.group == result.group
     and entry.record == report.record
     and fields.is_difference(entry.changes, report.before, report.after)
 
   // There's a gap just when the report doesn't start where the last one ended.
   claim (result.gap is not none) == (known is some(last) and last.fields != report.before)
 
-  // The gap holds every unexplained change, and names nobody.
+  // The gap holds every unexplained change, names nobody, and points to the last report.
   claim if result.gap is some(id) {
     known is some(last)
       and @entries.row((customer, id)) is some(gap)
-      and gap.cause is :gap(_)
+      and gap.at == now
+      and gap.cause == :gap(Gap { previous: last.entry, since: last.at })
       and gap.record == report.record
       and fields.is_difference(gap.changes, last.fields, report.before)
   }
 
+  // They go at the end, with the gap first.
+  claim if result.gap is some(id) {
+    id == last_id + 1 and result.entry == last_id + 2
+  } else {
+    result.entry == last_id + 1
+  }
+
+  // Nothing else is recorded, so no other entry can charge the gap's changes to anyone.
+  claim every owner: Text {
+    every id: Int {
+      (owner == customer and last_id < id <= result.entry)
+        or identical(@entries.row((owner, id)), (old @entries).row((owner, id)))
+    }
+  }
+
+  // Nor does a report change what's masked.
+  claim identical(@sensitive, old @sensitive)
+
   // The next report on this record will be compared with this one's result.
   claim @latest.row((customer, report.record.type, report.record.id)) is some(last)
+    and last.entry == result.entry
+    and last.at == now
     and identical(last.fields, report.after)
   claim @latest.differs_only_at(old @latest, (customer, report.record.type, report.record.id))
 
@@ -87,6 +113,8 @@ pub fn History.add(edit self, writer: Writer, report: Report, now: Moment) -> Ad
   @latest.put(record_key, Latest { entry, at: now, fields: after })
   Added { entry, group, gap }
 }
+
+spec fn History.last_id(self, customer: Str) -> Int { @entries.count_in(:under(customer)) }
 
 fn History.next_id(self, customer: Str) -> EntryId { @entries.count_under(customer) + 1 }
 
