@@ -89,6 +89,8 @@ pub fn History.add(edit self, writer: Writer, report: Report, now: Moment) -> Ad
     and identical(last.fields, report.after)
   claim @latest.differs_only_at(old @latest, (customer, report.record.type, report.record.id))
 
+  claim if (old self).is_valid() { @is_valid() }
+
   Report { actor, action, correlation, record, before, after } = report
   record_key = (copy writer.customer, copy record.type, copy record.id)
 
@@ -241,4 +243,48 @@ pub fn History.only_extends(self, before: History) -> Bool {
   @entries.all_changes(before.entries, ((customer, id), _, _) => {
     before.entries.count_under(customer) < id <= @entries.count_under(customer)
   })
+}
+
+// What searches and gaps take for granted. `State.rules` proves that every change keeps it true.
+pub spec fn History.is_valid(self) -> Bool {
+  @is_numbered() and @is_on_timeline() and @knows_latest()
+}
+
+// A customer's entries have the ids from 1 up, with none left out.
+spec fn History.is_numbered(self) -> Bool {
+  every customer: Text {
+    every id: Int {
+      (@entries.row((customer, id)) is not none) == (1 <= id <= @last_id(customer))
+    }
+  }
+}
+
+spec fn History.is_on_timeline(self) -> Bool {
+  every customer: Text {
+    every id: Int {
+      if @entries.row((customer, id)) is some(entry) { @timeline.has(customer, id, entry.at) }
+    }
+  }
+}
+
+// `latest` has just the records that have entries, and points to the last entry of each. So no
+// record is forgotten, and a gap's `previous` and `since` are those of the report before it.
+spec fn History.knows_latest(self) -> Bool {
+  (every customer: Text {
+    every id: Int {
+      if @entries.row((customer, id)) is some(entry) {
+        @latest.row((customer, entry.record.type, entry.record.id)) is some(last)
+          and id <= last.entry
+      }
+    }
+  })
+    and every key: (Text, Text, Text) {
+      if @latest.row(key) is some(last) {
+        @entries.row((key.0, last.entry)) is some(entry)
+          and entry.record.type == key.1
+          and entry.record.id == key.2
+          and entry.at == last.at
+          and entry.cause is :reported(_)
+      }
+    }
 }

@@ -28,6 +28,10 @@ pub State is saved_state.Stored {
     kept_order = tx.keeps_rule("a new entry goes at the end", history.only_extends(before.history))
     proved require kept_order
 
+    if not tx.skips_proof {
+      proved require if before.history.is_valid() { history.is_valid() }
+    }
+
     by_operator = tx.role >= api_keys.operator_rank
     tx.guard_rule(
       "only the operator issues and revokes keys",
@@ -47,3 +51,5 @@ pub State is saved_state.Stored {
     }
   }
 }
+
+pub proof fn new_history_is_valid() { claim State {}.history.is_valid() }
