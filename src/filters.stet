@@ -2,7 +2,7 @@
 import error
 import unicode
 import server/http
-import ./entries { Kind, Visible }
+import ./entries { Cause, Kind, Visible }
 import ./fields { Change, FieldPath, Value }
 import ./names { Label, Slug }
 import ./pointers
@@ -32,6 +32,13 @@ pub Conditions is http.Query { null_is_none = false }
 pub type Filter { pub readonly wanted: Conditions, field: FieldPath?, lowercase_part: Text? }
 
 pub fn Filter.new(wanted: Conditions) -> Filter {
+  claim succeeds == (if wanted.field is some(field) { pointers.parse(field) is not none })
+  claim if succeeds {
+    result.wanted == wanted
+      and result.field == (if wanted.field is some(field) { pointers.parse(field) } else { none })
+      and result.lowercase_part == wanted.contains.map(part => unicode.lower(part))
+  }
+
   Filter {
     wanted,
     field: wanted.field.map(field => {
@@ -42,6 +49,8 @@ pub fn Filter.new(wanted: Conditions) -> Filter {
 }
 
 pub fn Filter.matches(self, entry: Visible) -> Bool {
+  claim result == @is_met_by(entry)
+
   action = entry.cause.as_action()
   (@wanted.kind is none or @wanted.kind == entry.cause.kind())
     and (@wanted.actor is none or @wanted.actor == action?.actor)
@@ -83,4 +92,51 @@ fn Filter.matches_value(self, value: Value?) -> Bool {
 
 fn is_within(path: FieldPath, outer: FieldPath) -> Bool {
   outer.size <= path.size and path[..outer.size] == outer
+}
+
+// What the conditions mean. The claims about pages and counts are written in terms of this.
+pub spec fn Filter.is_met_by(self, entry: Visible) -> Bool {
+  @allows_cause(entry.cause)
+    and is_allowed(@wanted.record_type, entry.record.type)
+    and is_allowed(@wanted.record_id, entry.record.id)
+    and (if @wanted.from is some(from) { from <= entry.at })
+    and (if @wanted.until is some(until) { entry.at < until })
+    and @allows_changes(entry.changes, entry.masked)
+}
+
+spec fn is_allowed(wanted: Str?, found: Str) -> Bool { wanted is none or wanted == found }
+
+// A search for an actor or an action never finds a gap.
+spec fn Filter.allows_cause(self, cause: Cause) -> Bool {
+  Conditions { kind, actor, action, correlation, group, .. } = @wanted
+  match cause {
+    :reported(done) => kind != :gap
+      and is_allowed(actor, done.actor)
+      and is_allowed(action, done.name)
+      and (correlation is none or correlation == done.correlation)
+      and (group is none or group == done.group)
+    :gap(_) =>
+      kind != :change and actor is none and action is none and correlation is none and group is none
+  }
+}
+
+// A masked field can be found by its name, but meets no condition on values.
+spec fn Filter.allows_changes(self, changes: [Change], masked: Set<FieldPath>) -> Bool {
+  if @wanted.value is not none or @lowercase_part is not none {
+    any change in changes {
+      (if @field is some(field) { field.is_prefix_of(change.path) })
+        and (@allows_value(change.before) or @allows_value(change.after))
+    }
+  } else if @field is some(field) {
+    (any change in changes { field.is_prefix_of(change.path) })
+      or any name in masked { field.is_prefix_of(name) or name.is_prefix_of(field) }
+  } else {
+    true
+  }
+}
+
+spec fn Filter.allows_value(self, value: Value?) -> Bool {
+  value is some(:text(text) | :literal(text))
+    and is_allowed(@wanted.value, text)
+    and if @lowercase_part is some(part) { unicode.lower(text).contains(part) }
 }
