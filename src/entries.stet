@@ -26,7 +26,7 @@ pub data Visible {
   record: Record,
   cause: Cause,
   changes: List<Change>,
-  masked: Set<FieldPath>,
+  masked: List<FieldPath>,
 }
 
 // A gap has no actor, so there's nobody that it could be pinned on.

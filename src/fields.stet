@@ -101,23 +101,22 @@ pub fn differences(before: Fields, after: Fields) -> List<Change> {
   paths.map(path => Change { path, before: before.get(path), after: after.get(path) })
 }
 
-fn in_order(take paths: List<FieldPath>) -> List<FieldPath> {
-  proved require paths.all_distinct(path => path)
-  claim is_permutation(result, old paths)
-  claim every j in 0..result.size {
-    every i in 0..j { result[i] < result[j] }
-  }
+// Sorts paths, and drops the repeats.
+pub fn in_order(take paths: List<FieldPath>) -> List<FieldPath> {
+  claim every path: FieldPath { result.has(path) == (old paths).has(path) }
+  claim result.strictly_sorted((a, b) => a < b)
 
-  spec unsorted = paths
   paths.sort()
-  proof permutation_distinct(paths, unsorted, path => path)
-  prove every j in 0..paths.size {
-    every i in 0..j { paths[i] != paths[j] }
-  }
-
   prove every j in 0..paths.size {
     every i in 0..j { not (paths[j] < paths[i]) }
   }
+
+  paths.dedup()
+  prove every j in 0..paths.size {
+    every i in 0..j { not (paths[j] < paths[i]) }
+  }
+
+  prove every j in 1..paths.size { paths[j - 1] < paths[j] }
 
   paths
 }

@@ -121,7 +121,7 @@ spec fn Filter.allows_cause(self, cause: Cause) -> Bool {
 }
 
 // A masked field can be found by its name, but meets no condition on values.
-spec fn Filter.allows_changes(self, changes: [Change], masked: Set<FieldPath>) -> Bool {
+spec fn Filter.allows_changes(self, changes: [Change], masked: [FieldPath]) -> Bool {
   if @wanted.value is not none or @lowercase_part is not none {
     any change in changes {
       (if @field is some(field) { field.is_prefix_of(change.path) })

@@ -1,12 +1,12 @@
 // Hides the sensitive parts of an entry.
-import ./fields { Change, FieldPath }
+import ./fields { Change, FieldPath, Fields }
 
 // Marks a field as sensitive, along with all that's below it. A "*" stands for any one name.
 pub type Pattern = List<Text>
 
 // What's left of some changes. Of a sensitive field, that's only the fact that it changed. The
 // names below it, their number and whether it was added or removed could all give its value away.
-pub data Masked { changes: List<Change>, masked: Set<FieldPath> }
+pub data Masked { changes: List<Change>, masked: List<FieldPath> }
 
 pub fn mask(changes: [Change], patterns: [Pattern]) -> Masked {
   // Just the changes that aren't sensitive are shown.
@@ -18,10 +18,45 @@ pub fn mask(changes: [Change], patterns: [Pattern]) -> Masked {
       == changes.any(change => sensitive_field(change.path, patterns) == field)
   }
 
+  // They're named once each and in order, so the list shows no more than which they are.
+  claim result.masked.strictly_sorted((a, b) => a < b)
+
   Masked {
     changes: changes.filter(change => sensitive_field(change.path, patterns) is none),
-    masked: Set.of(changes.filter_map(change => sensitive_field(change.path, patterns))),
+    masked: fields.in_order(changes.filter_map(change => sensitive_field(change.path, patterns))),
   }
+}
+
+// Take two edits that differ only in sensitive fields, and that change the same ones. Whatever
+// those fields hold, and whatever is inside them, what's left of the two is the same.
+pub proof fn secrets_are_hidden(
+  before: Fields,
+  after: Fields,
+  other_before: Fields,
+  other_after: Fields,
+  patterns: [Pattern],
+) {
+  spec one = fields.differences(before, after)
+  spec other = fields.differences(other_before, other_after)
+
+  require every path: FieldPath {
+    is_sensitive(path, patterns)
+      or (before.get(path) == other_before.get(path) and after.get(path) == other_after.get(path))
+  }
+
+  require every field: FieldPath {
+    one.any(change => sensitive_field(change.path, patterns) == field)
+      == other.any(change => sensitive_field(change.path, patterns) == field)
+  }
+
+  claim mask(one, patterns) == mask(other, patterns)
+
+  (left, other_left) = (mask(one, patterns), mask(other, patterns))
+  prove other_left.changes.strictly_sorted((a, b) => a.path < b.path)
+  prove every change in left.changes { other.has(change) }
+  prove every change in other_left.changes { one.has(change) }
+  same_members_sorted(left.changes, other_left.changes, (a, b) => a.path < b.path)
+  same_members_sorted(left.masked, other_left.masked, (a, b) => a < b)
 }
 
 // Swapping the values of sensitive fields for any others makes no difference to what's left.
@@ -48,6 +83,12 @@ pub proof fn contents_are_hidden(
   require (start + end).any(other => sensitive_field(other.path, patterns) == field)
 
   claim mask(start + [extra] + end, patterns) == mask(start + end, patterns)
+
+  same_members_sorted(
+    mask(start + [extra] + end, patterns).masked,
+    mask(start + end, patterns).masked,
+    (a, b) => a < b,
+  )
 }
 
 // Returns the outermost sensitive field that this path is in, if there is one.

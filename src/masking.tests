@@ -10,7 +10,7 @@ test "a sensitive field looks the same whatever it held, or even if it wasn't th
   secret = each(`"pin":1,`, `"pin":{"x":1,"y":[2,3]},`, `"pin":null,`, "")
   (one, other) = ("\{{secret}\"name\":1}", `{"pin":0,"name":2}`)
   for left in [masked_between(one, other, ["/pin"]), masked_between(other, one, ["/pin"])] {
-    expect left.masked.keys() == [["pin"]]
+    expect left.masked == [["pin"]]
     expect left.changes.map(change => pointers.format(change.path)) == ["/name"]
   }
 }
@@ -25,7 +25,7 @@ test "a star stands for any one name or index" {
 
 test "the outermost sensitive field is the one that's named" {
   patterns = each(["/a/b", "/a"], ["/a", "/a/b"])
-  expect masked_between(`{"a":{"b":1}}`, `{"a":{"b":2}}`, patterns).masked.keys() == [["a"]]
+  expect masked_between(`{"a":{"b":1}}`, `{"a":{"b":2}}`, patterns).masked == [["a"]]
 
   whole = masked_between(`{"a":1}`, `{"b":1}`, [""])
   expect whole.changes.is_empty() and whole.masked.map(pointers.format) == [""]

@@ -38,7 +38,7 @@ pub fn page(trail: History, reader: Reader, filter: Filter, paging: Paging) -> P
 }
 
 fn weight(entry: Visible) -> Int {
-  entry.masked.keys().sum(path => fields.weight(path, none)) + entry.changes.sum(
+  entry.masked.sum(path => fields.weight(path, none)) + entry.changes.sum(
     change => fields.weight(change.path, change.before) + fields.weight(change.path, change.after)
   )
 }
