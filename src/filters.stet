@@ -99,9 +99,13 @@ pub spec fn Filter.is_met_by(self, entry: Visible) -> Bool {
   @allows_cause(entry.cause)
     and is_allowed(@wanted.record_type, entry.record.type)
     and is_allowed(@wanted.record_id, entry.record.id)
-    and (if @wanted.from is some(from) { from <= entry.at })
-    and (if @wanted.until is some(until) { entry.at < until })
+    and @allows_time(entry.at)
     and @allows_changes(entry.changes, entry.masked)
+}
+
+pub spec fn Filter.allows_time(self, at: Moment) -> Bool {
+  (if @wanted.from is some(from) { from <= at })
+    and (if @wanted.until is some(until) { at < until })
 }
 
 spec fn is_allowed(wanted: Str?, found: Str) -> Bool { wanted is none or wanted == found }

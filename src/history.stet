@@ -9,6 +9,7 @@ import ./groups { Groups }
 import ./masking { Pattern }
 import ./tags { EntryIndexes }
 import ./timeline { IdRange, Timeline }
+import ./walks { Route }
 
 // How a record's last entry left it.
 data Latest { entry: Int, at: Moment, fields: Fields }
@@ -135,11 +136,6 @@ pub fn History.entry(self, reader: Reader, id: Int) -> Visible? {
   @view(reader, id, try @entries.get((reader.customer, id)))
 }
 
-pub type Order = newest | oldest
-
-// Where a walk goes. It begins with the entry that follows `past` in its order.
-pub data Route { order: Order, past: EntryId? }
-
 pub type Step = go_on | stop
 
 // Visits the entries that match the filter, as the reader sees them.
@@ -175,6 +171,19 @@ pub fn History.walk(
 
 // Returns none if there's nothing left to read.
 fn History.ids_to_read(self, customer: Str, filter: Filter, route: Route) -> IdRange? {
+  // It doesn't go back over the cursor.
+  claim if result is some(ids) { route.reaches(ids.first) and route.reaches(ids.last) }
+
+  // It leaves out no entry that's in the period and beyond the cursor.
+  claim every id: Int {
+    if @is_valid()
+        and @entries.row((customer, id)) is some(entry)
+        and filter.allows_time(entry.at)
+        and route.reaches(id) {
+      result is some(ids) and ids.first <= id <= ids.last
+    }
+  }
+
   Conditions { from, until, .. } = filter.wanted
   var ids = if from is none and until is none {
     IdRange { first: 1, last: @entries.count_under(customer) }

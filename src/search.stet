@@ -5,7 +5,8 @@ import ./access { Auditor, Reader }
 import ./entries { EntryId, Visible }
 import ./fields
 import ./filters { Filter }
-import ./history { History, Order, Route }
+import ./history { History }
+import ./walks { Order, Route }
 
 pub type PageSize = Int where 1 <= it <= 500
 

@@ -13,6 +13,30 @@ pub type Tag =
   | record_type(Text)
   | record_id(Text)
 
+pub spec fn Tag.is_on(self, entry: Entry) -> Bool {
+  match self {
+    :gap => entry.cause is :gap(_)
+    :actor(actor) => entry.cause is :reported(action) and action.actor == actor
+    :action(name) => entry.cause is :reported(action) and action.name == name
+    :correlation(id) => entry.cause is :reported(action) and action.correlation == id
+    :group(id) => entry.cause is :reported(action) and action.group == id
+    :record_type(name) => entry.record.type == name
+    :record_id(id) => entry.record.id == id
+  }
+}
+
+pub spec fn Tag.is_asked_for(self, wanted: Conditions) -> Bool {
+  match self {
+    :gap => wanted.kind == :gap
+    :actor(actor) => wanted.actor == actor
+    :action(name) => wanted.action == name
+    :correlation(id) => wanted.correlation == id
+    :group(id) => wanted.group == id
+    :record_type(name) => wanted.record_type == name
+    :record_id(id) => wanted.record_id == id
+  }
+}
+
 pub type TagKey = (Text, Text, Text)
 
 pub fn Tag.key(self, customer: Str) -> TagKey {
@@ -31,11 +55,17 @@ pub data EntryIndexes { tag: store.Index<TagKey> }
 
 pub EntryIndexes is store.Indexes<(Text, Int), Entry> {
   fn add_keys(edit self, key: (Text, Int), entry: Entry) {
+    claim every tag: Tag {
+      if tag.is_on(entry) { @tag.has(tag.key(key.0)) }
+    }
+
     for tag in of_entry(entry) { @tag.add(tag.key(key.0)) }
   }
 }
 
 fn of_entry(entry: Entry) -> List<Tag> {
+  claim every tag: Tag { result.has(tag) == tag.is_on(entry) }
+
   var tags: List<Tag> = [:record_type(entry.record.type), :record_id(entry.record.id)]
   match entry.cause {
     :gap(_) => tags.push(:gap)
@@ -50,6 +80,8 @@ fn of_entry(entry: Entry) -> List<Tag> {
 
 // An entry can only meet the conditions if it has all of these.
 pub fn required_by(wanted: Conditions) -> List<Tag> {
+  claim every tag: Tag { result.has(tag) == tag.is_asked_for(wanted) }
+
   var tags = List<Tag>()
   if wanted.kind == :gap { tags.push(:gap) }
   if wanted.actor is some(actor) { tags.push(:actor(actor)) }
