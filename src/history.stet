@@ -1,5 +1,7 @@
 // Every customer's entries. Their tables are private, and an entry only leaves this module as a
 // Visible, so the code that filters, counts and replies never has a masked value to give away.
+part history_walk
+
 import server/store
 import ./access { Reader, Writer }
 import ./entries { Action, Entry, EntryId, Gap, Report, Visible }
@@ -7,9 +9,9 @@ import ./fields { Fields }
 import ./filters { Conditions, Filter }
 import ./groups { Groups }
 import ./masking { Pattern }
-import ./tags { EntryIndexes }
+import ./tags { EntryIndexes, Tag }
 import ./timeline { IdRange, Timeline }
-import ./walks { Route }
+import ./walks { Collector, Order, Route }
 
 // How a record's last entry left it.
 data Latest { entry: Int, at: Moment, fields: Fields }
@@ -136,84 +138,9 @@ pub fn History.entry(self, reader: Reader, id: Int) -> Visible? {
   @view(reader, id, try @entries.get((reader.customer, id)))
 }
 
-pub type Step = go_on | stop
-
-// Visits the entries that match the filter, as the reader sees them.
-pub fn History.walk(
-  self,
-  reader: Reader,
-  filter: Filter,
-  route: Route,
-  visit: fn(take Visible) -> Step,
-) {
-  customer = reader.customer
-  ids = @ids_to_read(customer, filter, route) else return
-  first = (copy customer, ids.first)
-  last = (copy customer, ids.last)
-  rarest = tags.required_by(filter.wanted)
-    .map(tag => tag.key(customer))
-    .sorted_by(key => @entries.count_by(it => it.tag, key))
-
-  if rarest.first() is some(key) {
-    tagged = @entries.all_with_key(it => it.tag, key).from(first).through(last)
-    rows = if route.order is :newest { tagged.reversed() } else { tagged }
-    for row in rows {
-      if @offer(reader, filter, row.key().1, row.value(), visit) is :stop { return }
-    }
-  } else {
-    all = @entries.all().from(first).through(last)
-    rows = if route.order is :newest { all.reversed() } else { all }
-    for row in rows {
-      if @offer(reader, filter, row.key().1, row.value(), visit) is :stop { return }
-    }
-  }
-}
-
-// Returns none if there's nothing left to read.
-fn History.ids_to_read(self, customer: Str, filter: Filter, route: Route) -> IdRange? {
-  // It doesn't go back over the cursor.
-  claim if result is some(ids) { route.reaches(ids.first) and route.reaches(ids.last) }
-
-  // It leaves out no entry that's in the period and beyond the cursor.
-  claim every id: Int {
-    if @is_valid()
-        and @entries.row((customer, id)) is some(entry)
-        and filter.allows_time(entry.at)
-        and route.reaches(id) {
-      result is some(ids) and ids.first <= id <= ids.last
-    }
-  }
-
-  Conditions { from, until, .. } = filter.wanted
-  var ids = if from is none and until is none {
-    IdRange { first: 1, last: @entries.count_under(customer) }
-  } else {
-    try @timeline.ids_between(customer, from, until)
-  }
-
-  match (route.order, route.past) {
-    (_, none) => {}
-    (:newest, some(past)) => ids.last = min(ids.last, past - 1)
-    (:oldest, some(past)) => ids.first = max(ids.first, try past.checked_add(1))
-  }
-
-  if ids.first <= ids.last { ids } else { none }
-}
-
-fn History.offer(
-  self,
-  reader: Reader,
-  filter: Filter,
-  id: Int,
-  entry: Entry,
-  visit: fn(take Visible) -> Step,
-) -> Step {
-  shown = @view(reader, id, entry)
-  if filter.matches(shown) { visit(shown) } else { :go_on }
-}
-
 fn History.view(self, reader: Reader, id: Int, entry: Entry) -> Visible {
   claim @is_view(result, reader, id, entry)
+  claim result == @masked_form(reader, id, entry)
 
   patterns: List<Pattern> = if reader.is_auditor {
     []
@@ -241,6 +168,57 @@ spec fn History.is_view(self, shown: Visible, reader: Reader, id: Int, entry: En
         == (not reader.is_auditor
           and entry.changes.any(change => masking.sensitive_field(change.path, patterns) == field))
     }
+}
+
+// What `view` returns, for the claims that compare two histories.
+spec fn History.masked_form(self, reader: Reader, id: Int, entry: Entry) -> Visible {
+  left = if not reader.is_auditor and @sensitive.row(entry.record.type) is some(patterns) {
+    masking.mask(entry.changes, patterns)
+  } else {
+    masking.mask(entry.changes, [])
+  }
+
+  Visible {
+    id,
+    at: entry.at,
+    record: entry.record,
+    cause: entry.cause,
+    changes: left.changes,
+    masked: left.masked,
+  }
+}
+
+// All of a customer's entries, oldest first, as the reader sees them. The claims about pages and
+// counts describe them in terms of this alone.
+pub spec fn History.seen_by(self, reader: Reader) -> [Visible] {
+  opaque
+
+  claim if @is_valid() { walks.is_numbered(result) }
+  claim every shown in result {
+    @entries.row((reader.customer, shown.id)) is some(entry)
+      and shown == @masked_form(reader, shown.id, entry)
+  }
+
+  claim every id: Int {
+    if @is_valid() and @entries.row((reader.customer, id)) is some(entry) {
+      1 <= id <= result.size and result[id - 1] == @masked_form(reader, id, entry)
+    }
+  }
+
+  var seen: [Visible] = []
+  for done in 0..min(@last_id(reader.customer), Int.max_value()) {
+    invariant if @is_valid() { seen.size == done and walks.is_numbered(seen) }
+    invariant every shown in seen {
+      @entries.row((reader.customer, shown.id)) is some(entry)
+        and shown == @masked_form(reader, shown.id, entry)
+    }
+
+    if @entries.row((reader.customer, done + 1)) is some(entry) {
+      seen = seen + [@masked_form(reader, done + 1, entry)]
+    }
+  }
+
+  seen
 }
 
 // `State.rules` requires these two of every change. Paging relies on both.

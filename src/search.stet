@@ -6,7 +6,7 @@ import ./entries { EntryId, Visible }
 import ./fields
 import ./filters { Filter }
 import ./history { History }
-import ./walks { Order, Route }
+import ./walks { Collector, Order, Route }
 
 pub type PageSize = Int where 1 <= it <= 500
 
@@ -22,20 +22,26 @@ pub data Page { entries: List<Visible> = [], next: Int? = none }
 const full_page_bytes = 1 << 20
 
 pub fn page(trail: History, reader: Reader, filter: Filter, paging: Paging) -> Page {
-  var found = Page {}, bytes = 0
-  trail.walk(reader, filter, Route { order: paging.order, past: paging.cursor }, entry => {
-    if found.entries.size == paging.limit or bytes >= full_page_bytes {
-      found.next = found.entries.last()?.id
-      return :stop
-    }
+  var filler = PageFiller { limit: paging.limit }
+  is_last =
+    trail.walk(reader, filter, Route { order: paging.order, past: paging.cursor }, edit filler)
+  Page {
+    next: if is_last { none } else { filler.entries.last()?.id },
+    entries: take filler.entries,
+  }
+}
 
+type PageFiller { limit: PageSize, entries: List<Visible> = [], bytes: Int = 0 }
+
+PageFiller is Collector {
+  spec fn taken(self) -> [Visible] { @entries }
+  fn has_room(self) -> Bool { @entries.size != @limit and @bytes < full_page_bytes }
+
+  fn add(edit self, take entry: Visible) {
     // Only what's visible is weighed, or where a page ends would tell a masked value's length.
-    bytes += weight(entry)
-    found.entries.push(entry)
-    :go_on
-  })
-
-  found
+    @bytes += weight(entry)
+    @entries.push(entry)
+  }
 }
 
 fn weight(entry: Visible) -> Int {
@@ -45,9 +51,28 @@ fn weight(entry: Visible) -> Int {
 }
 
 pub fn count(trail: History, reader: Reader, filter: Filter) -> Int {
-  var total = 0
-  each_match(trail, reader, filter, _ => { total += 1 })
-  total
+  claim if trail.is_valid() and history.index_was_right() {
+    result == trail.seen_by(reader).count(entry => filter.is_met_by(entry))
+  }
+
+  var counter = Counter {}
+  _ = trail.walk(reader, filter, whole_history, edit counter)
+  counter.total
+}
+
+const whole_history = Route { order: :oldest, past: none }
+
+type Counter { total: Int = 0, entries: ProofOnly<List<Visible>> = proof_only([]) }
+  claim @total == @entries.size
+
+Counter is Collector {
+  spec fn taken(self) -> [Visible] { @entries }
+  fn has_room(self) -> Bool { true }
+
+  fn add(edit self, take entry: Visible) {
+    @total += 1
+    @entries = proof_only(@entries + [entry])
+  }
 }
 
 pub data ActorActivity { actor: Text, entries: Int }
@@ -58,20 +83,29 @@ pub Activity is Json
 
 // Lists the busiest actor first, and breaks ties by name.
 pub fn activity(trail: History, auditor: Auditor, filter: Filter) -> Activity {
-  var counts = Map<Text, Int>(), gaps = 0
-  each_match(trail, auditor.reader, filter, entry => match entry.cause {
-    :reported(action) => counts.increment(action.actor)
-    :gap(_) => gaps += 1
-  })
-
-  var actors = counts.map((actor, total) => ActorActivity { actor, entries: total })
+  var tally = Tally {}
+  _ = trail.walk(auditor.reader, filter, whole_history, edit tally)
+  var actors = tally.by_actor.map((actor, total) => ActorActivity { actor, entries: total })
   actors.sort_by(row => (-row.entries, row.actor[..]))
-  Activity { actors, gaps }
+  Activity { actors, gaps: tally.gaps }
 }
 
-fn each_match(trail: History, reader: Reader, filter: Filter, visit: fn(Visible)) {
-  trail.walk(reader, filter, Route { order: :oldest, past: none }, entry => {
-    visit(entry)
-    :go_on
-  })
+type Tally {
+  by_actor: Map<Text, Int> = Map(),
+  gaps: Int = 0,
+  entries: ProofOnly<List<Visible>> = proof_only([]),
+}
+
+Tally is Collector {
+  spec fn taken(self) -> [Visible] { @entries }
+  fn has_room(self) -> Bool { true }
+
+  fn add(edit self, take entry: Visible) {
+    match entry.cause {
+      :reported(action) => @by_actor.increment(action.actor)
+      :gap(_) => @gaps += 1
+    }
+
+    @entries = proof_only(@entries + [entry])
+  }
 }

@@ -5,6 +5,8 @@ import server/store
 // Both ends are included.
 pub data IdRange { first: Int, last: Int }
 
+pub spec fn IdRange.has(self, id: Int) -> Bool { @first <= id <= @last }
+
 fn IdRange.joined(self, other: IdRange?) -> IdRange {
   more = other else return self
   IdRange { first: min(@first, more.first), last: max(@last, more.last) }
@@ -18,7 +20,7 @@ pub fn Timeline.new() -> Timeline { Timeline {} }
 
 // Whether the entry is in the range for its hour.
 pub spec fn Timeline.has(self, customer: Str, id: Int, at: Moment) -> Bool {
-  @hours.row((customer, at.round_down(1h))) is some(ids) and ids.first <= id <= ids.last
+  @hours.row((customer, at.round_down(1h))) is some(ids) and ids.has(id)
 }
 
 pub fn Timeline.add(edit self, customer: Str, id: Int, at: Moment) {
@@ -42,7 +44,7 @@ pub fn Timeline.ids_between(self, customer: Str, from: Moment?, until: Moment?) 
       if @has(customer, id, at)
           and at >= (from else at)
           and not (until is some(end) and at >= end) {
-        result is some(ids) and ids.first <= id <= ids.last
+        result is some(ids) and ids.has(id)
       }
     }
   }

@@ -1,5 +1,7 @@
-// The course of a walk through a customer's entries.
-import ./entries { EntryId }
+// What a walk through a customer's entries should find. It's all in terms of the entries as one
+// reader sees them, so nothing here can depend on a masked value.
+import ./entries { EntryId, Visible }
+import ./filters { Filter }
 
 pub type Order = newest | oldest
 
@@ -12,4 +14,88 @@ pub data Route { order: Order, past: EntryId? }
 
 pub spec fn Route.reaches(self, id: Int) -> Bool {
   if @past is some(past) { @order.has_before(past, id) }
+}
+
+// Takes a walk's matches, one at a time, until it's full.
+pub trait Collector {
+  // What it has been given so far. Only proofs read this, so it needn't be kept.
+  spec taken(self) -> [Visible]
+  has_room(self) -> Bool uses nothing
+
+  add(edit self, take entry: Visible)
+    proved require @has_room()
+    claim @taken() == (old self).taken() + [old entry]
+}
+
+// Whether the entries have the ids from 1 up, in order.
+pub spec fn is_numbered(seen: [Visible]) -> Bool {
+  every i, entry in seen { entry.id == i + 1 }
+}
+
+// The entries that meet the filter and that the route reaches, in its order.
+pub spec fn Route.matches(self, seen: [Visible], filter: Filter) -> [Visible] {
+  opaque
+
+  claim every entry in result {
+    seen.has(entry) and filter.is_met_by(entry) and @reaches(entry.id)
+  }
+
+  claim every entry in seen {
+    if filter.is_met_by(entry) and @reaches(entry.id) { result.has(entry) }
+  }
+
+  claim if is_numbered(seen) {
+    every j in 0..result.size {
+      every i in 0..j { @order.has_before(result[i].id, result[j].id) }
+    }
+  }
+
+  found = seen.filter(entry => filter.is_met_by(entry) and @reaches(entry.id))
+  prove if is_numbered(seen) {
+    every j in 0..found.size {
+      every i in 0..j { found[i].id < found[j].id }
+    }
+  }
+
+  prove every entry in seen {
+    if filter.is_met_by(entry) and @reaches(entry.id) { found.has(entry) }
+  }
+
+  if @order is :newest { found.reversed() } else { found }
+}
+
+// Whether a walk that has come as far as the id `past` has taken all the matches on its way.
+pub spec fn Order.has_taken(self, taken: [Visible], matches: [Visible], past: Int) -> Bool {
+  taken.is_prefix_of(matches)
+    and (taken.size == 0 or not @has_before(past, matches[taken.size - 1].id))
+    and (taken.size == matches.size or @has_before(past, matches[taken.size].id))
+}
+
+spec fn Order.skips_none(self, matches: [Visible], past: Int, next: Int) -> Bool {
+  every entry in matches {
+    not (@has_before(past, entry.id) and @has_before(entry.id, next))
+  }
+}
+
+// A walk that skips no match on its way to an entry, and takes that if it matches, still has them
+// all.
+pub proof fn Route.takes_step(
+  self,
+  seen: [Visible],
+  filter: Filter,
+  taken: [Visible],
+  past: Int,
+  entry: Visible,
+) {
+  spec matches = @matches(seen, filter)
+
+  require is_numbered(seen), 1 <= entry.id <= seen.size, seen[entry.id - 1] == entry
+  require @reaches(entry.id), @order.has_before(past, entry.id)
+  require @order.has_taken(taken, matches, past), @order.skips_none(matches, past, entry.id)
+
+  claim if filter.is_met_by(entry) {
+    @order.has_taken(taken + [entry], matches, entry.id)
+  } else {
+    @order.has_taken(taken, matches, entry.id)
+  }
 }
