@@ -221,6 +221,21 @@ pub spec fn History.seen_by(self, reader: Reader) -> [Visible] {
   seen
 }
 
+// While the same fields are sensitive, new entries only add to the end of what a reader sees.
+pub proof fn views_only_grow(before: History, after: History, reader: Reader) {
+  require before.is_valid(), after.is_valid(), identical(before.sensitive, after.sensitive)
+  require every key: (Text, Int) {
+    before.entries.row(key) is none or after.entries.row(key) == before.entries.row(key)
+  }
+
+  claim before.seen_by(reader).is_prefix_of(after.seen_by(reader))
+
+  (was, now) = (before.seen_by(reader), after.seen_by(reader))
+  prove every i, shown in was {
+    after.entries.row((reader.customer, i + 1)) is not none and i < now.size and now[i] == shown
+  }
+}
+
 // `State.rules` requires these two of every change. Paging relies on both.
 pub fn History.keeps_entries_of(self, before: History) -> Bool {
   @entries.all_old_rows(before.entries, _ => false)

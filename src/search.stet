@@ -1,4 +1,6 @@
 // Pages through and counts the entries that match a filter.
+part paging_proofs
+
 import json { Json }
 import server/http
 import ./access { Auditor, Reader }
@@ -22,20 +24,46 @@ pub data Page { entries: List<Visible> = [], next: Int? = none }
 const full_page_bytes = 1 << 20
 
 pub fn page(trail: History, reader: Reader, filter: Filter, paging: Paging) -> Page {
-  var filler = PageFiller { limit: paging.limit }
-  is_last =
-    trail.walk(reader, filter, Route { order: paging.order, past: paging.cursor }, edit filler)
-  Page {
-    next: if is_last { none } else { filler.entries.last()?.id },
-    entries: take filler.entries,
+  claim if trail.is_valid() and history.index_was_right() {
+    result.is_page_of(trail.seen_by(reader), filter, paging)
   }
+
+  var filler = PageFiller { limit: paging.limit }
+  is_last = trail.walk(reader, filter, paging.route(), edit filler)
+  next = if is_last { none } else { filler.entries.last()?.id }
+  Page { entries: filler.entries, next }
+}
+
+fn Paging.route(self) -> Route { Route { order: @order, past: @cursor } }
+
+// It has the first matches beyond the cursor, until it's full. If there are more, `next` is its
+// last.
+spec fn Page.is_page_of(self, seen: [Visible], filter: Filter, paging: Paging) -> Bool {
+  matches = paging.route().matches(seen, filter)
+  @entries.is_prefix_of(matches)
+    and is_never_overfilled(@entries, paging.limit)
+    and if @entries.size == matches.size {
+      @next is none
+    } else {
+      is_full(@entries, paging.limit) and @entries.last() is some(last) and @next == last.id
+    }
+}
+
+spec fn is_full(entries: [Visible], limit: Int) -> Bool {
+  entries.size >= limit or entries.sum(entry => weight(entry)) >= full_page_bytes
+}
+
+spec fn is_never_overfilled(entries: [Visible], limit: Int) -> Bool {
+  every size in 0..entries.size { not is_full(entries[..size], limit) }
 }
 
 type PageFiller { limit: PageSize, entries: List<Visible> = [], bytes: Int = 0 }
+  claim @bytes == @entries.sum(entry => weight(entry))
+  claim is_never_overfilled(@entries, @limit)
 
 PageFiller is Collector {
   spec fn taken(self) -> [Visible] { @entries }
-  fn has_room(self) -> Bool { @entries.size != @limit and @bytes < full_page_bytes }
+  fn has_room(self) -> Bool { @entries.size < @limit and @bytes < full_page_bytes }
 
   fn add(edit self, take entry: Visible) {
     // Only what's visible is weighed, or where a page ends would tell a masked value's length.

@@ -66,6 +66,7 @@ pub spec fn Route.matches(self, seen: [Visible], filter: Filter) -> [Visible] {
 
 // Whether a walk that has come as far as the id `past` has taken all the matches on its way.
 pub spec fn Order.has_taken(self, taken: [Visible], matches: [Visible], past: Int) -> Bool {
+  opaque
   taken.is_prefix_of(matches)
     and (taken.size == 0 or not @has_before(past, matches[taken.size - 1].id))
     and (taken.size == matches.size or @has_before(past, matches[taken.size].id))
