@@ -236,6 +236,33 @@ pub proof fn views_only_grow(before: History, after: History, reader: Reader) {
   }
 }
 
+// Two histories look the same to an administrator if their entries do once they're masked.
+// `masking.secrets_are_hidden` shows when that is.
+pub proof fn views_hide_secrets(one: History, other: History, reader: Reader) {
+  require one.is_valid(), other.is_valid(), identical(one.sensitive, other.sensitive)
+  require not reader.is_auditor
+  require every id: Int {
+    match (one.entries.row((reader.customer, id)), other.entries.row((reader.customer, id))) {
+      (some(a), some(b)) => a == b
+        or (b == Entry { ..a, changes: b.changes }
+          and one.sensitive.row(a.record.type) is some(patterns)
+          and masking.mask(a.changes, patterns) == masking.mask(b.changes, patterns))
+      (a, b) => a is none and b is none
+    }
+  }
+
+  claim one.seen_by(reader) == other.seen_by(reader)
+
+  (a, b) = (one.seen_by(reader), other.seen_by(reader))
+  prove every i, shown in a {
+    other.entries.row((reader.customer, i + 1)) is not none and i < b.size and b[i] == shown
+  }
+
+  prove every i in 0..b.size {
+    one.entries.row((reader.customer, i + 1)) is not none and i < a.size
+  }
+}
+
 // `State.rules` requires these two of every change. Paging relies on both.
 pub fn History.keeps_entries_of(self, before: History) -> Bool {
   @entries.all_old_rows(before.entries, _ => false)

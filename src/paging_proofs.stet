@@ -1,5 +1,23 @@
-// What follows from the claim on `page`, for a client that asks for one page after another.
+// What follows from the claim on `page`.
 part of search
+
+// What a reader may see fixes the whole page, including where it ends and its cursor. So no page
+// can depend on a masked value.
+pub proof fn view_fixes_page(
+  one: Page,
+  other: Page,
+  seen: [Visible],
+  filter: Filter,
+  paging: Paging,
+) {
+  require one.is_page_of(seen, filter, paging), other.is_page_of(seen, filter, paging)
+
+  claim one == other
+
+  prove one.entries.size >= other.entries.size or other.entries[..one.entries.size] == one.entries
+  prove other.entries.size >= one.entries.size or one.entries[..other.entries.size] == other.entries
+  prove one.entries.size == other.entries.size
+}
 
 // One request for a page: the history as its reader could see it then, and the page that they got.
 pub spec data Fetch { seen: [Visible], paging: Paging, page: Page }

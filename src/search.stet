@@ -111,11 +111,42 @@ pub Activity is Json
 
 // Lists the busiest actor first, and breaks ties by name.
 pub fn activity(trail: History, auditor: Auditor, filter: Filter) -> Activity {
+  claim if trail.is_valid() and history.index_was_right() {
+    result.sums_up(whole_history.matches(trail.seen_by(auditor.reader), filter))
+  }
+
   var tally = Tally {}
   _ = trail.walk(auditor.reader, filter, whole_history, edit tally)
   var actors = tally.by_actor.map((actor, total) => ActorActivity { actor, entries: total })
+  spec unsorted = actors
+  prove unsorted.all_distinct(row => row.actor)
+  prove every row in unsorted { tally.by_actor.get(row.actor) == row.entries }
+  prove every actor, _ in tally.by_actor {
+    any row in unsorted { row.actor == actor }
+  }
+
   actors.sort_by(row => (-row.entries, row.actor[..]))
+  proof permutation_distinct(actors, unsorted, row => row.actor)
   Activity { actors, gaps: tally.gaps }
+}
+
+// It lists each actor of these entries once and in order, with their own entries alone.
+spec fn Activity.sums_up(self, entries: [Visible]) -> Bool {
+  @gaps == entries.count(entry => entry.cause is :gap(_))
+    and @actors.all_distinct(row => row.actor)
+    and (every i in 1..@actors.size {
+      (-@actors[i - 1].entries, @actors[i - 1].actor) <= (-@actors[i].entries, @actors[i].actor)
+    })
+    and (every row in @actors {
+      row.entries == count_by(row.actor, entries) and row.entries > 0
+    })
+    and every actor: Text {
+      count_by(actor, entries) == 0 or any row in @actors { row.actor == actor }
+    }
+}
+
+spec fn count_by(actor: Str, entries: [Visible]) -> Int {
+  entries.count(entry => entry.cause is :reported(action) and action.actor == actor)
 }
 
 type Tally {
@@ -123,6 +154,9 @@ type Tally {
   gaps: Int = 0,
   entries: ProofOnly<List<Visible>> = proof_only([]),
 }
+  claim @gaps == @entries.count(entry => entry.cause is :gap(_))
+  claim every actor: Text { (@by_actor.get(actor) else 0) == count_by(actor, @entries) }
+  claim every _, total in @by_actor { total > 0 }
 
 Tally is Collector {
   spec fn taken(self) -> [Visible] { @entries }
@@ -130,7 +164,7 @@ Tally is Collector {
 
   fn add(edit self, take entry: Visible) {
     match entry.cause {
-      :reported(action) => @by_actor.increment(action.actor)
+      :reported(action) => @by_actor.get_or_insert(action.actor, 0) += 1
       :gap(_) => @gaps += 1
     }
 
