@@ -60,12 +60,63 @@ pub fn Groups.join(edit self, writer: Writer, report: Report, entry: Int, now: M
   entry
 }
 
-// Returns groups with their ids, beginning with the one that was started last.
-pub fn Groups.newest(self, reader: Reader, before: Int?, limit: Int) -> List<(Int, Group)> {
-  @rows.all()
-    .under(reader.customer)
-    .before(before.map(id => (copy reader.customer, id)))
-    .reversed()
-    .limit(limit)
-    .map(row => (row.key().1, row.value()))
+// Groups with their ids. `next` is none if there are no older ones.
+pub data GroupPage { groups: List<(Int, Group)>, next: Int? }
+
+// Returns the groups that were started before the cursor's, beginning with the last.
+pub fn Groups.page(self, reader: Reader, cursor: Int?, limit: Int) -> GroupPage {
+  require limit >= 1
+
+  // It has the customer's own groups, each once, and none from an earlier page.
+  claim result.groups.size <= limit
+  claim every (id, group) in result.groups {
+    @rows.row((reader.customer, id)) == group and (if cursor is some(end) { id < end })
+  }
+
+  claim every j in 0..result.groups.size {
+    every i in 0..j { result.groups[i].0 > result.groups[j].0 }
+  }
+
+  // The next page begins where this one ends, and has any group that this one leaves out.
+  claim if result.next is some(next) {
+    result.groups.size == limit and result.groups.last()?.0 == next
+  }
+
+  claim every id: Int {
+    if @rows.row((reader.customer, id)) is not none and (if cursor is some(end) { id < end }) {
+      (any found in result.groups { found.0 == id }) or (result.next is some(next) and id < next)
+    }
+  }
+
+  var groups = List<(Int, Group)>()
+  older = @rows.all().under(reader.customer).before(cursor.map(id => (copy reader.customer, id)))
+  for row in older.reversed() {
+    invariant groups.size <= limit
+    invariant every (id, group) in groups {
+      @rows.row((reader.customer, id)) == group and (if cursor is some(end) { id < end })
+    }
+
+    invariant every j in 0..groups.size {
+      every i in 0..j { groups[i].0 > groups[j].0 }
+    }
+
+    invariant every id: Int {
+      if _rest.rows_left().has((reader.customer, id)) {
+        every found in groups { id < found.0 }
+      } else if @rows.row((reader.customer, id)) is not none
+          and (if cursor is some(end) { id < end }) {
+        any found in groups { found.0 == id }
+      }
+    }
+
+    if groups.size == limit { return GroupPage { next: groups[limit - 1].0, groups } }
+    groups.push((row.key().1, row.value()))
+  }
+
+  GroupPage { groups, next: none }
+}
+
+// `State.rules` requires this of every change, so a group can't vanish between two pages.
+pub spec fn Groups.keeps_groups_of(self, before: Groups) -> Bool {
+  every key: (Text, Int) { before.rows.row(key) is none or @rows.row(key) is not none }
 }

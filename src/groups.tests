@@ -1,3 +1,4 @@
+import tasks
 import server/scenarios { TestClient, move_clock }
 import ./scenes { entries, holder, report, with_server }
 
@@ -45,6 +46,52 @@ test "a correlation id groups actions across actors and time, and is apart from 
 
     second = admin.get("/customers/acme/groups?limit=1&cursor={first.int_at("next")}")
     expect second.text_at("groups.0.actor") == "ann" and second.json_at("next") == "null"
+  })
+}
+
+// Follows the cursors to the last page, and calls `between_pages` on the way.
+fn page_through(client: TestClient, limit: Int, between_pages: fn()) -> List<Int> {
+  var ids = List<Int>(), cursor = ""
+  loop {
+    page = client.get("/customers/acme/groups?limit={limit}{cursor}")
+    for i in 0..page.int_at("groups.size") { ids.push(page.int_at("groups.{i}.id")) }
+    if page.json_at("next") == "null" { return ids }
+    cursor = "&cursor={page.int_at("next")}"
+    between_pages()
+  }
+}
+
+test "paging gives each group once, while new ones start and old ones grow" {
+  with_server(() => {
+    (app, admin) = (holder("application"), holder("administrator"))
+    for actor in ["ann", "bo", "ann", "cy", "di", "ed", "fay"] { _ = group_of(app, actor) }
+
+    var started = 0
+    ids = page_through(admin, each(1, 2, 4), () => {
+      started += 1
+      expect group_of(app, "ann", "job {started}") > 7
+      expect group_of(app, "ann") == 1 and group_of(app, "fay") == 7
+    })
+
+    expect ids == [7, 6, 5, 4, 2, 1]
+  })
+}
+
+test "no group is skipped or repeated when posts race with the pages" {
+  with_server(() => {
+    (app, admin) = (holder("application"), holder("administrator"))
+    for actor in ["ann", "bo", "cy"] { _ = group_of(app, actor) }
+
+    (started, ids) = simulate(
+      only: [],
+      () => tasks.all(
+        () => tasks.map_index(3, i => group_of(app, "newcomer {i}")),
+        () => page_through(admin, 1, () => {}),
+      ),
+    )
+
+    expect started.sorted() == [4, 5, 6]
+    expect ids.size >= 3 and ids.reversed() == List.filled_by(ids.size, i => i + 1)
   })
 }
 

@@ -87,11 +87,10 @@ fn list_groups(
 ) -> GroupsReply {
   database.read(request, state => {
     reader = access.reader(state, caller, customer)
-
-    // The extra one shows whether there's another page.
-    found = state.history.groups.newest(reader, paging.cursor, paging.limit + 1)
-    groups = found.first_items(paging.limit).map(((id, group)) => replies.group(id, group))
-    next = if found.size > paging.limit { groups.last()?.id } else { none }
-    GroupsReply { groups, next }
+    page = state.history.groups.page(reader, paging.cursor, paging.limit)
+    GroupsReply {
+      groups: page.groups.map(((id, group)) => replies.group(id, group)),
+      next: page.next,
+    }
   })
 }

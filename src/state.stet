@@ -30,6 +30,7 @@ pub State is saved_state.Stored {
 
     if not tx.skips_proof {
       proved require if before.history.is_valid() { history.is_valid() }
+      proved require history.groups.keeps_groups_of(before.history.groups)
     }
 
     by_operator = tx.role >= api_keys.operator_rank
