@@ -78,3 +78,52 @@ test "an administrator gets the same replies whatever a sensitive field holds" {
     }
   })
 }
+
+// A record with a secret at a list's index, below each of a list's items and under any name.
+fn with_secrets(seats: Int, secret: Str) -> Text {
+  """
+    \{"seats": {seats}, "login": ["ann", {secret}], "tokens": \{"ci": {secret}},
+    "cards": [\{"kind": "visa", "number": {secret}}, \{"number": {secret}}], "codes": [{secret}]}
+    """
+}
+
+// Creates such a record, changes its secrets after a gap in them, and then deletes it.
+fn post_nested_secrets(app: TestClient, secrets: [Str; 3]) -> scenarios.Reply {
+  _ = app.post(entries, report("ann", "null", with_secrets(1, secrets[0])))
+  _ = app.post(entries, report("bo", with_secrets(1, secrets[1]), with_secrets(2, secrets[2])))
+  app.post(entries, report("ann", with_secrets(2, secrets[2]), "null"))
+}
+
+test "an administrator gets the same replies whatever is under a star or in a list" {
+  set_time_limit(5m)
+  others = each(
+    ["1", `"rose"`, "1"],
+    [`{"digits":[4,8]}`, `{"digits":[8]}`, "[]"],
+    ["null", `[["tulip"],{"a":{}}]`, `""`],
+  )
+
+  two_worlds.run(with_server, worlds => {
+    (app, admin, auditor) = (holder("application"), holder("administrator"), holder("auditor"))
+    mark_sensitive(["/login/1", "/tokens/*", "/cards/*/number", "/codes/*"])
+    _ = worlds.secretly_either(
+      owner: auditor,
+      outsiders: [admin],
+      () => post_nested_secrets(app, ["4821", `"tulip"`, "true"]),
+      () => post_nested_secrets(app, others),
+    )
+
+    expect admin.get("{entries}/2").json_at("masked")
+      == `["/cards/0/number","/cards/1/number","/codes/0","/login/1","/tokens/ci"]`
+    expect admin.delete("/keys/{issue_key("auditor", "acme").text_at("id")}").status() == 403
+
+    guesses = [
+      "value=4821", "value=", "contains=tul", "contains=", "field=/cards&value=true",
+      "field=/cards/1/number/digits", "field=/codes/0/0/0&value=tulip", "field=/login&contains=ros",
+      "field=/tokens/ci/digits/1", "kind=gap&contains=8",
+    ]
+
+    for route in ["entries?limit=1&", "count?"] {
+      worlds.also_get(guesses.map(guess => "/customers/acme/{route}{guess}"))
+    }
+  })
+}

@@ -1,5 +1,8 @@
+import json
+import ./entries { Cause, Gap, Record, Visible }
 import ./fields { fields_of }
 import ./pointers
+import ./replies
 
 fn masked_between(before: Str, after: Str, patterns: [Str]) -> Masked {
   parsed = patterns.map(pattern => pointers.parse(pattern) else panic("it's a pointer"))
@@ -33,4 +36,30 @@ test "the outermost sensitive field is the one that's named" {
 
 test "a pattern matches whole names" {
   expect masked_between(`{}`, `{"pins":1,"pi":1,"x":{"pin":1}}`, ["/pin"]).masked.is_empty()
+}
+
+// The proofs begin with a record's fields and end with what's masked. This goes from JSON to JSON.
+fn reply_about(before: Str, after: Str, pattern: Str) -> Text {
+  Masked { changes, masked } = masked_between(before, after, [pattern])
+  (at, record) = (Moment.epoch(), Record { type: "settings", id: "main" })
+  cause: Cause = :gap(Gap { previous: 1, since: at })
+  json.encode(replies.entry(Visible { id: 2, at, record, cause, changes, masked }))
+}
+
+test "a reply is the same whatever JSON a sensitive field holds" (a: json.Sample, b: json.Sample) {
+  (before, after) = (a.tree().json(), b.tree().json())
+  is_changed = json.normalize(before) != json.normalize(after)
+  for (pattern, start, end) in [
+    ("/pin", `{"pin":`, "}"),
+    ("/a~1b/~0", `{"a/b":{"~":`, "}}"),
+    ("/login/1", `{"login":["ann",`, "]}"),
+    ("/*", `{"any":`, "}"),
+    ("/cards/*/number", `{"cards":[{},{"number":`, "}]}"),
+    ("/*/*/*", `{"grid":[[`, "]]}"),
+  ] {
+    expect reply_about(start + before + end, start + after + end, pattern)
+      == reply_about("{start}0{end}", "{start}{if is_changed { 1 } else { 0 }}{end}", pattern)
+    expect reply_about("null", start + after + end, pattern)
+      == reply_about("null", "{start}0{end}", pattern)
+  }
 }
