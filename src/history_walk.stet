@@ -10,110 +10,163 @@ pub fn History.walk(
   route: Route,
   edit collector: any Collector,
 ) -> Bool {
-  spec seen = @seen_by(reader)
-  spec matches = route.matches(seen, filter)
+  spec matches = route.matches(@seen_by(reader), filter)
 
   proved require collector.taken().is_empty()
 
   // It takes the matches in order, skips none, and only stops early if the collector is full.
-  claim if @is_valid() and index_was_right() {
-    collector.taken().is_prefix_of(matches) and result == (collector.taken().size == matches.size)
-  }
-
+  claim if @is_valid() and index_was_right() { begins(collector.taken(), matches, result) }
   claim result or not collector.has_room()
 
   // A search with no tag doesn't depend on the index.
   claim if every tag: Tag { not tag.is_asked_for(filter.wanted) } { index_was_right() }
 
   customer = reader.customer
-  order = route.order
   proof @matches_are_stored(reader, filter, route)
   ids = @ids_to_read(customer, filter, route) else {
     prove if @is_valid() and matches.size > 0 { @entries.row((customer, matches[0].id)) is none }
     return true
   }
 
-  prove if @is_valid() {
-    every shown in matches { ids.has(shown.id) }
-  }
-
-  first = (copy customer, ids.first)
-  last = (copy customer, ids.last)
   rarest = tags.required_by(filter.wanted)
     .sorted_by(tag => @entries.count_by(it => it.tag, tag.key(customer)))
+  tag = rarest.first() else return @walk_all(reader, filter, route, ids, edit collector)
+  prove tag.is_asked_for(filter.wanted)
+  @walk_tagged(reader, filter, route, ids, tag, edit collector)
+}
 
+// Whether `taken` is the first of the matches, and `is_all` says if there are no more.
+spec fn begins(taken: [Visible], matches: [Visible], is_all: Bool) -> Bool {
+  taken.is_prefix_of(matches) and is_all == (taken.size == matches.size)
+}
+
+fn History.walk_all(
+  self,
+  reader: Reader,
+  filter: Filter,
+  route: Route,
+  ids: IdRange,
+  edit collector: any Collector,
+) -> Bool {
+  spec matches = route.matches(@seen_by(reader), filter)
+
+  proved require collector.taken().is_empty()
+  proved require route.reaches(ids.first) and route.reaches(ids.last)
+  proved require if @is_valid() {
+    every shown in matches {
+      ids.has(shown.id) and @entries.row((reader.customer, shown.id)) is not none
+    }
+  }
+
+  claim if @is_valid() { begins(collector.taken(), matches, result) }
+  claim result or not collector.has_room()
+
+  (customer, order) = (reader.customer[..], route.order)
+  all = @entries.all().from((customer, ids.first)).through((customer, ids.last))
+  rows = if order is :newest { all.reversed() } else { all }
   spec var past = id_before(ids, order)
-  if rarest.first() is some(tag) {
-    prove tag.is_asked_for(filter.wanted)
-    prove if @is_valid() {
-      every shown in matches { @has_tag(customer, shown.id, tag) }
+  for row in rows {
+    invariant if @is_valid() { order.has_taken(collector.taken(), matches, past) }
+    invariant every id: Int {
+      _rest.rows_left().has((customer, id))
+        == (ids.has(id) and order.has_before(past, id) and @entries.row((customer, id)) is not none)
     }
 
-    tagged = @entries.all_with_key(it => it.tag, tag.key(customer)).from(first).through(last)
-    rows = if order is :newest { tagged.reversed() } else { tagged }
-    for row in rows {
-      invariant if @is_valid() and index_was_right() {
-        order.has_taken(collector.taken(), matches, past)
-      }
+    key = row.key()
+    prove key.0 == customer and ids.has(key.1) and order.has_before(past, key.1)
+    proof if @is_valid() { order.skips_to(collector.taken(), matches, past, key.1) }
+    if not @offer(reader, filter, route, key.1, row.value(), edit collector) { return false }
 
-      key = row.key()
-      rely_on_index(
-        proof_only(
-          key.0 == customer
-            and ids.has(key.1)
-            and order.has_before(past, key.1)
-            and @skips_no_tag(customer, tag, order, past, key.1)
-        )
-      )
-      shown = @view(reader, key.1, row.value())
-      prove if index_was_right() {
-        @entries.row((customer, key.1)) is some(entry)
-          and shown == @masked_form(reader, key.1, entry)
-      }
+    spec past = key.1
+  }
 
-      proof if @is_valid() and index_was_right() {
-        route.takes_step(seen, filter, collector.taken(), past, shown)
-      }
-
-      if not offer(filter, shown, edit collector) { return false }
-      spec past = key.1
-    }
-
-    rely_on_index(proof_only(@skips_no_tag(customer, tag, order, past, id_after(ids, order))))
-    prove if @is_valid() and index_was_right() { collector.taken().size == matches.size }
-  } else {
-    all = @entries.all().from(first).through(last)
-    rows = if order is :newest { all.reversed() } else { all }
-    for row in rows {
-      invariant every id: Int {
-        _rest.rows_left().has((customer, id))
-          == (ids.has(id)
-            and order.has_before(past, id)
-            and @entries.row((customer, id)) is not none)
-      }
-
-      invariant if @is_valid() { order.has_taken(collector.taken(), matches, past) }
-
-      key = row.key()
-      prove key.0 == customer and order.has_before(past, key.1)
-      shown = @view(reader, key.1, row.value())
-      proof if @is_valid() {
-        route.takes_step(seen, filter, collector.taken(), past, shown)
-      }
-
-      if not offer(filter, shown, edit collector) { return false }
-      spec past = key.1
-    }
-
-    prove if @is_valid() { collector.taken().size == matches.size }
+  prove if @is_valid() {
+    every shown in matches { not order.has_before(past, shown.id) }
   }
 
   true
 }
 
-// Returns false if it's a match, and there's no room for it.
-fn offer(filter: Filter, take shown: Visible, edit collector: any Collector) -> Bool {
+fn History.walk_tagged(
+  self,
+  reader: Reader,
+  filter: Filter,
+  route: Route,
+  ids: IdRange,
+  tag: Tag,
+  edit collector: any Collector,
+) -> Bool {
+  spec matches = route.matches(@seen_by(reader), filter)
+
+  proved require collector.taken().is_empty()
+  proved require route.reaches(ids.first) and route.reaches(ids.last)
+  proved require if @is_valid() {
+    every shown in matches {
+      ids.has(shown.id) and @has_tag(reader.customer, shown.id, tag)
+    }
+  }
+
+  claim if @is_valid() and index_was_right() { begins(collector.taken(), matches, result) }
   claim result or not collector.has_room()
+
+  (customer, order) = (reader.customer[..], route.order)
+  tagged = @entries
+    .all_with_key(it => it.tag, tag.key(customer))
+    .from((customer, ids.first))
+    .through((customer, ids.last))
+  rows = if order is :newest { tagged.reversed() } else { tagged }
+  spec var past = id_before(ids, order)
+  for row in rows {
+    invariant if @is_valid() and index_was_right() {
+      order.has_taken(collector.taken(), matches, past)
+    }
+
+    key = row.key()
+    rely_on_index(
+      proof_only(key.0 == customer and ids.has(key.1) and order.has_before(past, key.1))
+    )
+    rely_on_index(proof_only(@skips_no_tag(customer, tag, order, past, key.1)))
+    proof if @is_valid() and index_was_right() {
+      order.skips_to(collector.taken(), matches, past, key.1)
+    }
+
+    if not @offer(reader, filter, route, key.1, row.value(), edit collector) { return false }
+
+    spec past = key.1
+  }
+
+  rely_on_index(proof_only(@skips_no_tag(customer, tag, order, past, id_after(ids, order))))
+  prove if @is_valid() and index_was_right() {
+    every shown in matches { not order.has_before(past, shown.id) }
+  }
+
+  true
+}
+
+// Takes a walk past one entry. Returns false if it's a match, and there's no room for it.
+fn History.offer(
+  self,
+  reader: Reader,
+  filter: Filter,
+  route: Route,
+  id: Int,
+  entry: Entry,
+  edit collector: any Collector,
+) -> Bool {
+  spec matches = route.matches(@seen_by(reader), filter)
+  spec is_next = @is_valid()
+    and @entries.row((reader.customer, id)) == entry
+    and route.reaches(id)
+    and route.order.has_taken((old collector).taken(), matches, route.order.previous(id))
+
+  claim if is_next and result { route.order.has_taken(collector.taken(), matches, id) }
+  claim if is_next and not result { begins(collector.taken(), matches, false) }
+  claim result or not collector.has_room()
+
+  shown = @view(reader, id, entry)
+  proof if is_next {
+    route.takes_step(@seen_by(reader), filter, collector.taken(), shown)
+  }
 
   if not filter.matches(shown) { return true }
   if not collector.has_room() { return false }
@@ -152,9 +205,10 @@ fn History.ids_to_read(self, customer: Str, filter: Filter, route: Route) -> IdR
   if ids.first <= ids.last { ids } else { none }
 }
 
-// The prover doesn't know which rows an index on disk gives. So `walk` says here what it takes for
-// granted: that they're the customer's, in range and in order, and that none with the tag is left
-// out. Nothing checks that as it runs. search.tests compares the real index with a plain model.
+// The prover doesn't know which rows an index on disk gives. So `walk_tagged` says here what it
+// takes for granted: that they're the customer's, in range and in order, and that none with the tag
+// is left out. Nothing checks that as it runs. search.tests compares the real index with a plain
+// model.
 fn rely_on_index(_fact: ProofOnly<Bool>) {}
 
 pub spec fn index_was_right() -> Bool {

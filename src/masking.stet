@@ -97,9 +97,12 @@ pub fn sensitive_field(path: FieldPath, patterns: [Pattern]) -> FieldPath? {
 
   // It gives away none of the names that are below a sensitive field.
   claim if result is some(field) {
-    field.size <= path.size and field == path[..field.size] and every pattern in patterns {
-      if covers(pattern, path) { field.size <= pattern.size }
-    }
+    is_sensitive(field, patterns)
+      and field.size <= path.size
+      and field == path[..field.size]
+      and every pattern in patterns {
+        if covers(pattern, path) { field.size <= pattern.size }
+      }
   }
 
   var depth: Size? = none

@@ -9,6 +9,10 @@ pub spec fn Order.has_before(self, id: Int, other: Int) -> Bool {
   if self is :newest { id > other } else { id < other }
 }
 
+pub spec fn Order.previous(self, id: Int) -> Int {
+  if self is :newest { id + 1 } else { id - 1 }
+}
+
 // Where a walk goes. It begins with the entry that follows `past` in its order.
 pub data Route { order: Order, past: EntryId? }
 
@@ -72,27 +76,29 @@ pub spec fn Order.has_taken(self, taken: [Visible], matches: [Visible], past: In
     and (taken.size == matches.size or @has_before(past, matches[taken.size].id))
 }
 
-spec fn Order.skips_none(self, matches: [Visible], past: Int, next: Int) -> Bool {
-  every entry in matches {
+// A walk may jump from `past` to `next` if no match lies between them.
+pub proof fn Order.skips_to(self, taken: [Visible], matches: [Visible], past: Int, next: Int) {
+  require @has_taken(taken, matches, past), @has_before(past, next)
+  require every entry in matches {
     not (@has_before(past, entry.id) and @has_before(entry.id, next))
   }
+
+  claim @has_taken(taken, matches, @previous(next))
 }
 
-// A walk that skips no match on its way to an entry, and takes that if it matches, still has them
-// all.
+// A walk that has come up to an entry, and takes it if it matches, still has all the matches so
+// far.
 pub proof fn Route.takes_step(
   self,
   seen: [Visible],
   filter: Filter,
   taken: [Visible],
-  past: Int,
   entry: Visible,
 ) {
   spec matches = @matches(seen, filter)
 
   require is_numbered(seen), 1 <= entry.id <= seen.size, seen[entry.id - 1] == entry
-  require @reaches(entry.id), @order.has_before(past, entry.id)
-  require @order.has_taken(taken, matches, past), @order.skips_none(matches, past, entry.id)
+  require @reaches(entry.id), @order.has_taken(taken, matches, @order.previous(entry.id))
 
   claim if filter.is_met_by(entry) {
     @order.has_taken(taken + [entry], matches, entry.id)
