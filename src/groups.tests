@@ -55,6 +55,7 @@ fn page_through(client: TestClient, limit: Int, between_pages: fn()) -> List<Int
   loop {
     page = client.get("/customers/acme/groups?limit={limit}{cursor}")
     for i in 0..page.int_at("groups.size") { ids.push(page.int_at("groups.{i}.id")) }
+    expect Set.of(ids).size == ids.size  // A cursor that's ignored would otherwise loop forever.
     if page.json_at("next") == "null" { return ids }
     cursor = "&cursor={page.int_at("next")}"
     between_pages()

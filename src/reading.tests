@@ -16,6 +16,7 @@ fn page_through(client: TestClient, query: Str, between_pages: fn()) -> List<Int
     between_pages()
     page = client.get("{entries}?{query}&cursor={page.int_at("next")}")
     ids.append(ids_on(page))
+    expect Set.of(ids).size == ids.size  // A cursor that's ignored would otherwise loop forever.
   }
 
   ids

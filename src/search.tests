@@ -240,6 +240,7 @@ fn Model.check_pages(
     loop {
       page = client.get("{entries}?order={order}&limit=2&{query}{cursor}")
       for i in 0..page.int_at("entries.size") { ids.push(page.int_at("entries.{i}.id")) }
+      expect Set.of(ids).size == ids.size  // A cursor that's ignored would otherwise loop forever.
       if page.json_at("next") == "null" { break }
       cursor = "&cursor={page.int_at("next")}"
       if late.pop() is some(event) { @play(app, event) }
