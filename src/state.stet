@@ -34,15 +34,18 @@ pub State is saved_state.Stored {
     }
 
     by_operator = tx.role >= api_keys.operator_rank
-    tx.guard_rule(
+    kept_keys = tx.keeps_rule(
       "only the operator issues and revokes keys",
       keys.all_changes(before.keys, (_, _, _) => by_operator),
     )
 
-    tx.guard_rule(
+    proved require kept_keys
+
+    kept_sensitive = tx.keeps_rule(
       "only the operator says what's sensitive",
       history.sensitive.all_changes(before.history.sensitive, (_, _, _) => by_operator),
     )
+    proved require kept_sensitive
   }
 
   // A key can be revoked after its request has signed in.
