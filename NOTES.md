@@ -37,6 +37,7 @@
   that's when it was found.
 - An application is told whether there was a gap, even one that's only in a sensitive field.
 - Marking or unmarking a sensitive field applies at once, to every customer and to older entries.
+  If that happens between two pages, the later pages have what matches under the new marks.
 - A name that a `*` matches is shown. Actors, actions, correlation ids and record ids are never
   masked, so they mustn't hold secrets.
 - A search for a field inside a masked one finds every entry in which the masked one changed.

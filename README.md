@@ -77,27 +77,50 @@ field or value alone, reads every entry in its period, at about 1.2 s a million,
 after 30 s.
 
 ## How the rules are checked
-**Proved,** given that the store works as documented:
-- A report's entry names its actor, and has every field that differs between its own before and
-  after, with the true values, and no other field.
-- A gap is recorded just when a report's start differs from the last result for that record. It has
-  exactly those differences, and no actor.
-- In the view of an entry that's made for an administrator, a sensitive field leaves only its name.
-  Other values in that field, or more changes inside it, would leave the same. An auditor's view has
-  every change.
-- Permission to read a customer's history goes to just the administrators and auditors whose current
-  key covers it, to count by actor to just those auditors, and to post to just those applications.
-- No route alters or removes an entry, and a new one always goes at the end.
+**Proved,** given that the store works as documented, and for calls that return:
+- **Entries.** A report's entry has its actor, action, correlation id, record and time. It lists
+  every field that differs between its own before and after, once, with the true values, and no
+  other field.
+- **Gaps.** A gap is recorded just when a report's start differs from the last result for that
+  record. It comes right before the report's entry, has exactly those differences and no actor, and
+  gives the id and time of the record's previous report. A report adds no other entry.
+- **Every route.** None alters or removes an entry, or removes a group, or forgets which entry was a
+  record's last. A new entry goes at the end. Only the operator changes keys and sensitive fields.
+- **Masking.** In an administrator's view of an entry, a sensitive field leaves only its name. Two
+  edits that differ only inside sensitive fields, and change the same ones, have the same view. An
+  auditor's view has every change.
+- **Searches.** A page has the next entries that meet the filter, in order. Following the cursors to
+  the end gives each match exactly once, however many entries arrive meanwhile. A count is the
+  number of matches, and the counts by actor give each just their own entries.
+- **No leak through a search.** A page, where it ends, its cursor and a count are all fixed by the
+  reader's view of the entries, so they can't depend on a masked value.
+- **Pages of groups.** A page has the next groups below its cursor, each once, and skips none.
+- **Permission** to read a customer's history goes to just the administrators and auditors whose
+  current key covers it, to count by actor to just those auditors, and to post to just those
+  applications.
 
-**Checked on every write:** only the operator changes keys and sensitive fields.
+**Where the proofs stop:**
+- A search by `actor`, `action`, `correlation`, `group`, `record_type`, `record_id` or `kind=gap`
+  reads an index on disk, which the prover can't follow. What's proved of searches then takes it for
+  granted that reading the index gives the tagged entries in the range, in order. That's only tested.
+- The proof of paging is for a search during which the sensitive fields stay the same.
+- The proofs of searches, and that a gap points to the previous report, rest on the history's being
+  consistent (`History.is_valid`). A new one is, and every route keeps it so, but nothing checks the
+  files as they're opened.
+- They begin with a record's fields and a parsed query, and end before a reply is written. They
+  cover the functions that today's routes call, and say nothing of how long a reply takes.
+
+**Also checked on every write:** that entries are only appended, and that only the operator changes
+keys and sensitive fields.
 
 **Only tested:**
-- Paging gives each match once, and filters and counts are right. They're compared with a plain
-  model while entries arrive and the clock moves, and paging is also raced against posts.
-- Filters, counts and replies use only the masked view. Two servers that differ in a secret have to
-  send an administrator the same bytes.
+- The index, and searches, counts and groups from end to end. They're compared with a plain model,
+  by every condition, while entries arrive and the clock moves. Paging through entries and through
+  groups is also raced against posts.
+- That whole replies, refusals included, give no secret away. Two servers that differ in secrets
+  have to send an administrator the same bytes, with secrets at the top, in lists and under a `*`.
 - Signing in, and each route's asking for the right permission. Every route is tried across
   customers and roles, and with a revoked key.
-- Reading JSON into fields, writing replies, and grouping.
+- Reading JSON into fields, reading JSON Pointers, writing replies, and which group an action joins.
 - An acknowledged entry survives crashes and disk faults, and a retry isn't recorded twice.
 - The largest records, through the built server (test/largest.py).
