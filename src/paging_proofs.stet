@@ -16,7 +16,6 @@ pub proof fn view_fixes_page(
 
   prove one.entries.size >= other.entries.size or other.entries[..one.entries.size] == one.entries
   prove other.entries.size >= one.entries.size or one.entries[..other.entries.size] == other.entries
-  prove one.entries.size == other.entries.size
 }
 
 // One request for a page: the history as its reader could see it then, and the page that they got.

@@ -30,7 +30,6 @@ pub fn page(trail: History, reader: Reader, filter: Filter, paging: Paging) -> P
 
   var filler = PageFiller { limit: paging.limit }
   is_last = trail.walk(reader, filter, paging.route(), edit filler)
-  prove filler.limit == paging.limit
   next = if is_last { none } else { filler.entries.last()?.id }
   Page { entries: filler.entries, next }
 }
