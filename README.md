@@ -90,8 +90,8 @@ after 30 s.
   edits that differ only inside sensitive fields, and change the same ones, have the same view. An
   auditor's view has every change.
 - **Searches.** A page has the next entries that meet the filter, in order. Following the cursors to
-  the end gives each match exactly once, however many entries arrive meanwhile. A count is the
-  number of matches, and the counts by actor give each just their own entries.
+  the end gives every entry that matched at the start, and none twice, however many arrive
+  meanwhile. A count is the number of matches, and the counts by actor give each just their own.
 - **No leak through a search.** A page, where it ends, its cursor and a count are all fixed by the
   reader's view of the entries, so they can't depend on a masked value.
 - **Pages of groups.** A page has the next groups below its cursor, each once, and skips none.
@@ -104,9 +104,9 @@ after 30 s.
   reads an index on disk, which the prover can't follow. What's proved of searches then takes it for
   granted that reading the index gives the tagged entries in the range, in order. That's only tested.
 - The proof of paging is for a search during which the sensitive fields stay the same.
-- The proofs of searches, and that a gap points to the previous report, rest on the history's being
-  consistent (`History.is_valid`). A new one is, and every route keeps it so, but nothing checks the
-  files as they're opened.
+- What's said of searches, and of a record's last or previous entry, rests on the history's being
+  consistent (`History.is_valid`). It's proved that a new one is and that every route keeps it so,
+  but nothing checks the files as they're opened.
 - They begin with a record's fields and a parsed query, and end before a reply is written. They
   cover the functions that today's routes call, and say nothing of how long a reply takes.
 

@@ -153,7 +153,7 @@ fn History.view(self, reader: Reader, id: Int, entry: Entry) -> Visible {
 }
 
 // An auditor sees every change. Anyone else sees those that aren't sensitive, and the outermost
-// sensitive field that each of the others is in.
+// sensitive field that each of the others is in, named once.
 spec fn History.is_view(self, shown: Visible, reader: Reader, id: Int, entry: Entry) -> Bool {
   patterns = @sensitive.row(entry.record.type) else []
   shown.id == id
@@ -163,6 +163,7 @@ spec fn History.is_view(self, shown: Visible, reader: Reader, id: Int, entry: En
     and shown.changes == entry.changes.filter(change => {
       reader.is_auditor or not masking.is_sensitive(change.path, patterns)
     })
+    and shown.masked.strictly_sorted((a, b) => a < b)
     and every field: fields.FieldPath {
       shown.masked.has(field)
         == (not reader.is_auditor
