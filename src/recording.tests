@@ -1,6 +1,6 @@
 import tasks
 import server/scenarios { TestClient, power_loss, start, wait }
-import ./scenes { entries, holder, report, with_server }
+import ./scenes { bearer, entries, holder, issue_key, operator, report, with_server }
 
 with scenarios
 
@@ -77,6 +77,21 @@ test "whatever fails, an acknowledged entry is kept and a retry doesn't record i
     ids = tasks.map_index(3, actor => post_once(app, actor).int_at("id"))
     expect ids.sorted() == [1, 2, 3]
     expect admin.get("{entries}/4").status() == 404
+  })
+}
+
+test "a retry isn't recorded twice, though the application's key was replaced meanwhile" {
+  with_server(() => {
+    old_key = issue_key("application", "acme")
+    body = report("ann", `{"plan":"free"}`, `{"plan":"team"}`)
+    first = bearer("old", old_key.text_at("token"))
+      .with_header("idempotency-key", "k")
+      .post(entries, body)
+    expect operator().delete("/keys/{old_key.text_at("id")}").status() == 204
+
+    retry = holder("application").with_header("idempotency-key", "k").post(entries, body)
+    expect retry.status() == 201 and retry.body == first.body
+    expect holder("auditor").get("/customers/acme/count").int_at("count") == 1
   })
 }
 
