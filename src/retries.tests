@@ -1,0 +1,124 @@
+// Rule 6: each report is recorded once, however and by whichever key it's sent again.
+import tasks
+import server/scenarios { Reply, TestClient, move_clock, power_loss, start }
+import ./scenes { bearer, entries, holder, issue_key, operator, report, with_server }
+
+with scenarios
+
+type App = billing | support
+type Customer = acme | other
+type Person = ann | bo
+type IdempotencyKey = one | two
+
+data Post { key: IdempotencyKey?, customer: Customer, actor: Person }
+
+type Event = nothing | keys_are_replaced | power_fails | a_day_passes
+
+// A post is sent, something happens, and then it's sent again, perhaps by the other application.
+data Round { post: Post, first_by: App, meanwhile: Event, again_by: App }
+
+fn Post.send(self, app: TestClient) -> Reply {
+  client = if @key is some(key) { app.with_header("idempotency-key", key.name) } else { app }
+  client.post("/customers/{@customer.name}/entries", report(@actor.name, `{"n":1}`, `{"n":2}`))
+}
+
+// An application's current key, and what it has sent under each idempotency key that day.
+type Holder { id: Text, client: TestClient, sent: Map<IdempotencyKey, Post> = Map() }
+
+fn Holder.new(app: App) -> Holder {
+  key = issue_key("application", "*")
+  Holder { id: key.text_at("id"), client: bearer(app.name, key.text_at("token")) }
+}
+
+type Model {
+  holders: List<Holder>,
+  answers: Map<Post, Text> = Map(),  // to that day's posts that had an idempotency key
+  recorded: List<Post> = [],
+}
+
+fn Model.post(edit self, app: App, post: Post) {
+  edit sender = @holders[Int(app)]
+  reply = post.send(sender.client)
+  if post.key is some(key) and sender.sent.get_or_insert(key, post) != post {
+    expect reply.status() == 409
+    return
+  }
+
+  expect reply.status() == 201
+  if @answers.get(post) is some(first) {
+    expect reply.body == first
+  } else {
+    @recorded.push(post)
+    if post.key is not none { @answers[post] = reply.body }
+  }
+}
+
+fn Model.play(edit self, event: Event) {
+  match event {
+    :nothing => {}
+    :keys_are_replaced => for app in App.all {
+      expect operator().delete("/keys/{@holders[Int(app)].id}").status() == 204
+      @holders[Int(app)] = Holder(app)
+    }
+    :power_fails => {
+      power_loss()
+      start([])
+    }
+    :a_day_passes => {
+      move_clock(25h)
+      @answers.clear()
+      for edit sender in @holders { sender.sent.clear() }
+    }
+  }
+}
+
+test "every new report is recorded, and no retry is" (rounds: List<Round>) {
+  set_time_limit(5m)
+  with_server(() => {
+    var model = Model { holders: App.all.map(app => Holder(app)) }
+    for round in rounds {
+      model.post(round.first_by, round.post)
+      model.play(round.meanwhile)
+      model.post(round.again_by, round.post)
+    }
+
+    auditor = holder("auditor", "*")
+    for customer in Customer.all {
+      // Each report starts from 1 and ends at 2, so each but the first follows a gap.
+      reports = model.recorded.count(post => post.customer == customer)
+      count = "/customers/{customer.name}/count"
+      expect auditor.get("{count}?kind=change").int_at("count") == reports
+      expect auditor.get("{count}?kind=gap").int_at("count") == max(reports - 1, 0)
+    }
+  })
+}
+
+const ann_s_post = Post { key: :one, customer: :acme, actor: :ann }
+
+test "a retry with another key is recognized for a day" {
+  with_server(() => {
+    first = ann_s_post.send(holder("application"))
+    move_clock(24h - 1m)
+    expect ann_s_post.send(holder("application")).body == first.body
+    move_clock(2m)
+    expect ann_s_post.send(holder("application")).int_at("id") == 3
+  })
+}
+
+test "a post that's sent with several keys at once is recorded once" {
+  with_server(() => {
+    apps = List.filled_by(3, _ => holder("application"))
+    replies = simulate(only: [], () => tasks.map_index(3, i => ann_s_post.send(apps[i]).body))
+    expect replies.all(reply => reply == `{"id":1,"group":1,"gap":null}`)
+    expect holder("auditor").get(entries).int_at("entries.size") == 1
+  })
+}
+
+test "a retry needs a key that may post for the customer" {
+  with_server(() => {
+    expect ann_s_post.send(holder("application")).status() == 201
+    for client in [holder("application", "other"), holder("administrator"), holder("auditor")] {
+      expect ann_s_post.send(client).status() == 403
+    }
+  })
+}
