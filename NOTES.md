@@ -35,6 +35,9 @@
   recorded too, so an application can post one to check a record.
 - An entry's time is when the service recorded it, and `from` and `until` go by that. For a gap,
   that's when it was found.
+- A retry is a post with the same customer, `Idempotency-Key` and body, byte for byte, as one that
+  was recorded in the last day, from any key that may post for that customer. It gets the first
+  reply. A key that reuses its own `Idempotency-Key` for another post within a day gets 409.
 - An application is told whether there was a gap, even one that's only in a sensitive field.
 - Marking or unmarking a sensitive field applies at once, to every customer and to older entries.
   If that happens between two pages, the later pages have what matches under the new marks.

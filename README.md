@@ -56,7 +56,7 @@ The last two print this, apart from the times:
 
 **Posting.** `before` and `after` are the whole record, or null if it didn't or doesn't exist. Add a
 `correlation` id to group the changes that one request or job made. Send an `Idempotency-Key`
-header, so that a retry within a day isn't recorded twice.
+header, so that a retry within a day isn't recorded twice, even if it comes with a new API key.
 
 **Entries.** A field is named by a JSON Pointer. A change leaves out `before` or `after` if the
 field wasn't there. `masked` lists the sensitive fields that changed, for an administrator. A gap
@@ -122,5 +122,6 @@ keys and sensitive fields.
 - Signing in, and each route's asking for the right permission. Every route is tried across
   customers and roles, and with a revoked key.
 - Reading JSON into fields, reading JSON Pointers, writing replies, and which group an action joins.
-- An acknowledged entry survives crashes and disk faults, and a retry isn't recorded twice.
+- An acknowledged entry survives crashes and disk faults, and a retry isn't recorded twice, whichever
+  key sends it.
 - The largest records, through the built server (test/largest.py).

@@ -10,12 +10,16 @@ import server/saved_state
 import server/saved_state_disk
 import ./api_keys
 import ./reading
+import ./receipts
 import ./recording
 import ./sensitive
 import ./state { database }
 
 // One application may post for every customer, with an idempotency key on each post.
-const store_options = saved_state.Options { max_idempotency_keys_per_caller: system.no_limit }
+const store_options = saved_state.Options {
+  max_idempotency_keys_per_caller: system.no_limit,
+  idempotency_key_ttl: receipts.retry_period,
+}
 
 fn add_routes(edit router: http.Router<Text>) {
   api_keys.add_routes(edit router)

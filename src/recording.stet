@@ -6,7 +6,9 @@ import server/verbs { Verbs }
 import ./access
 import ./entries { Record, Report }
 import ./fields
+import ./history { Added }
 import ./names { Label, Slug }
+import ./receipts
 import ./state { database }
 
 pub fn add_routes(edit router: http.Router<Text>) {
@@ -32,13 +34,29 @@ data Posted is Json {
 data PostReply { id: Int, group: Int, gap: Int? }
 PostReply is Json { writes_null = true }
 
-fn post(caller: SignedIn<Text>, request: Request, customer: Slug, posted: Posted) -> Response {
+fn post(
+  caller: SignedIn<Text>,
+  request: Request,
+  customer: Slug,
+  posted: Posted,
+  body: http.Body,
+) -> Response {
   report = request.compute(() => posted.report())
+  fingerprint = request.header("idempotency-key").map(key => receipts.fingerprint(key, body.bytes))
   database.write(request, caller, (state, tx) => {
     writer = access.writer(state, tx, customer)
+    if fingerprint is some(sent) and state.receipts.find(writer, sent, tx.now) is some(first) {
+      return reply(first)
+    }
+
     added = state.history.add(writer, report, tx.now)
-    Created(PostReply { id: added.entry, group: added.group, gap: added.gap }).respond()
+    if fingerprint is some(sent) { state.receipts.keep(writer, sent, added, tx.now) }
+    reply(added)
   })
+}
+
+fn reply(added: Added) -> Response {
+  Created(PostReply { id: added.entry, group: added.group, gap: added.gap }).respond()
 }
 
 fn Posted.report(self) -> Report {

@@ -4,10 +4,12 @@ import server/saved_state { Tx }
 import server/store
 import ./api_keys { Key, KeyIndexes }
 import ./history { History }
+import ./receipts { Receipts }
 
 pub type State {
   pub keys: store.Table<Text, Key, store.InMemory, KeyIndexes> = store.Table(),  // by id
   pub history: History = History(),
+  pub receipts: Receipts = Receipts(),
 }
 
 pub State is store.Tables
@@ -17,7 +19,7 @@ pub const database = saved_state.Database<State>.new()
 pub State is saved_state.Stored {
   fn rules(before: State, after: State, edit tx: Tx) {
     // A new table won't compile until it's listed here.
-    State { keys, history } = after
+    State { keys, history, receipts: _ } = after
 
     kept_entries = tx.keeps_rule(
       "an entry is never altered or removed",
