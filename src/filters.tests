@@ -65,6 +65,19 @@ test "a value is found before or after, in the field that's asked for" {
   expect not finds(Conditions { field: "/plan", value: "6" })
 }
 
+fn finds_part(part: Str, value: Str) -> Bool {
+  changes = [Change { path: ["name"], before: none, after: :text(value) }]
+  Filter(Conditions { contains: part }).matches(Visible { ..ann_s_change(), changes })
+}
+
+test "part of a value is found in either case, though a letter has several lower-case forms" {
+  expect finds_part(each("ΚΩΣ", "Κωσ", "κως", "κωστασ"), each("ΚΩΣΤΑΣ", "Κωστας"))
+  expect finds_part("Σ", "ΟΔΟΣ")
+  expect finds_part("STRASSE", "Hauptstraße") and finds_part("straße", "HAUPTSTRASSE")
+  expect finds_part("ali", "ALİ")
+  expect not finds_part("ΚΩΣ", "ΚΩΤΣΟΣ")
+}
+
 test "a masked field is found by its name, and never by what's in it" {
   expect finds(Conditions { field: each("/card", "/card/number", "/card/no-such-name") })
   expect not finds(Conditions { value: each("4111", "5500") })
