@@ -30,6 +30,8 @@
   beside the changes to its contents. The field `""` is the record itself.
 - Numbers are compared by exact value, and shown and searched in one spelling: 1.0 is `1`. The
   filter `value=1` also finds the text "1". Half a surrogate pair is read as U+FFFD.
+- `contains` ignores case by Unicode's default rules, so `STRASSE` finds "Straße". Accents count,
+  as does how they're encoded, and `istanbul` doesn't find "İstanbul".
 - A record's first report never follows a gap, since the record may be older than the trail.
 - A gap is only found at the record's next report. A report whose before and after are the same is
   recorded too, so an application can post one to check a record.

@@ -29,14 +29,14 @@ pub data Conditions {
 pub Conditions is http.Query { null_is_none = false }
 
 // Conditions, with what can be worked out once for a whole search.
-pub type Filter { pub readonly wanted: Conditions, field: FieldPath?, lowercase_part: Text? }
+pub type Filter { pub readonly wanted: Conditions, field: FieldPath?, folded_part: Text? }
 
 pub fn Filter.new(wanted: Conditions) -> Filter {
   claim succeeds == (if wanted.field is some(field) { pointers.parse(field) is not none })
   claim if succeeds {
     result.wanted == wanted
       and result.field == (if wanted.field is some(field) { pointers.parse(field) } else { none })
-      and result.lowercase_part == wanted.contains.map(part => unicode.lower(part))
+      and result.folded_part == wanted.contains.map(part => unicode.fold_full(part))
   }
 
   Filter {
@@ -44,7 +44,7 @@ pub fn Filter.new(wanted: Conditions) -> Filter {
     field: wanted.field.map(field => {
       error.check_field("field", pointers.parse(field), "must be a JSON Pointer, such as /a/b")
     }),
-    lowercase_part: wanted.contains.map(part => unicode.lower(part)),
+    folded_part: wanted.contains.map(part => unicode.fold_full(part)),
   }
 }
 
@@ -65,7 +65,7 @@ pub fn Filter.matches(self, entry: Visible) -> Bool {
 }
 
 fn Filter.matches_changes(self, entry: Visible) -> Bool {
-  if @wanted.value is not none or @lowercase_part is not none {
+  if @wanted.value is not none or @folded_part is not none {
     return entry.changes.any(change => @matches_field(change) and @matches_either_value(change))
   }
 
@@ -87,7 +87,7 @@ fn Filter.matches_either_value(self, change: Change) -> Bool {
 fn Filter.matches_value(self, value: Value?) -> Bool {
   text = value?.as_text() else return false
   if @wanted.value is some(wanted) and text != wanted { return false }
-  unicode.lower(text).contains(@lowercase_part else return true)
+  unicode.fold_full(text).contains(@folded_part else return true)
 }
 
 fn is_within(path: FieldPath, outer: FieldPath) -> Bool {
@@ -126,7 +126,7 @@ spec fn Filter.allows_cause(self, cause: Cause) -> Bool {
 
 // A masked field can be found by its name, but meets no condition on values.
 spec fn Filter.allows_changes(self, changes: [Change], masked: [FieldPath]) -> Bool {
-  if @wanted.value is not none or @lowercase_part is not none {
+  if @wanted.value is not none or @folded_part is not none {
     any change in changes {
       (if @field is some(field) { field.is_prefix_of(change.path) })
         and (@allows_value(change.before) or @allows_value(change.after))
@@ -142,5 +142,5 @@ spec fn Filter.allows_changes(self, changes: [Change], masked: [FieldPath]) -> B
 spec fn Filter.allows_value(self, value: Value?) -> Bool {
   value is some(:text(text) | :literal(text))
     and is_allowed(@wanted.value, text)
-    and if @lowercase_part is some(part) { unicode.lower(text).contains(part) }
+    and if @folded_part is some(part) { unicode.fold_full(text).contains(part) }
 }
