@@ -6,15 +6,33 @@
   application that posts only part of a record will cause gaps.
 - **May an administrator know that a sensitive field changed?** Taken as yes, since "who changed our
   password?" is the question that the service is for. They learn who and when, and nothing else.
-  That does tell them whether two successive values were equal, which is enough to follow a
-  yes-or-no field from a value that they know.
+  That does tell them whether two successive values were equal, so `count?field=/mfa` is enough to
+  follow a yes-or-no field from a value that they know, which the spec could be read to forbid. The
+  alternative is to hide such changes from administrators altogether.
+- **May an administrator work out how active an actor was?** Taken as yes. They're refused
+  `activity` and `count?actor=`, but `groups` shows them the size of each actor's runs, and they can
+  page through an actor's entries. Hiding the sizes would only make it slower.
 - **Who says which fields are sensitive?** Taken as whoever runs the service, for each type of
-  record. A field isn't sensitive until they say so.
+  record. A field isn't sensitive until they say so. A mark covers a place and not a value, so a
+  secret under `/login/1` is shown once it moves to `/login/0`. A mark that matches nothing, such as
+  `/pin/` or `/pin*` for the field `/pin`, is accepted with no warning.
 - **Which actions are related?** Taken as those that the application gives the same correlation id,
   or else a run of one actor's actions with no pause of over five minutes.
 - **Do auditors work for the company or for a customer?** Either. Each key says which.
 - **In which order did two changes to a record happen?** Taken as the order in which they arrive.
   Posts that overtake each other are reported as gaps.
+- **What should become of half a surrogate pair,** as when an application cuts an emoji in two? It's
+  read as U+FFFD, so an edit from `"\ud83d"` to `"\ud83e"` is neither a change nor a gap, despite
+  rules 3 and 4. Refusing the post would lose its other changes, and showing the half as it came
+  would make strict JSON readers refuse the whole page.
+- **What should become of a record that outgrows the limits below,** such as a list of 2,500 members
+  with three fields each? Its posts get 413, even one that deletes it, and the trail shows nothing
+  until it's posted within them again. The alternative is an entry that says it was too large.
+- **Should a search that's probably mistyped be refused?** Taken as no. `actr=ann` finds everything,
+  while `field=/cards/*/number` finds nothing, since only a mark has wildcards. `value=19.90`
+  doesn't find a number that was posted as 19.90, since that's kept as 19.9.
+- **Is it enough that a search which takes over 30 s fails?** Taken as yes, so its reader has to
+  narrow it. The alternative is a short or empty page, with a cursor to go on from.
 
 ## Rules that must always hold
 1. Paging through a search gives me each matching entry exactly once, even while new ones arrive.
@@ -29,7 +47,7 @@
 - An object or a list that appears or disappears is a change of its own, shown as `{}` or `[]`,
   beside the changes to its contents. The field `""` is the record itself.
 - Numbers are compared by exact value, and shown and searched in one spelling: 1.0 is `1`. The
-  filter `value=1` also finds the text "1". Half a surrogate pair is read as U+FFFD.
+  filter `value=1` also finds the text "1".
 - `contains` ignores case by Unicode's default rules, so `STRASSE` finds "Straße". Accents count,
   as does how they're encoded, and `istanbul` doesn't find "İstanbul".
 - A record's first report never follows a gap, since the record may be older than the trail.

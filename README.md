@@ -73,8 +73,9 @@ has no actor, and happened between `since`, the time of the record's `previous` 
 matched when you began, and with `oldest` you also get what arrives meanwhile.
 
 On a million entries, a page by actor, record or group took about 1 ms. A count, or a search by
-field or value alone, reads every entry in its period, at about 1.2 s a million, and is stopped
-after 30 s.
+field or value alone, reads every entry in its period. That took about 1.2 s for a million small
+entries, and 20 s for 10,000 that each changed 5,000 fields. It fails with 504 after 30 s, or with
+503 after 10 s if the store is compacting its files.
 
 ## How the rules are checked
 **Proved,** given that the store works as documented, and for calls that return:
@@ -93,11 +94,11 @@ after 30 s.
   the end gives every entry that matched at the start, and none twice, however many arrive
   meanwhile. A count is the number of matches, and the counts by actor give each just their own.
 - **No leak through a search.** A page, where it ends, its cursor and a count are all fixed by the
-  reader's view of the entries, so they can't depend on a masked value.
+  reader's view of the entries. So they show that a masked field changed, and no more about it.
 - **Pages of groups.** A page has the next groups below its cursor, each once, and skips none.
 - **Permission** to read a customer's history goes to just the administrators and auditors whose
-  current key covers it, to count by actor to just those auditors, and to post to just those
-  applications.
+  current key covers it, to read the activity report to just those auditors, and to post to just
+  those applications. An administrator can still add up an actor's entries or groups.
 
 **Where the proofs stop:**
 - A search by `actor`, `action`, `correlation`, `group`, `record_type`, `record_id` or `kind=gap`
@@ -108,7 +109,9 @@ after 30 s.
   consistent (`History.is_valid`). It's proved that a new one is and that every route keeps it so,
   but nothing checks the files as they're opened.
 - They begin with a record's fields and a parsed query, and end before a reply is written. They
-  cover the functions that today's routes call, and say nothing of how long a reply takes.
+  cover the functions that today's routes call, and say nothing of how long a reply takes, which
+  can show roughly how large a masked value is.
+- Two texts that differ only in halves of surrogate pairs are read as the same (NOTES.md).
 
 **Also checked on every write:** that entries are only appended, and that only the operator changes
 keys and sensitive fields.
