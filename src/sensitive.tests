@@ -59,3 +59,17 @@ test "a record's values stay out of the log, even if a request is refused" {
     expect since.was_logged("/entries") and since.places_reached("tulip").is_empty()
   })
 }
+
+test "a mistyped mark is refused, and the type's marks stay as they were" {
+  with_server(() => {
+    mark_sensitive(["/pin"])
+    for mark in ["/pin/", "/pin*", "/", "/a//b"] {
+      refusal = operator().put(sensitive_settings, "\{\"fields\":[\"/key\",\"{mark}\"]}")
+      expect refusal.status() == 400 and refusal.text_at("field") == "fields"
+      expect refusal.text_at("message").contains("\"{mark}\"")
+      expect operator().get(sensitive_settings).json_at("fields") == `["/pin"]`
+    }
+
+    mark_sensitive(["", "/cards/*/number"])
+  })
+}
