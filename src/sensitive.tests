@@ -73,3 +73,45 @@ test "a mistyped mark is refused, and the type's marks stay as they were" {
     mark_sensitive(["", "/cards/*/number"])
   })
 }
+
+table MarkName | spelling: Str | is_allowed: Bool {
+  word         | "pin"         | true
+  index        | "0"           | true
+  escaped      | "~1é ~0"      | true
+  star         | "*"           | true
+  empty        | ""            | false
+  star_last    | "pin*"        | false
+  star_first   | "*~1"         | false
+  star_inside  | "p*é"         | false
+  two_stars    | "**"          | false
+}
+
+type Mark = List<MarkName>
+
+fn spell(mark: Mark) -> Text { mark.map(name => "/{name.spelling}").join("") }
+
+test "a list of marks is stored whole, or refused for its first mistyped one" {
+  var lists = List<List<Mark>>()
+  for one in MarkName.all {
+    for other in MarkName.all {
+      lists.append([[[one, other]], [[one], [:word, other, :word]]])
+    }
+  }
+
+  with_server(() => {
+    var stored = List<Text>()
+    for marks in lists {
+      sent = marks.map(mark => spell(mark))
+      answer = operator().put(sensitive_settings, json.object().put("fields", sent).finish())
+      if marks.first_where(mark => mark.any(name => not name.is_allowed)) is some(mistyped) {
+        expect answer.status() == 400 and answer.text_at("field") == "fields"
+        expect answer.text_at("message").contains("\"{spell(mistyped)}\"")
+      } else {
+        expect answer.status() == 200
+        stored = sent
+      }
+
+      expect operator().get(sensitive_settings).json_at("fields") == json.encode(stored)
+    }
+  })
+}
