@@ -14,8 +14,7 @@
   page through an actor's entries. Hiding the sizes would only make it slower.
 - **Who says which fields are sensitive?** Taken as whoever runs the service, for each type of
   record. A field isn't sensitive until they say so. A mark covers a place and not a value, so a
-  secret under `/login/1` is shown once it moves to `/login/0`. A mark that matches nothing, such as
-  `/pin/` or `/pin*` for the field `/pin`, is accepted with no warning.
+  secret under `/login/1` is shown once it moves to `/login/0`.
 - **Which actions are related?** Taken as those that the application gives the same correlation id,
   or else a run of one actor's actions with no pause of over five minutes.
 - **Do auditors work for the company or for a customer?** Either. Each key says which.
@@ -61,6 +60,9 @@
 - An application is told whether there was a gap, even one that's only in a sensitive field.
 - Marking or unmarking a sensitive field applies at once, to every customer and to older entries.
   If that happens between two pages, the later pages have what matches under the new marks.
+- A list with a mistyped mark, `/**` included, gets a 400 that quotes the first one, and changes
+  nothing. Such a mark that's already stored still masks the field of just that name, but has to be
+  reworded the next time its type's list is put.
 - A name that a `*` matches is shown. Actors, actions, correlation ids and record ids are never
   masked, so they mustn't hold secrets.
 - A search for a field inside a masked one finds every entry in which the masked one changed.

@@ -54,6 +54,11 @@ The last two print this, apart from the times:
 | `GET /customers/:customer/activity` | auditor | Counts a search's matches by actor, and its gaps apart |
 | `GET /healthz` | anyone | Readiness |
 
+**Marking.** A list is refused if a mark has an empty name, as in `/pin/`, or a `*` beside other
+characters, as in `/pin*`. If a field really has such a name, mark it through `*` or its parent.
+Other misspellings can't be noticed: `/pim` is accepted, and leaves `/pin` in view. Mark a list's
+items by `*` and not by index, since they move. The mark `""` is the whole record.
+
 **Posting.** `before` and `after` are the whole record, or null if it didn't or doesn't exist. Add a
 `correlation` id to group the changes that one request or job made. Send an `Idempotency-Key`
 header, so that a retry within a day isn't recorded twice, even if it comes with a new API key.

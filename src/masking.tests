@@ -38,6 +38,11 @@ test "a pattern matches whole names" {
   expect masked_between(`{}`, `{"pins":1,"pi":1,"x":{"pin":1}}`, ["/pin"]).masked.is_empty()
 }
 
+test "a mark that would now be refused still masks its own field, if it's already stored" {
+  left = masked_between(`{}`, `{"a":{"":1,"b":1},"pin":1,"pin*":1}`, ["/a/", "/pin*"])
+  expect left.masked.map(pointers.format) == ["/a/", "/pin*"]
+}
+
 // The proofs begin with a record's fields and end with what's masked. This goes from JSON to JSON.
 fn reply_about(before: Str, after: Str, pattern: Str) -> Text {
   Masked { changes, masked } = masked_between(before, after, [pattern])
