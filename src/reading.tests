@@ -146,3 +146,28 @@ test "a cursor or a period may be far outside the history" {
     }
   })
 }
+
+test "a mistyped filter is refused, and doesn't find everything" {
+  with_server(() => {
+    (app, auditor) = (holder("application"), holder("auditor"))
+    for actor in ["ann", "bo"] { _ = touch(app, actor) }
+    for (asked, name) in [
+      ("entries?actr=ann", "actr"),
+      ("count?actr=ann", "actr"),
+      ("activity?actr=ann", "actr"),
+      ("entries?Actor=", "Actor"),
+      ("groups?actor=ann", "actor"),
+    ] {
+      refusal = auditor.get("/customers/acme/{asked}")
+      expect refusal.status() == 400 and refusal.text_at("field") == name
+    }
+
+    reused = "actor=ann&limit=1&order=oldest&cursor=2"
+    expect auditor.get("/customers/acme/count?{reused}").int_at("count") == 1
+    expect auditor.get("/customers/acme/activity?{reused}").json_at("actors")
+      == `[{"actor":"ann","entries":1}]`
+    expect auditor.get("/customers/acme/count?limit=0&order=any&cursor=x").int_at("count") == 2
+    expect auditor.get("/customers/acme/count?&%61ctor=ann&").int_at("count") == 1
+    expect auditor.get("{entries}/1?actr=ann").status() == 200
+  })
+}
