@@ -171,3 +171,39 @@ test "a mistyped filter is refused, and doesn't find everything" {
     expect auditor.get("{entries}/1?actr=ann").status() == 200
   })
 }
+
+const conditions: List<Text> = [
+  "kind=gap", "actor=bo", "action=delete", "correlation=job", "group=2", "record_type=user",
+  "record_id=spare", "from=9999-01-01T00:00:00Z", "until=2000-01-01T00:00:00Z", "field=/a",
+  "value=a", "contains=a",
+]
+
+// Each condition leaves out the one entry, and each way of paging is valid.
+test "a search applies each parameter or refuses it by name, unless it's paging for a count" {
+  paging: List<Text> = ["cursor=9", "limit=9", "order=newest"]
+  route = each("entries", "count", "activity", "groups")
+  with_server(() => {
+    (app, auditor) = (holder("application"), holder("auditor"))
+    path = "/customers/acme/{route}"
+    nothing = auditor.get(path).body
+    _ = touch(app, "ann")
+    everything = auditor.get(path).body
+
+    for parameter in conditions + paging {
+      (name, _) = parameter.cut('=')
+      answer = auditor.get("{path}?{parameter}")
+      if route == "groups" and name is not "cursor" | "limit" {
+        expect answer.status() == 400 and answer.text_at("field") == name
+      } else {
+        expect answer.body == if conditions.has(parameter) { nothing } else { everything }
+      }
+
+      for slip in [name.upper_ascii(), "{name}s", "{name}.0", copy name[1..]] {
+        for query in ["{slip}=1&limit=9", "limit=9&{slip}=", copy slip] {
+          refusal = auditor.get("{path}?{query}")
+          expect refusal.status() == 400 and refusal.text_at("field") == slip
+        }
+      }
+    }
+  })
+}
