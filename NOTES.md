@@ -27,8 +27,8 @@
 - **What should become of a record that outgrows the limits below,** such as a list of 2,500 members
   with three fields each? Its posts get 413, even one that deletes it, and the trail shows nothing
   until it's posted within them again. The alternative is an entry that says it was too large.
-- **Should a search that's probably mistyped be refused?** Taken as no. `actr=ann` finds everything,
-  while `field=/cards/*/number` finds nothing, since only a mark has wildcards. `value=19.90`
+- **Should a search that's probably mistyped be refused?** Taken as no.
+  `field=/cards/*/number` finds nothing, since only a mark has wildcards. `value=19.90`
   doesn't find a number that was posted as 19.90, since that's kept as 19.9.
 - **Is it enough that a search which takes over 30 s fails?** Taken as yes, so its reader has to
   narrow it. The alternative is a short or empty page, with a cursor to go on from.
@@ -40,6 +40,7 @@
 4. An entry lists exactly the fields that changed, with their true values before and after.
 5. Nobody sees or adds to a customer's history without a current key that allows it.
 6. An entry that was acknowledged is never lost or altered, and a retry doesn't record it twice.
+7. A search never silently ignores a condition that I gave.
 
 ## Other rules
 - A list is compared index by index, so removing its first item changes all the later ones.
@@ -69,7 +70,8 @@
 - A group has the id of its first entry. A correlation id's group never closes, and its actions
   aren't part of any actor's run.
 - A customer needs no setting up. The operator's own token can't read or post entries.
-- An unknown query parameter is ignored, and an unknown member of a body is refused.
+- `entries`, `count`, `activity` and `groups` refuse an unknown query parameter, even an empty one.
+  Other routes ignore it. An unknown member of a body is refused.
 - A customer or a record type is 1 to 100 ASCII letters, digits, `.`, `_` or `-`, and doesn't begin
   with `.`. Other names have 1 to 500 bytes, and are compared exactly.
 - A post may have 4 MiB. Each version of a record may have 10,000 fields, counting objects, lists

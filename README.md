@@ -67,7 +67,8 @@ header, so that a retry within a day isn't recorded twice, even if it comes with
 field wasn't there. `masked` lists the sensitive fields that changed, for an administrator. A gap
 has no actor, and happened between `since`, the time of the record's `previous` entry, and `at`.
 
-**Filters.** An entry has to meet all that are given.
+**Filters.** An entry has to meet all that are given. `entries`, `count`, `activity` and `groups`
+refuse a parameter that they don't know, with 400 and its name in `field`.
 - `kind` (`change` or `gap`), `actor`, `action`, `correlation`, `group`, `record_type`, `record_id`.
 - `from` (inclusive) and `until` (exclusive), as RFC 3339 times.
 - `field`, which includes those below it, `value`, which is exact, and `contains`, which ignores
@@ -75,7 +76,8 @@ has no actor, and happened between `since`, the time of the record's `previous` 
 
 **Paging.** Give `limit` (50, up to 500) and `order` (`newest` or `oldest`), and pass each reply's
 `next` as `cursor` until it's null. A page of large entries may be short. With `newest` you get what
-matched when you began, and with `oldest` you also get what arrives meanwhile.
+matched when you began, and with `oldest` you also get what arrives meanwhile. `count` and
+`activity` ignore all three, so that a search's query can be reused.
 
 On a million entries, a page by actor, record or group took about 1 ms. A count, or a search by
 field or value alone, reads every entry in its period. That took about 1.2 s for a million small

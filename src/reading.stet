@@ -1,6 +1,8 @@
 // The routes by which administrators and auditors read a customer's history.
 import error
+import format
 import json { Json }
+import url
 import server/http { Request, SignedIn }
 import server/verbs { Verbs }
 import ./access
@@ -30,6 +32,23 @@ fn show(caller: SignedIn<Text>, request: Request, customer: Slug, id: Int) -> En
   })
 }
 
+fn names_in<T: http.Query>() -> List<Text> {
+  format.names_of<T, http.InQuery>().map(name => copy name)
+}
+
+// `count` and `activity` accept paging too, and ignore it, so that a search's query can be reused.
+const search_parameters = names_in<Conditions>() + names_in<Paging>()
+
+// The server library drops a parameter that no input has, which would widen a mistyped search.
+fn refuse_unknown_parameters(request: Request, known: [Text]) {
+  (_, query) = request.target().cut('?')
+  for parameter in url.parse_query(query else "") {
+    if not known.has(parameter.name) {
+      fail error.with_field(error.bad_request("isn't a parameter of this route"), parameter.name)
+    }
+  }
+}
+
 data PageReply { entries: List<EntryReply>, next: Int? }
 PageReply is Json { writes_null = true }
 
@@ -40,6 +59,7 @@ fn list(
   wanted: Conditions,
   paging: Paging,
 ) -> PageReply {
+  refuse_unknown_parameters(request, search_parameters)
   database.read(request, state => {
     reader = access.reader(state, caller, customer)
     page = search.page(state.history, reader, Filter(wanted), paging)
@@ -55,6 +75,7 @@ fn count(
   customer: Slug,
   wanted: Conditions,
 ) -> CountReply {
+  refuse_unknown_parameters(request, search_parameters)
   database.read(request, state => {
     reader = access.reader(state, caller, customer)
     if wanted.actor is not none { _ = reader.as_auditor() }
@@ -68,6 +89,7 @@ fn activity(
   customer: Slug,
   wanted: Conditions,
 ) -> Activity {
+  refuse_unknown_parameters(request, search_parameters)
   database.read(request, state => {
     auditor = access.reader(state, caller, customer).as_auditor()
     search.activity(state.history, auditor, Filter(wanted))
@@ -75,6 +97,8 @@ fn activity(
 }
 
 data GroupPaging is http.Query { cursor: EntryId? = none, limit: PageSize = 50 }
+
+const group_parameters = names_in<GroupPaging>()
 
 data GroupsReply { groups: List<GroupReply>, next: Int? }
 GroupsReply is Json { writes_null = true }
@@ -85,6 +109,7 @@ fn list_groups(
   customer: Slug,
   paging: GroupPaging,
 ) -> GroupsReply {
+  refuse_unknown_parameters(request, group_parameters)
   database.read(request, state => {
     reader = access.reader(state, caller, customer)
     page = state.history.groups.page(reader, paging.cursor, paging.limit)
