@@ -207,3 +207,34 @@ test "a search applies each parameter or refuses it by name, unless it's paging 
     }
   })
 }
+
+fn post_to(app: TestClient, record: Str, before: Str, after: Str) {
+  expect app.post(entries, report("ann", before, after).replace("main", record)).status() == 201
+}
+
+fn found_by(client: TestClient, query: Str) -> List<Int> {
+  ids = ids_on(client.get("{entries}?order=oldest&{query}"))
+  expect client.get("/customers/acme/count?{query}").int_at("count") == ids.size
+  ids
+}
+
+test "a number is found as it was posted, unless it's masked" {
+  with_server(() => {
+    (app, admin, auditor) = (holder("application"), holder("administrator"), holder("auditor"))
+    for i, price in ["19.90", `"19.90"`, `"19.9"`, "12345678901234567890124"] {
+      post_to(app, "{i}", "null", "\{\"price\":{price}}")
+    }
+
+    expect found_by(admin, "value=19.90") == [1, 2]
+    expect found_by(admin, "value=19.9") == [1, 3]
+    expect found_by(admin, "value=1.99e1") == [1]
+    expect found_by(admin, "value=12345678901234567890124") == [4]
+    expect found_by(admin, "value=12345678901234567890123").is_empty()
+    expect found_by(admin, "value=019.9").is_empty()
+    expect found_by(admin, "contains=19.90") == [2]
+
+    mark_sensitive(["/price"])
+    expect found_by(admin, "value=19.90").is_empty()
+    expect found_by(auditor, "value=19.90") == [1, 2]
+  })
+}
