@@ -89,3 +89,42 @@ test "a gap isn't found by any actor or action" {
   expect Filter(Conditions { kind: :gap, field: "/plan" }).matches(gap)
   expect not Filter(each(Conditions { actor: "ann" }, Conditions { action: "update" })).matches(gap)
 }
+
+fn finds_value(value: Str, posted: Str) -> Bool {
+  changes = fields.differences(fields_of(`{}`), fields_of("\{\"price\":{posted}}"))
+  Filter(Conditions { value }).matches(Visible { ..ann_s_change(), changes })
+}
+
+// Ways to write `digits` times ten to the `power`.
+fn spellings(digits: Int, power: Int) -> List<Text> {
+  (sign, size) = (if digits < 0 { "-" } else { "" }, "{digits}".replace("-", ""))
+  padded = size.pad_start(1 + max(-power, 0), '0')
+  point = padded.size + min(power, 0)
+  zeros = "0".repeat(if digits == 0 { 0 } else { max(power, 0) })
+  [
+    "{digits}e{power}",
+    "{digits}.00E{if power >= 0 { "+" } else { "" }}{power}",
+    "{sign}0.{size}e{power + size.size}",
+    "{sign}{padded[..point]}{zeros}.{padded[point..]}0",
+  ]
+}
+
+test "any spelling finds a number, but not its neighbor or another text" (digits: Int, power: i8) {
+  for asked in spellings(digits, power) {
+    for posted in spellings(digits, power) {
+      expect finds_value(asked, posted)
+      expect finds_value(asked, "\"{posted}\"") == (asked == posted)
+    }
+
+    for neighbor in spellings(digits ^ 1, power) { expect not finds_value(asked, neighbor) }
+  }
+}
+
+test "a value that isn't exactly a JSON number is compared letter for letter" {
+  for asked in [" 1", "1 ", "1\n", "\u{feff}1", "+1", "01", "1.", "1e", "0x1", `"1"`, "[1]", ""] {
+    expect not finds_value(asked, "1") and not finds_value(asked, `"1"`)
+  }
+
+  expect finds_value("true", "true") and finds_value("null", "null") and finds_value("-0", "0")
+  expect not finds_value(" true", "true")
+}
