@@ -28,8 +28,7 @@
   with three fields each? Its posts get 413, even one that deletes it, and the trail shows nothing
   until it's posted within them again. The alternative is an entry that says it was too large.
 - **Should a search that's probably mistyped be refused?** Taken as no.
-  `field=/cards/*/number` finds nothing, since only a mark has wildcards. `value=19.90`
-  doesn't find a number that was posted as 19.90, since that's kept as 19.9.
+  `field=/cards/*/number` finds nothing, since only a mark has wildcards.
 - **Is it enough that a search which takes over 30 s fails?** Taken as yes, so its reader has to
   narrow it. The alternative is a short or empty page, with a cursor to go on from.
 
@@ -46,8 +45,9 @@
 - A list is compared index by index, so removing its first item changes all the later ones.
 - An object or a list that appears or disappears is a change of its own, shown as `{}` or `[]`,
   beside the changes to its contents. The field `""` is the record itself.
-- Numbers are compared by exact value, and shown and searched in one spelling: 1.0 is `1`. The
-  filter `value=1` also finds the text "1".
+- Numbers are compared by exact value, and shown in one spelling, which is also the one that
+  `contains` searches: 1.0 is `1`. The filter `value=1.0` finds that number and the text "1.0", but
+  not the text "1". `value=01` isn't a JSON number, so it only finds a text.
 - `contains` ignores case by Unicode's default rules, so `STRASSE` finds "Straße". Accents count,
   as does how they're encoded, and `istanbul` doesn't find "İstanbul".
 - A record's first report never follows a gap, since the record may be older than the trail.

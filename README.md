@@ -73,6 +73,8 @@ refuse a parameter that they don't know, with 400 and its name in `field`.
 - `from` (inclusive) and `until` (exclusive), as RFC 3339 times.
 - `field`, which includes those below it, `value`, which is exact, and `contains`, which ignores
   case. One change has to meet all three, with its value either before or after.
+- A `value` that's a JSON number also finds that number in any spelling, so `19.90` finds 19.9.
+  Texts are compared letter for letter.
 
 **Paging.** Give `limit` (50, up to 500) and `order` (`newest` or `oldest`), and pass each reply's
 `next` as `cursor` until it's null. A page of large entries may be short. With `newest` you get what

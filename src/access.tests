@@ -72,7 +72,10 @@ test "an administrator gets the same replies whatever a sensitive field holds" {
 
     expect admin.delete("/keys/{issue_key("auditor", "acme").text_at("id")}").status() == 403
 
-    guesses = ["value=4821", "contains=tul", "field=/pin/digits", "field=/pin/digits/2&value=3"]
+    guesses = [
+      "value=4821", "value=4.8210e3", "contains=tul", "field=/pin/digits",
+      "field=/pin/digits/2&value=3",
+    ]
     for route in ["entries", "count"] {
       worlds.also_get(guesses.map(guess => "/customers/acme/{route}?{guess}"))
     }

@@ -75,6 +75,13 @@ fn child(parent: FieldPath, name: Str) -> FieldPath {
   path
 }
 
+// Returns the spelling that a field keeps for a number, or none if the text isn't exactly a JSON
+// number.
+pub fn number_literal(text: Str) -> Text? {
+  if json.Number.of(text) is none { return none }
+  json.normalize(text) catch _ { panic("a number is JSON") }
+}
+
 // Returns none for an object or a list.
 pub fn Value.as_text(self) -> Str? {
   match self {

@@ -29,13 +29,20 @@ pub data Conditions {
 pub Conditions is http.Query { null_is_none = false }
 
 // Conditions, with what can be worked out once for a whole search.
-pub type Filter { pub readonly wanted: Conditions, field: FieldPath?, folded_part: Text? }
+pub type Filter {
+  pub readonly wanted: Conditions,
+  field: FieldPath?,
+  number: Text?,  // `value` as a field would spell it, if it's a number
+  folded_part: Text?,
+}
 
 pub fn Filter.new(wanted: Conditions) -> Filter {
   claim succeeds == (if wanted.field is some(field) { pointers.parse(field) is not none })
   claim if succeeds {
     result.wanted == wanted
       and result.field == (if wanted.field is some(field) { pointers.parse(field) } else { none })
+      and result.number
+        == (if wanted.value is some(value) { fields.number_literal(value) } else { none })
       and result.folded_part == wanted.contains.map(part => unicode.fold_full(part))
   }
 
@@ -44,6 +51,7 @@ pub fn Filter.new(wanted: Conditions) -> Filter {
     field: wanted.field.map(field => {
       error.check_field("field", pointers.parse(field), "must be a JSON Pointer, such as /a/b")
     }),
+    number: if wanted.value is some(value) { fields.number_literal(value) } else { none },
     folded_part: wanted.contains.map(part => unicode.fold_full(part)),
   }
 }
@@ -86,7 +94,8 @@ fn Filter.matches_either_value(self, change: Change) -> Bool {
 
 fn Filter.matches_value(self, value: Value?) -> Bool {
   text = value?.as_text() else return false
-  if @wanted.value is some(wanted) and text != wanted { return false }
+  is_the_number = value is some(:literal(_)) and @number == text
+  if @wanted.value is some(wanted) and text != wanted and not is_the_number { return false }
   unicode.fold_full(text).contains(@folded_part else return true)
 }
 
@@ -139,8 +148,9 @@ spec fn Filter.allows_changes(self, changes: [Change], masked: [FieldPath]) -> B
   }
 }
 
+// A text has to be spelt as it was asked for, and a number only has to have the same value.
 spec fn Filter.allows_value(self, value: Value?) -> Bool {
   value is some(:text(text) | :literal(text))
-    and is_allowed(@wanted.value, text)
+    and (is_allowed(@wanted.value, text) or (@number is some(number) and value == :literal(number)))
     and if @folded_part is some(part) { unicode.fold_full(text).contains(part) }
 }
