@@ -238,3 +238,27 @@ test "a number is found as it was posted, unless it's masked" {
     expect found_by(auditor, "value=19.90") == [1, 2]
   })
 }
+
+fn with_cards(label: Str, number: Str) -> Text {
+  "\{\"cards\":[\{\"label\":\"{label}\"},\{\"number\":\"{number}\"}]}"
+}
+
+test "a star in a search's field stands for any one name or index" {
+  with_server(() => {
+    (app, admin, auditor) = (holder("application"), holder("administrator"), holder("auditor"))
+    post_to(app, "one", with_cards("a", "42"), with_cards("a", "43"))
+    post_to(app, "other", with_cards("a", "42"), with_cards("43", "42"))
+
+    numbers = "field=/cards/*/number"
+    expect found_by(admin, numbers) == [1] and found_by(admin, "{numbers}&value=43") == [1]
+    expect found_by(admin, "field=/cards/*") == [1, 2]
+    expect found_by(admin, "field=/card*").is_empty()
+
+    mark_sensitive(["/cards/*/number"])
+    expect found_by(admin, numbers) == [1] and found_by(admin, "{numbers}&value=43").is_empty()
+
+    mark_sensitive(["/cards"])
+    expect found_by(admin, numbers) == [1, 2] and found_by(admin, "{numbers}&value=43").is_empty()
+    expect found_by(auditor, numbers) == [1]
+  })
+}
