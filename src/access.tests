@@ -74,7 +74,7 @@ test "an administrator gets the same replies whatever a sensitive field holds" {
 
     guesses = [
       "value=4821", "value=4.8210e3", "contains=tul", "field=/pin/digits",
-      "field=/pin/digits/2&value=3",
+      "field=/pin/digits/2&value=3", "field=/pin/*", "field=/*/digits/*", "field=/*/*/*&value=3.0",
     ]
     for route in ["entries", "count"] {
       worlds.also_get(guesses.map(guess => "/customers/acme/{route}?{guess}"))
@@ -122,7 +122,8 @@ test "an administrator gets the same replies whatever is under a star or in a li
     guesses = [
       "value=4821", "value=", "contains=tul", "contains=", "field=/cards&value=true",
       "field=/cards/1/number/digits", "field=/codes/0/0/0&value=tulip", "field=/login&contains=ros",
-      "field=/tokens/ci/digits/1", "kind=gap&contains=8",
+      "field=/tokens/ci/digits/1", "kind=gap&contains=8", "field=/cards/*/number/*",
+      "field=/*/*/digits", "field=/cards/*/*&value=4821.0",
     ]
 
     for route in ["entries?limit=1&", "count?"] {

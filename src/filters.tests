@@ -57,6 +57,17 @@ test "a field includes those below it" {
   expect finds(Conditions { field: "mail" }) fails error.Error { status: 400, .. }
 }
 
+test "a star is only a wildcard in the filter, and not in a field's own name" {
+  changes = [Change { path: ["*", "a*"], before: none, after: :object }]
+  starred = each(
+    Visible { ..ann_s_change(), changes, masked: [] },
+    Visible { ..ann_s_change(), changes: [], masked: [["*", "a*"]] },
+  )
+
+  for field in ["/*", "/*/*", "/*/a*"] { expect Filter(Conditions { field }).matches(starred) }
+  for field in ["/b", "/*/ab"] { expect not Filter(Conditions { field }).matches(starred) }
+}
+
 test "a value is found before or after, in the field that's asked for" {
   expect finds(Conditions { value: each("Free", "Équipe", "5", "") })
   expect finds(Conditions { contains: each("FRE", "équi", "@") })

@@ -26,14 +26,21 @@ table Field | pointer: Str      | is_sensitive: Bool {
 }
 
 // What a search may give as its `field`.
-table Place   | pointer: Str {
-  plan        | "/plan"
-  pin         | "/pin"
-  mail        | "/mail"
-  mail_to     | "/mail/to"
-  cards       | "/cards"
-  card        | "/cards/0/number"
-  inside_card | "/cards/0/number/prefix"
+table Place    | pointer: Str {
+  plan         | "/plan"
+  pin          | "/pin"
+  mail         | "/mail"
+  mail_to      | "/mail/to"
+  cards        | "/cards"
+  card         | "/cards/0/number"
+  inside_card  | "/cards/0/number/prefix"
+  anything     | "/*"
+  any_to       | "/*/to"
+  any_card     | "/cards/*/number"
+  any_label    | "/cards/*/label"
+  below_plan   | "/plan/*"
+  fourth_level | "/*/*/*/*"
+  partial_star | "/p*"
 }
 
 // What it may give as `contains`.
@@ -157,6 +164,14 @@ fn Model.play(edit self, app: TestClient, event: Event) {
 
 fn is_inside(pointer: Str, outer: Str) -> Bool { "{pointer}/".starts_with("{outer}/") }
 
+// Has each star stand for the field's own name at that level, if it has one.
+fn Place.aimed_at(self, field: Field) -> Text {
+  (asked, own) = (@pointer.split('/').list(), field.pointer.split('/').list())
+  List
+    .filled_by(asked.size, i => if asked[i] == "*" and i < own.size { own[i] } else { asked[i] })
+    .join("/")
+}
+
 fn Question.finds_color(self, color: Color) -> Bool {
   has_part = @contains.map(part => if color is :red { part.is_in_red } else { part.is_in_blue })
   (@value else color) == color and (has_part else true)
@@ -166,7 +181,7 @@ fn Question.finds_change(self, entry: ModelEntry, field: Field, is_auditor: Bool
   (before, after) = (entry.before.get(field), entry.after.get(field))
   if before == after { return false }
 
-  asked = @field?.pointer else ""
+  asked = @field?.aimed_at(field) else ""
   if field.is_sensitive and entry.thing.type == "settings" and not is_auditor {
     @value is none
       and @contains is none
