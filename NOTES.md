@@ -27,14 +27,13 @@
 - **What should become of a record that outgrows the limits below,** such as a list of 2,500 members
   with three fields each? Its posts get 413, even one that deletes it, and the trail shows nothing
   until it's posted within them again. The alternative is an entry that says it was too large.
-- **Should a search that's probably mistyped be refused?** Taken as no.
-  `field=/cards/*/number` finds nothing, since only a mark has wildcards.
 - **Is it enough that a search which takes over 30 s fails?** Taken as yes, so its reader has to
   narrow it. The alternative is a short or empty page, with a cursor to go on from.
 
 ## Rules that must always hold
 1. Paging through a search gives me each matching entry exactly once, even while new ones arrive.
 2. A value that's masked for me can't be discovered, whether from an entry, a filter or a count.
+   No wildcard or spelling of a number tells me anything about it, or about the names inside it.
 3. A change that nobody reported shows up as a gap, and is never pinned on the next actor.
 4. An entry lists exactly the fields that changed, with their true values before and after.
 5. Nobody sees or adds to a customer's history without a current key that allows it.
@@ -66,7 +65,9 @@
   reworded the next time its type's list is put.
 - A name that a `*` matches is shown. Actors, actions, correlation ids and record ids are never
   masked, so they mustn't hold secrets.
-- A search for a field inside a masked one finds every entry in which the masked one changed.
+- A search by `field` finds a masked field whose name agrees with it as far as the shorter goes, so
+  one for a field inside a masked one finds every entry in which the masked one changed. With
+  `value` or `contains`, a masked field is never found.
 - A group has the id of its first entry. A correlation id's group never closes, and its actions
   aren't part of any actor's run.
 - A customer needs no setting up. The operator's own token can't read or post entries.

@@ -73,6 +73,8 @@ refuse a parameter that they don't know, with 400 and its name in `field`.
 - `from` (inclusive) and `until` (exclusive), as RFC 3339 times.
 - `field`, which includes those below it, `value`, which is exact, and `contains`, which ignores
   case. One change has to meet all three, with its value either before or after.
+- In `field`, a name that's just `*` stands for any one name or index, as in `/cards/*/number`.
+  Every other name is literal.
 - A `value` that's a JSON number also finds that number in any spelling, so `19.90` finds 19.9.
   Texts are compared letter for letter.
 

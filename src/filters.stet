@@ -4,6 +4,7 @@ import unicode
 import server/http
 import ./entries { Cause, Kind, Visible }
 import ./fields { Change, FieldPath, Value }
+import ./masking { Pattern }
 import ./names { Label, Slug }
 import ./pointers
 
@@ -31,7 +32,7 @@ pub Conditions is http.Query { null_is_none = false }
 // Conditions, with what can be worked out once for a whole search.
 pub type Filter {
   pub readonly wanted: Conditions,
-  field: FieldPath?,
+  field: Pattern?,
   number: Text?,  // `value` as a field would spell it, if it's a number
   folded_part: Text?,
 }
@@ -81,11 +82,11 @@ fn Filter.matches_changes(self, entry: Visible) -> Bool {
 
   // Anything inside a masked field may have changed, so a search for it finds the entry.
   entry.changes.any(change => @matches_field(change))
-    or entry.masked.any(masked => is_within(masked, field) or is_within(field, masked))
+    or entry.masked.any(masked => masking.matches(field.first_items(masked.size), masked))
 }
 
 fn Filter.matches_field(self, change: Change) -> Bool {
-  is_within(change.path, @field else return true)
+  masking.matches(@field else return true, change.path)
 }
 
 fn Filter.matches_either_value(self, change: Change) -> Bool {
@@ -97,10 +98,6 @@ fn Filter.matches_value(self, value: Value?) -> Bool {
   is_the_number = value is some(:literal(_)) and @number == text
   if @wanted.value is some(wanted) and text != wanted and not is_the_number { return false }
   unicode.fold_full(text).contains(@folded_part else return true)
-}
-
-fn is_within(path: FieldPath, outer: FieldPath) -> Bool {
-  outer.size <= path.size and path[..outer.size] == outer
 }
 
 // What the conditions mean. The claims about pages and counts are written in terms of this.
@@ -137,15 +134,24 @@ spec fn Filter.allows_cause(self, cause: Cause) -> Bool {
 spec fn Filter.allows_changes(self, changes: [Change], masked: [FieldPath]) -> Bool {
   if @wanted.value is not none or @folded_part is not none {
     any change in changes {
-      (if @field is some(field) { field.is_prefix_of(change.path) })
+      (if @field is some(field) { is_within(change.path, field) })
         and (@allows_value(change.before) or @allows_value(change.after))
     }
   } else if @field is some(field) {
-    (any change in changes { field.is_prefix_of(change.path) })
-      or any name in masked { field.is_prefix_of(name) or name.is_prefix_of(field) }
+    (any change in changes { is_within(change.path, field) })
+      or any name in masked { agrees_with(name, field) }
   } else {
     true
   }
+}
+
+spec fn is_within(path: [Text], field: [Text]) -> Bool {
+  field.size <= path.size and agrees_with(path, field)
+}
+
+// Whether they agree as far as the shorter goes. A "*" is only a wildcard in the filter's field.
+spec fn agrees_with(path: [Text], field: [Text]) -> Bool {
+  every i in 0..min(path.size, field.size) { field[i] == "*" or field[i] == path[i] }
 }
 
 // A text has to be spelt as it was asked for, and a number only has to have the same value.

@@ -1,7 +1,7 @@
 // Hides the sensitive parts of an entry.
 import ./fields { Change, FieldPath, Fields }
 
-// Marks a field as sensitive, along with all that's below it. A "*" stands for any one name.
+// Names a field and all that's below it, in a mark or a search. A "*" stands for any one name.
 pub type Pattern = List<Text>
 
 // What's left of some changes. Of a sensitive field, that's only the fact that it changed. The
@@ -113,7 +113,8 @@ pub fn sensitive_field(path: FieldPath, patterns: [Pattern]) -> FieldPath? {
   copy path[..try depth]
 }
 
-fn matches(pattern: Pattern, path: FieldPath) -> Bool {
+// Whether the path is that of a field which the pattern names, or is below one.
+pub fn matches(pattern: [Text], path: FieldPath) -> Bool {
   claim result == covers(pattern, path)
 
   if pattern.size > path.size { return false }
