@@ -72,9 +72,11 @@ test "an administrator gets the same replies whatever a sensitive field holds" {
 
     expect admin.delete("/keys/{issue_key("auditor", "acme").text_at("id")}").status() == 403
 
+    // Stars are escaped, since `also_get` takes routes, in which a bare one is a wildcard.
     guesses = [
       "value=4821", "value=4.8210e3", "contains=tul", "field=/pin/digits",
-      "field=/pin/digits/2&value=3", "field=/pin/*", "field=/*/digits/*", "field=/*/*/*&value=3.0",
+      "field=/pin/digits/2&value=3", "field=/pin/%2A", "field=/%2A/digits/%2A",
+      "field=/%2A/%2A/%2A&value=3.0",
     ]
     for route in ["entries", "count"] {
       worlds.also_get(guesses.map(guess => "/customers/acme/{route}?{guess}"))
@@ -122,8 +124,8 @@ test "an administrator gets the same replies whatever is under a star or in a li
     guesses = [
       "value=4821", "value=", "contains=tul", "contains=", "field=/cards&value=true",
       "field=/cards/1/number/digits", "field=/codes/0/0/0&value=tulip", "field=/login&contains=ros",
-      "field=/tokens/ci/digits/1", "kind=gap&contains=8", "field=/cards/*/number/*",
-      "field=/*/*/digits", "field=/cards/*/*&value=4821.0",
+      "field=/tokens/ci/digits/1", "kind=gap&contains=8", "field=/cards/%2A/number/%2A",
+      "field=/%2A/%2A/digits", "field=/cards/%2A/%2A&value=4821.0",
     ]
 
     for route in ["entries?limit=1&", "count?"] {
