@@ -32,6 +32,16 @@ test "an administrator sees that a sensitive field changed, and an auditor sees 
   })
 }
 
+test "marking a field doesn't hide its unreported removal" {
+  with_server(() => {
+    (app, auditor) = (holder("application"), holder("auditor"))
+    _ = app.post(entries, report("ann", `{"pin":1}`, `{"pin":2}`))
+    mark_sensitive(["/pin"])
+    expect app.post(entries, report("bo", `{}`, `{"seats":1}`)).body == `{"id":3,"group":3,"gap":2}`
+    expect auditor.get("{entries}/2").json_at("changes") == `[{"field":"/pin","before":2}]`
+  })
+}
+
 test "only the operator says what's sensitive, for each type of record" {
   with_server(() => {
     mark_sensitive(["/pin", "/a~1b/*"])
