@@ -39,6 +39,7 @@
 5. Nobody sees or adds to a customer's history without a current key that allows it.
 6. An entry that was acknowledged is never lost or altered, and a retry doesn't record it twice.
 7. A search never silently ignores a condition that I gave.
+8. Only a recorded report changes what a record's next report is compared with.
 
 ## Other rules
 - A list is compared index by index, so removing its first item changes all the later ones.

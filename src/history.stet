@@ -275,6 +275,46 @@ pub fn History.only_extends(self, before: History) -> Bool {
   })
 }
 
+// A record's last known field only takes a value that one of its new entries shows. `State.rules`
+// requires this of every change, so none can hide a gap by altering them ahead of a report.
+pub spec fn History.explains_latest_since(self, before: History) -> Bool {
+  every key: (Text, Text, Text) {
+    every path: fields.FieldPath {
+      if before.latest.row(key) is some(known)
+          and @latest.row(key) is some(last)
+          and known.fields.get(path) != last.fields.get(path) {
+        any id: Int {
+          id > before.last_id(key.0)
+            and @entries.row((key.0, id)) is some(entry)
+            and entry.record.type == key.1
+            and entry.record.id == key.2
+            and any change in entry.changes {
+              change.path == path and change.after == last.fields.get(path)
+            }
+        }
+      }
+    }
+  }
+}
+
+// By the rule in main.stet, every change leaves one of these two true of each record.
+pub spec fn History.keeps_latest_of(self, before: History, key: (Text, Text, Text)) -> Bool {
+  identical(@latest.row(key), before.latest.row(key))
+}
+
+pub spec fn History.has_as_latest(
+  self,
+  key: (Text, Text, Text),
+  report: Report,
+  added: Added,
+) -> Bool {
+  @latest.row(key) is some(last)
+    and report.record.type == key.1
+    and report.record.id == key.2
+    and last.entry == added.entry
+    and identical(last.fields, report.after)
+}
+
 // What searches and gaps take for granted. `State.rules` proves that every change keeps it true.
 pub spec fn History.is_valid(self) -> Bool {
   @is_numbered() and @is_on_timeline() and @knows_latest()

@@ -9,11 +9,23 @@ import server/http
 import server/saved_state
 import server/saved_state_disk
 import ./api_keys
+import ./history { History }
 import ./reading
 import ./receipts
 import ./recording
 import ./sensitive
-import ./state { database }
+import ./state { State, database }
+
+// Only a recorded report changes what a record's next report is compared with. `State.rules` runs
+// at the end of every change to the store, so this covers every route.
+claim before State.rules(was, now, _) inside saved_state.Database.write {
+  every key: (Text, Text, Text) {
+    now.history.keeps_latest_of(was.history, key)
+      or any History.add(_, writer, report, _) returned added {
+        writer.customer == key.0 and now.history.has_as_latest(key, report, added)
+      }
+  }
+}
 
 // One application may post for every customer, with an idempotency key on each post.
 const store_options = saved_state.Options {

@@ -33,6 +33,7 @@ pub State is saved_state.Stored {
     if not tx.skips_proof {
       proved require if before.history.is_valid() { history.is_valid() }
       proved require history.groups.keeps_groups_of(before.history.groups)
+      proved require history.explains_latest_since(before.history)
     }
 
     by_operator = tx.role >= api_keys.operator_rank
