@@ -1,34 +1,7 @@
 # Notes
 
 ## Open questions about the spec
-- **Does an application post the whole record, or only the fields that it touched?** Taken as the
-  whole record. Otherwise a field that was deleted behind the trail's back would go unnoticed. An
-  application that posts only part of a record will cause gaps.
-- **May an administrator know that a sensitive field changed?** Taken as yes, since "who changed our
-  password?" is the question that the service is for. They learn who and when, and nothing else.
-  That does tell them whether two successive values were equal, so `count?field=/mfa` is enough to
-  follow a yes-or-no field from a value that they know, which the spec could be read to forbid. The
-  alternative is to hide such changes from administrators altogether.
-- **May an administrator work out how active an actor was?** Taken as yes. They're refused
-  `activity` and `count?actor=`, but `groups` shows them the size of each actor's runs, and they can
-  page through an actor's entries. Hiding the sizes would only make it slower.
-- **Who says which fields are sensitive?** Taken as whoever runs the service, for each type of
-  record. A field isn't sensitive until they say so. A mark covers a place and not a value, so a
-  secret under `/login/1` is shown once it moves to `/login/0`.
-- **Which actions are related?** Taken as those that the application gives the same correlation id,
-  or else a run of one actor's actions with no pause of over five minutes.
-- **Do auditors work for the company or for a customer?** Either. Each key says which.
-- **In which order did two changes to a record happen?** Taken as the order in which they arrive.
-  Posts that overtake each other are reported as gaps.
-- **What should become of half a surrogate pair,** as when an application cuts an emoji in two? It's
-  read as U+FFFD, so an edit from `"\ud83d"` to `"\ud83e"` is neither a change nor a gap, despite
-  rules 3 and 4. Refusing the post would lose its other changes, and showing the half as it came
-  would make strict JSON readers refuse the whole page.
-- **What should become of a record that outgrows the limits below,** such as a list of 2,500 members
-  with three fields each? Its posts get 413, even one that deletes it, and the trail shows nothing
-  until it's posted within them again. The alternative is an entry that says it was too large.
-- **Is it enough that a search which takes over 30 s fails?** Taken as yes, so its reader has to
-  narrow it. The alternative is a short or empty page, with a cursor to go on from.
+None.
 
 ## Rules that must always hold
 1. Paging through a search gives me each matching entry exactly once, even while new ones arrive.
@@ -42,6 +15,23 @@
 8. Only a recorded report changes what a record's next report is compared with.
 
 ## Other rules
+- An application posts the whole record. One that posts only part of a record will cause gaps.
+- A record's changes are in the order that they arrive, so posts that overtake each other are
+  reported as gaps.
+- An administrator may know who changed a masked field, when and how often. That's enough to follow
+  a yes-or-no field from a value that they know, and rule 2 allows it.
+- An administrator is refused `activity` and `count?actor=`, but may see the sizes of groups and
+  page through an actor's entries, and so can work out how active an actor was.
+- The operator says which fields are sensitive, for each type of record, and none is until then. A
+  mark covers a place and not a value, so a secret under `/login/1` is shown once it moves to
+  `/login/0`.
+- Actions are related if the application gives them the same correlation id, or else if they're a
+  run of one actor's with no pause of over five minutes.
+- An auditor may work for the company or for a customer. Each key says which.
+- Half a surrogate pair is read as U+FFFD, so an edit from `"\ud83d"` to `"\ud83e"` is neither a
+  change nor a gap, despite rules 3 and 4.
+- A search that takes over 30 s, or 10 s during a compaction, fails and gives no partial answer. Its
+  reader has to narrow it.
 - A list is compared index by index, so removing its first item changes all the later ones.
 - An object or a list that appears or disappears is a change of its own, shown as `{}` or `[]`,
   beside the changes to its contents. The field `""` is the record itself.
@@ -78,4 +68,6 @@
   with `.`. Other names have 1 to 500 bytes, and are compared exactly.
 - A post may have 4 MiB. Each version of a record may have 10,000 fields, counting objects, lists
   and itself, 100 levels, and 1 MiB of paths and values. A type may have 200 sensitive fields.
+- A record that outgrows those limits gets 413, even for a post that deletes it, and the trail shows
+  nothing until it's posted within them again.
 - Entries are kept for good. There's no quota, since only the company's applications can post.

@@ -1,8 +1,7 @@
 # Searchable audit trail
 
 An HTTP service that records who changed which fields, searches those changes under role-based
-masking, and spots edits that bypassed the trail. NOTES.md has the open questions and the finer
-rules.
+masking, and spots edits that bypassed the trail. NOTES.md has the finer rules.
 
 ## Running it
 Build it with `stet build`, and then start it with a secret of at least 16 bytes for its operator:
@@ -136,6 +135,8 @@ keys and sensitive fields.
   groups is also raced against posts.
 - That whole replies, refusals included, give no secret away. Two servers that differ in secrets
   have to send an administrator the same bytes, with secrets at the top, in lists and under a `*`.
+- That a mistyped mark or an unknown query parameter is refused, and which spellings are the same
+  number.
 - Signing in, and each route's asking for the right permission. Every route is tried across
   customers and roles, and with a revoked key.
 - Reading JSON into fields, reading JSON Pointers, writing replies, and which group an action joins.
