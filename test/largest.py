@@ -79,6 +79,10 @@ def every_entry(token, query):
 def post_largest(app):
     patterns = [f"/a{i}" for i in range(100)] + ["/*" * 97 + f"/{i}" for i in range(100)]
     call(OPERATOR, "PUT", "/record-types/large/sensitive-fields", {"fields": patterns})
+    mistyped = "/" + "p" * 40_000 + "*"
+    marks = {"fields": patterns[1:] + [mistyped]}
+    refusal = call(OPERATOR, "PUT", "/record-types/large/sensitive-fields", marks, 400)
+    assert mistyped in refusal["message"]
 
     # Each second post follows a gap in which every field differs.
     for record, shape in [("w", wide), ("d", deep), ("l", long)]:
@@ -96,6 +100,13 @@ def read_back(app, admin, auditor):
     seen = every_entry(admin, "order=oldest")
     assert [len(entry["masked"]) for entry in seen] == [100, 0, 0, 100, 100, 100, 0, 0, 0]
     assert call(admin, "GET", ACME + "/count?contains=no-such-text")["count"] == 0
+    deepest = "/*" * 97 + "/4499"
+    assert [entry["id"] for entry in every_entry(auditor, "field=" + deepest)] == [6, 5, 4]
+    assert call(admin, "GET", f"{ACME}/count?field={deepest}&value=d")["count"] == 1
+    assert call(auditor, "GET", ACME + "/count?field=" + "/*" * 4_000)["count"] == 0
+    assert call(auditor, "GET", ACME + "/activity?value=1e" + "9" * 8_000)["gaps"] == 0
+    for route in ["entries", "count", "activity", "groups"]:
+        assert call(auditor, "GET", f"{ACME}/{route}?" + "x&" * 4_000, status=400)["field"] == "x"
     assert call(auditor, "GET", ACME + "/activity")["gaps"] == 3
     assert call(admin, "GET", ACME + "/groups")["groups"][0]["size"] == 6
     assert post(app, "w", wide("d"), None)["gap"] is None
