@@ -98,8 +98,8 @@ entries, and 20 s for 10,000 that each changed 5,000 fields. It fails with 504 a
 - **Every route.** None alters or removes an entry, or removes a group, or forgets which entry was a
   record's last. A new entry goes at the end. Only the operator changes keys and sensitive fields.
 - **Last known fields.** Every route leaves a record's last known fields as they were, or as the
-  result of a report on it that the route has just recorded. Each field that this changes is listed,
-  with its new value, in one of that record's new entries.
+  result of a report on it that the route has just recorded. If the record already had some, each
+  one that this changes is listed, with its new value, in one of that record's new entries.
 - **Masking.** In an administrator's view of an entry, a sensitive field leaves only its name. Two
   edits that differ only inside sensitive fields, and change the same ones, have the same view. An
   auditor's view has every change.
