@@ -13,6 +13,11 @@ None.
 6. An entry that was acknowledged is never lost or altered, and a retry doesn't record it twice.
 7. A search never silently ignores a condition that I gave.
 8. Only a recorded report changes what a record's next report is compared with.
+9. In a list compared by key, an item that nobody touched never appears in an entry, wherever it
+   moved, and every item that was added, removed or edited does.
+10. Changing the declarations never causes a gap for a report that starts exactly where the last one
+    ended, and hides no unreported change but a declared list's order.
+11. A key that's masked for me can't be discovered from any path, filter or count.
 
 ## Other rules
 - An application posts the whole record. One that posts only part of a record will cause gaps.
@@ -24,7 +29,7 @@ None.
   page through an actor's entries, and so can work out how active an actor was.
 - The operator says which fields are sensitive, for each type of record, and none is until then. A
   mark covers a place and not a value, so a secret under `/login/1` is shown once it moves to
-  `/login/0`.
+  `/login/0`, unless `/login` is a declared list.
 - Actions are related if the application gives them the same correlation id, or else if they're a
   run of one actor's with no pause of over five minutes.
 - An auditor may work for the company or for a customer. Each key says which.
@@ -32,7 +37,20 @@ None.
   change nor a gap, despite rules 3 and 4.
 - A search that takes over 30 s, or 10 s during a compaction, fails and gives no partial answer. Its
   reader has to narrow it.
-- A list is compared index by index, so removing its first item changes all the later ones.
+- A list that isn't declared is compared index by index, so removing its first item changes all the
+  later ones. In one that's compared by key, order is no change for rules 3 and 4.
+- A key is a text or a number of 1 to 256 bytes, counted before a pointer's escapes and as the
+  number is shown. `7` and `"7"` are the same name, and a name has to be unique in its list. With a
+  `key`, an item has to be an object. If any item fails that in either version, that list alone goes
+  by index in both, and its order counts again. A gap and the report after it are compared apart.
+- The declarations in force when a report arrives govern its entry and its gap. The record's last
+  result counts as it was posted, in its order, and older entries keep their paths.
+- A declaration has no effect where neither version has a list. Where a list becomes an object, or
+  the reverse, an item is compared with the member that has its key's name.
+- In a list that was declared when an entry was recorded, any name that a mark has in an item's
+  place counts as `*`, whether or not the list has such an item.
+- A type may have 200 declarations, each with a `field` of up to 10 names, in a body of 64 KiB. A
+  `key` that's null counts as left out.
 - An object or a list that appears or disappears is a change of its own, shown as `{}` or `[]`,
   beside the changes to its contents. The field `""` is the record itself.
 - Numbers are compared by exact value, and shown in one spelling, which is also the one that
@@ -54,8 +72,8 @@ None.
 - A list with a mistyped mark, `/**` included, gets a 400 that quotes the first one, and changes
   nothing. Such a mark that's already stored still masks the field of just that name, but has to be
   reworded the next time its type's list is put.
-- A name that a `*` matches is shown. Actors, actions, correlation ids and record ids are never
-  masked, so they mustn't hold secrets.
+- A name that a `*` matches is shown, unless it's a masked key. Actors, actions, correlation ids and
+  record ids are never masked, so they mustn't hold secrets.
 - A search by `field` finds a masked field whose name agrees with it as far as the shorter goes, so
   one for a field inside a masked one finds every entry in which the masked one changed. With
   `value` or `contains`, a masked field is never found.
@@ -67,7 +85,8 @@ None.
 - A customer or a record type is 1 to 100 ASCII letters, digits, `.`, `_` or `-`, and doesn't begin
   with `.`. Other names have 1 to 500 bytes, and are compared exactly.
 - A post may have 4 MiB. Each version of a record may have 10,000 fields, counting objects, lists
-  and itself, 100 levels, and 1 MiB of paths and values. A type may have 200 sensitive fields.
+  and itself, 100 levels, and 1 MiB of paths and values. Those go by the record as posted, so no
+  post is refused because of a declaration. A type may have 200 sensitive fields.
 - A record that outgrows those limits gets 413, even for a post that deletes it, and the trail shows
   nothing until it's posted within them again.
 - Entries are kept for good. There's no quota, since only the company's applications can post.
