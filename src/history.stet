@@ -8,6 +8,7 @@ import ./entries { Action, Entry, EntryId, Gap, Report, Visible }
 import ./fields { Fields }
 import ./filters { Conditions, Filter }
 import ./groups { Groups }
+import ./lists { Declaration }
 import ./masking { Pattern }
 import ./tags { EntryIndexes, Tag }
 import ./timeline { IdRange, Timeline }
@@ -28,6 +29,9 @@ pub type History {
 
   // By record type. These are applied as entries are read, so they cover the older ones too.
   pub sensitive: store.Table<Text, List<Pattern>> = store.Table(),
+
+  // By record type. These are applied as reports arrive, so older entries keep their paths.
+  pub declarations: store.Table<Text, List<Declaration>> = store.Table(),
 }
 
 pub History is store.Tables
@@ -82,8 +86,9 @@ pub fn History.add(edit self, writer: Writer, report: Report, now: Moment) -> Ad
     }
   }
 
-  // Nor does a report change what's masked.
+  // Nor does a report change what's masked or declared.
   claim identical(@sensitive, old @sensitive)
+  claim identical(@declarations, old @declarations)
 
   // The next report on this record will be compared with this one's result.
   claim @latest.row((customer, report.record.type, report.record.id)) is some(last)

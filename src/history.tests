@@ -32,3 +32,7 @@ test "a new entry goes at the end" {
 test "only the operator says what's sensitive" {
   expect not is_allowed(history => history.sensitive.put("settings", []))
 }
+
+test "only the operator declares lists" {
+  expect not is_allowed(history => history.declarations.put("settings", []))
+}

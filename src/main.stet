@@ -9,6 +9,7 @@ import server/http
 import server/saved_state
 import server/saved_state_disk
 import ./api_keys
+import ./declaring
 import ./history { History }
 import ./reading
 import ./receipts
@@ -36,6 +37,7 @@ const store_options = saved_state.Options {
 fn add_routes(edit router: http.Router<Text>) {
   api_keys.add_routes(edit router)
   sensitive.add_routes(edit router)
+  declaring.add_routes(edit router)
   recording.add_routes(edit router)
   reading.add_routes(edit router)
   router.health("/healthz", () => true)

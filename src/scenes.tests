@@ -40,3 +40,12 @@ pub fn mark_sensitive(fields: List<Text>) {
   expect operator().put(sensitive_settings, json.object().put("fields", fields).finish()).status()
     == 200
 }
+
+pub const settings_lists = "/record-types/settings/lists"
+
+pub const members_and_ips = `{"field":"/members","key":"email"},{"field":"/ips"}`
+
+// Takes the declarations in JSON, with commas between them.
+pub fn declare(lists: Str) {
+  expect operator().put(settings_lists, "\{\"lists\":[{lists}]}").status() == 200
+}

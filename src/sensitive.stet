@@ -33,7 +33,9 @@ fn replace_all(
   record_type: Slug,
   new: SensitiveFields,
 ) -> Response {
-  if new.fields.first_where(field => is_mistyped(field)) is some(mark) { return refusal_of(mark) }
+  if new.fields.first_where(field => is_mistyped(field)) is some(mark) {
+    return refusal_of("fields", mark)
+  }
 
   patterns = new.fields.map(field => {
     error.check_field("fields", pointers.parse(field), "must be JSON Pointers, such as /a/b")
@@ -47,14 +49,14 @@ fn replace_all(
 }
 
 // A mark such as /pin/ or /pin* is a valid pointer, but doesn't mask the /pin that was meant.
-fn is_mistyped(mark: Str) -> Bool {
+pub fn is_mistyped(mark: Str) -> Bool {
   pattern = pointers.parse(mark) else return false
   pattern.any(name => name.is_empty() or (name.contains("*") and name != "*"))
 }
 
 // This has the form of any other refusal. It isn't an Error, whose message can't quote an input.
-fn refusal_of(mark: Str) -> Response {
-  message = "fields: \"{mark}\" has an empty name, or a * beside other characters"
-  body = json.object().put("error", "bad_request").put("message", message).put("field", "fields")
+pub fn refusal_of(member: Str, mark: Str) -> Response {
+  message = "{member}: \"{mark}\" has an empty name, or a * beside other characters"
+  body = json.object().put("error", "bad_request").put("message", message).put("field", member)
   http.json(400, body.finish())
 }

@@ -49,6 +49,12 @@ pub State is saved_state.Stored {
       history.sensitive.all_changes(before.history.sensitive, (_, _, _) => by_operator),
     )
     proved require kept_sensitive
+
+    kept_declarations = tx.keeps_rule(
+      "only the operator declares lists",
+      history.declarations.all_changes(before.history.declarations, (_, _, _) => by_operator),
+    )
+    proved require kept_declarations
   }
 
   // A key can be revoked after its request has signed in.
