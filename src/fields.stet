@@ -69,7 +69,7 @@ fn Flattener.put(edit self, path: FieldPath, take value: Value) {
   @fields[path] = value
 }
 
-fn child(parent: FieldPath, name: Str) -> FieldPath {
+pub fn child(parent: FieldPath, name: Str) -> FieldPath {
   var path = copy parent
   path.push(name)
   path
