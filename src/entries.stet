@@ -1,5 +1,6 @@
 // What's reported to the trail, and the entries that it keeps.
 import ./fields { Change, FieldPath, Fields }
+import ./lists { DeclaredLists }
 
 // Each customer's entries are numbered from 1, in the order that they were recorded.
 pub type EntryId = Int where it >= 1
@@ -16,10 +17,16 @@ pub data Report {
   after: Fields,
 }
 
-pub data Entry { at: Moment, record: Record, cause: Cause, changes: List<Change> }
+pub data Entry {
+  at: Moment,
+  record: Record,
+  cause: Cause,
+  changes: List<Change>,
+  lists: DeclaredLists = DeclaredLists {},
+}
 
 // An entry as one reader may see it. `masked` has the fields that changed, but whose values they
-// may not see.
+// may not see, and `keyed` has the lists whose keys are in the paths that they do see.
 pub data Visible {
   id: Int,
   at: Moment,
@@ -27,6 +34,7 @@ pub data Visible {
   cause: Cause,
   changes: List<Change>,
   masked: List<FieldPath>,
+  keyed: List<FieldPath>,
 }
 
 // A gap has no actor, so there's nobody that it could be pinned on.

@@ -1,5 +1,6 @@
 import ./entries { Action, Gap, Record }
 import ./fields { fields_of }
+import ./lists { DeclaredLists }
 import ./masking
 
 fn at(seconds: u8) -> Moment { Moment.from_seconds(seconds) }
@@ -8,7 +9,8 @@ fn at(seconds: u8) -> Moment { Moment.from_seconds(seconds) }
 fn ann_s_change() -> Visible {
   before = fields_of(`{"plan":"Free","mail":{"to":"","limit":5},"card":{"number":"4111"}}`)
   after = fields_of(`{"plan":"Équipe","mail":{"to":"a@b","limit":6},"card":{"number":"5500"}}`)
-  masking.Masked { changes, masked } = masking.mask(fields.differences(before, after), [["card"]])
+  masking.Masked { changes, masked, keyed } =
+    masking.mask(fields.differences(before, after), [["card"]], DeclaredLists {})
   Visible {
     id: 1,
     at: at(10),
@@ -16,6 +18,7 @@ fn ann_s_change() -> Visible {
     cause: :reported(Action { actor: "ann", name: "update", correlation: "request-1", group: 1 }),
     changes,
     masked,
+    keyed,
   }
 }
 

@@ -153,8 +153,8 @@ fn History.view(self, reader: Reader, id: Int, entry: Entry) -> Visible {
     @sensitive.get(entry.record.type) else []
   }
 
-  masking.Masked { changes, masked } = masking.mask(entry.changes, patterns)
-  Visible { id, at: entry.at, record: entry.record, cause: entry.cause, changes, masked }
+  masking.Masked { changes, masked, keyed } = masking.mask(entry.changes, patterns, entry.lists)
+  Visible { id, at: entry.at, record: entry.record, cause: entry.cause, changes, masked, keyed }
 }
 
 // An auditor sees every change. Anyone else sees those that aren't sensitive, and the outermost
@@ -166,22 +166,30 @@ spec fn History.is_view(self, shown: Visible, reader: Reader, id: Int, entry: En
     and shown.cause == entry.cause
     and shown.record == entry.record
     and shown.changes == entry.changes.filter(change => {
-      reader.is_auditor or not masking.is_sensitive(change.path, patterns)
+      reader.is_auditor or not masking.is_sensitive(change.path, patterns, entry.lists)
+    })
+    and shown.keyed.strictly_sorted((a, b) => a < b)
+    and (every list: fields.FieldPath {
+      shown.keyed.has(list)
+        == (entry.lists.shows_keys_of(list)
+          and (reader.is_auditor or not masking.is_sensitive(list, patterns, entry.lists)))
     })
     and shown.masked.strictly_sorted((a, b) => a < b)
     and every field: fields.FieldPath {
       shown.masked.has(field)
         == (not reader.is_auditor
-          and entry.changes.any(change => masking.sensitive_field(change.path, patterns) == field))
+          and entry.changes.any(
+            change => masking.sensitive_field(change.path, patterns, entry.lists) == field
+          ))
     }
 }
 
 // What `view` returns, for the claims that compare two histories.
 spec fn History.masked_form(self, reader: Reader, id: Int, entry: Entry) -> Visible {
   left = if not reader.is_auditor and @sensitive.row(entry.record.type) is some(patterns) {
-    masking.mask(entry.changes, patterns)
+    masking.mask(entry.changes, patterns, entry.lists)
   } else {
-    masking.mask(entry.changes, [])
+    masking.mask(entry.changes, [], entry.lists)
   }
 
   Visible {
@@ -191,6 +199,7 @@ spec fn History.masked_form(self, reader: Reader, id: Int, entry: Entry) -> Visi
     cause: entry.cause,
     changes: left.changes,
     masked: left.masked,
+    keyed: left.keyed,
   }
 }
 
@@ -250,9 +259,10 @@ pub proof fn views_hide_secrets(one: History, other: History, reader: Reader) {
   require every id: Int {
     match (one.entries.row((reader.customer, id)), other.entries.row((reader.customer, id))) {
       (some(a), some(b)) => a == b
-        or (b == Entry { ..a, changes: b.changes }
+        or (b == Entry { ..a, changes: b.changes, lists: b.lists }
           and one.sensitive.row(a.record.type) is some(patterns)
-          and masking.mask(a.changes, patterns) == masking.mask(b.changes, patterns))
+          and masking.mask(a.changes, patterns, a.lists)
+            == masking.mask(b.changes, patterns, b.lists))
       (a, b) => a is none and b is none
     }
   }

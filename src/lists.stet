@@ -24,3 +24,18 @@ pub data DeclaredLists {
 // `declaration` is a position among those of the time. `shows_keys` says whether a change's path
 // has one of the list's keys, so it's false if the list went by index.
 pub data DeclaredList { declaration: Int, shows_keys: Bool }
+
+pub fn DeclaredLists.at(self, path: [Text]) -> DeclaredList? {
+  if path.size > max_depth { return none }
+  try @by_path.get(path)
+}
+
+// Returns the list, if any, at each depth of a path. It stops where there can be no more.
+pub fn DeclaredLists.along(self, path: FieldPath) -> List<DeclaredList?> {
+  if @by_path.is_empty() { return [] }
+  List.filled_by(min(path.size, max_depth) + 1, depth => @at(path[..depth]))
+}
+
+pub fn DeclaredLists.shows_keys_of(self, path: FieldPath) -> Bool {
+  @by_path.get(path) is some(list) and list.shows_keys
+}

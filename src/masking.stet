@@ -1,29 +1,46 @@
 // Hides the sensitive parts of an entry.
 import ./fields { Change, FieldPath, Fields }
+import ./lists { DeclaredList, DeclaredLists }
 
 // Names a field and all that's below it, in a mark or a search. A "*" stands for any one name.
 pub type Pattern = List<Text>
 
 // What's left of some changes. Of a sensitive field, that's only the fact that it changed. The
 // names below it, their number and whether it was added or removed could all give its value away.
-pub data Masked { changes: List<Change>, masked: List<FieldPath> }
+// `keyed` has the lists whose keys are in the paths that are left.
+pub data Masked { changes: List<Change>, masked: List<FieldPath>, keyed: List<FieldPath> }
 
-pub fn mask(changes: [Change], patterns: [Pattern]) -> Masked {
+pub fn mask(changes: [Change], patterns: [Pattern], lists: DeclaredLists) -> Masked {
   // Just the changes that aren't sensitive are shown.
-  claim result.changes == changes.filter(change => not is_sensitive(change.path, patterns))
+  claim result.changes == changes.filter(change => not is_sensitive(change.path, patterns, lists))
 
   // Each of the others is named by its sensitive field.
   claim every field: FieldPath {
     result.masked.has(field)
-      == changes.any(change => sensitive_field(change.path, patterns) == field)
+      == changes.any(change => sensitive_field(change.path, patterns, lists) == field)
   }
 
   // They're named once each and in order, so the list shows no more than which they are.
   claim result.masked.strictly_sorted((a, b) => a < b)
 
+  // A list that's sensitive doesn't show whether it went by key.
+  claim every list: FieldPath {
+    result.keyed.has(list)
+      == (lists.shows_keys_of(list) and not is_sensitive(list, patterns, lists))
+  }
+
+  claim result.keyed.strictly_sorted((a, b) => a < b)
+
+  keyed = lists.by_path.keys().filter(list => {
+    lists.shows_keys_of(list) and sensitive_field(list, patterns, lists) is none
+  })
+
   Masked {
-    changes: changes.filter(change => sensitive_field(change.path, patterns) is none),
-    masked: fields.in_order(changes.filter_map(change => sensitive_field(change.path, patterns))),
+    changes: changes.filter(change => sensitive_field(change.path, patterns, lists) is none),
+    masked: fields.in_order(
+      changes.filter_map(change => sensitive_field(change.path, patterns, lists))
+    ),
+    keyed: fields.in_order(keyed),
   }
 }
 
@@ -35,23 +52,24 @@ pub proof fn secrets_are_hidden(
   other_before: Fields,
   other_after: Fields,
   patterns: [Pattern],
+  lists: DeclaredLists,
 ) {
   spec one = fields.differences(before, after)
   spec other = fields.differences(other_before, other_after)
 
   require every path: FieldPath {
-    is_sensitive(path, patterns)
+    is_sensitive(path, patterns, lists)
       or (before.get(path) == other_before.get(path) and after.get(path) == other_after.get(path))
   }
 
   require every field: FieldPath {
-    one.any(change => sensitive_field(change.path, patterns) == field)
-      == other.any(change => sensitive_field(change.path, patterns) == field)
+    one.any(change => sensitive_field(change.path, patterns, lists) == field)
+      == other.any(change => sensitive_field(change.path, patterns, lists) == field)
   }
 
-  claim mask(one, patterns) == mask(other, patterns)
+  claim mask(one, patterns, lists) == mask(other, patterns, lists)
 
-  (left, other_left) = (mask(one, patterns), mask(other, patterns))
+  (left, other_left) = (mask(one, patterns, lists), mask(other, patterns, lists))
   prove other_left.changes.strictly_sorted((a, b) => a.path < b.path)
   prove every change in left.changes { other.has(change) }
   prove every change in other_left.changes { one.has(change) }
@@ -60,13 +78,18 @@ pub proof fn secrets_are_hidden(
 }
 
 // Swapping the values of sensitive fields for any others makes no difference to what's left.
-pub proof fn values_are_hidden(a: [Change], b: [Change], patterns: [Pattern]) {
+pub proof fn values_are_hidden(
+  a: [Change],
+  b: [Change],
+  patterns: [Pattern],
+  lists: DeclaredLists,
+) {
   require a.size == b.size
   require every i in 0..a.size {
-    a[i].path == b[i].path and (a[i] == b[i] or is_sensitive(a[i].path, patterns))
+    a[i].path == b[i].path and (a[i] == b[i] or is_sensitive(a[i].path, patterns, lists))
   }
 
-  claim mask(a, patterns) == mask(b, patterns)
+  claim mask(a, patterns, lists) == mask(b, patterns, lists)
 }
 
 // Nor does one more change inside a field that's masked already, so they can't be counted.
@@ -75,42 +98,69 @@ pub proof fn contents_are_hidden(
   extra: Change,
   end: List<Change>,
   patterns: [Pattern],
+  lists: DeclaredLists,
 ) {
-  spec field = sensitive_field(extra.path, patterns)
+  spec field = sensitive_field(extra.path, patterns, lists)
 
   require start.size + end.size < 1 << 48
   require field is not none
-  require (start + end).any(other => sensitive_field(other.path, patterns) == field)
+  require (start + end).any(other => sensitive_field(other.path, patterns, lists) == field)
 
-  claim mask(start + [extra] + end, patterns) == mask(start + end, patterns)
+  claim mask(start + [extra] + end, patterns, lists) == mask(start + end, patterns, lists)
 
   same_members_sorted(
-    mask(start + [extra] + end, patterns).masked,
-    mask(start + end, patterns).masked,
+    mask(start + [extra] + end, patterns, lists).masked,
+    mask(start + end, patterns, lists).masked,
     (a, b) => a < b,
   )
 }
 
 // Returns the outermost sensitive field that this path is in, if there is one.
-pub fn sensitive_field(path: FieldPath, patterns: [Pattern]) -> FieldPath? {
-  claim (result is not none) == is_sensitive(path, patterns)
+pub fn sensitive_field(path: FieldPath, patterns: [Pattern], lists: DeclaredLists) -> FieldPath? {
+  claim (result is not none) == is_sensitive(path, patterns, lists)
 
   // It gives away none of the names that are below a sensitive field.
   claim if result is some(field) {
-    is_sensitive(field, patterns)
+    is_sensitive(field, patterns, lists)
       and field.size <= path.size
       and field == path[..field.size]
       and every pattern in patterns {
-        if covers(pattern, path) { field.size <= pattern.size }
+        every depth in 0..field.size { not masks_at(pattern, path, depth, lists) }
       }
   }
 
-  var depth: Size? = none
+  on_path = lists.along(path)
+  var outermost: Size? = none
   for pattern in patterns {
-    if matches(pattern, path) { depth = min(depth else pattern.size, pattern.size) }
+    if masked_depth(pattern, path, on_path, lists) is some(depth) {
+      outermost = min(outermost else depth, depth)
+    }
   }
 
-  copy path[..try depth]
+  copy path[..try outermost]
+}
+
+// Returns how many of a path's names lead to the outermost field that a mark masks.
+fn masked_depth(
+  mark: Pattern,
+  path: FieldPath,
+  on_path: [DeclaredList?],
+  lists: DeclaredLists,
+) -> Size? {
+  var depth = mark.size
+  if on_path.get(mark.size - 1) is some(some(_)) { depth = mark.size - 1 }
+  if on_path.get(mark.size - 2) is some(some(list))
+      and lists.key_names.get(list.declaration) is some(key)
+      and (mark[mark.size - 1] == "*" or mark[mark.size - 1] == key) {
+    depth = mark.size - 2
+  }
+
+  if depth > path.size { return none }
+  for i in 0..depth {
+    if mark[i] != "*" and mark[i] != path[i] and on_path.get(i) is not some(some(_)) { return none }
+  }
+
+  depth
 }
 
 // Whether the path is that of a field which the pattern names, or is below one.
@@ -125,8 +175,29 @@ pub fn matches(pattern: [Text], path: FieldPath) -> Bool {
   true
 }
 
-pub spec fn is_sensitive(path: [Text], patterns: [Pattern]) -> Bool {
-  any pattern in patterns { covers(pattern, path) }
+pub spec fn is_sensitive(path: FieldPath, patterns: [Pattern], lists: DeclaredLists) -> Bool {
+  any pattern in patterns {
+    any depth in 0..=path.size { masks_at(pattern, path, depth, lists) }
+  }
+}
+
+// Whether a mark masks the field that's named by the start of a path. It has to name that field, or
+// cover its keys if it's a declared list. In a declared list, any name counts as "*".
+spec fn masks_at(mark: Pattern, path: FieldPath, depth: Int, lists: DeclaredLists) -> Bool {
+  0 <= depth <= min(mark.size, path.size)
+    and (every i in 0..depth {
+      mark[i] == "*" or mark[i] == path[i] or lists.at(path[..i]) is not none
+    })
+    and (depth == mark.size
+      or (lists.at(path[..depth]) is some(list) and covers_keys(mark[depth..], list, lists)))
+}
+
+// `rest` is the part of a mark that's below the list.
+spec fn covers_keys(rest: [Text], list: DeclaredList, lists: DeclaredLists) -> Bool {
+  rest.size == 1
+    or (rest.size == 2
+      and lists.key_names.get(list.declaration) is some(key)
+      and (rest[1] == "*" or rest[1] == key))
 }
 
 spec fn covers(pattern: [Text], path: [Text]) -> Bool {

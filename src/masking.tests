@@ -1,12 +1,20 @@
 import json
+import ./comparing { declared }
 import ./entries { Cause, Gap, Record, Visible }
 import ./fields { fields_of }
+import ./lists { Declaration }
 import ./pointers
 import ./replies
 
-fn masked_between(before: Str, after: Str, patterns: [Str]) -> Masked {
+fn masked_between(
+  before: Str,
+  after: Str,
+  patterns: [Str],
+  declarations: [Declaration] = [],
+) -> Masked {
   parsed = patterns.map(pattern => pointers.parse(pattern) else panic("it's a pointer"))
-  mask(fields.differences(fields_of(before), fields_of(after)), parsed)
+  compared = comparing.compare(fields_of(before), fields_of(after), declarations)
+  mask(compared.changes, parsed, compared.lists)
 }
 
 test "a sensitive field looks the same whatever it held, or even if it wasn't there" {
@@ -45,10 +53,10 @@ test "a mark that would now be refused still masks its own field, if it's alread
 
 // The proofs begin with a record's fields and end with what's masked. This goes from JSON to JSON.
 fn reply_about(before: Str, after: Str, pattern: Str) -> Text {
-  Masked { changes, masked } = masked_between(before, after, [pattern])
+  Masked { changes, masked, keyed } = masked_between(before, after, [pattern])
   (at, record) = (Moment.epoch(), Record { type: "settings", id: "main" })
   cause: Cause = :gap(Gap { previous: 1, since: at })
-  json.encode(replies.entry(Visible { id: 2, at, record, cause, changes, masked }))
+  json.encode(replies.entry(Visible { id: 2, at, record, cause, changes, masked, keyed }))
 }
 
 test "a reply is the same whatever JSON a sensitive field holds" (a: json.Sample, b: json.Sample) {
@@ -67,4 +75,50 @@ test "a reply is the same whatever JSON a sensitive field holds" (a: json.Sample
     expect reply_about("null", start + after + end, pattern)
       == reply_about("null", "{start}0{end}", pattern)
   }
+}
+
+// A team that's in two lists, of which one isn't declared, gets another lead and loses a tag.
+fn team_edit(mark: Str) -> Masked {
+  (before, after) = (`[{"id":7,"lead":"a","tags":["x"]}]`, `[{"id":7,"lead":"b","tags":[]}]`)
+  masked_between(
+    "\{\"plain\":{before},\"teams\":{before}}",
+    "\{\"plain\":{after},\"teams\":{after}}",
+    [mark],
+    [declared("/teams", "id"), declared("/teams/*/tags")],
+  )
+}
+
+test "a mark on one item of a declared list is on all of them, but not on another list's" {
+  left = team_edit(each("/teams/0/lead", "/teams/7/lead", "/teams/nobody/lead", "/*/1/lead"))
+  expect left.masked.map(pointers.format) == ["/teams/7/lead"]
+  expect left.keyed.map(pointers.format) == ["/teams", "/teams/7/tags"]
+}
+
+test "a mark that covers a declared list's keys is as good as one on the list" {
+  for mark in ["/teams/*", "/teams/3", "/teams/*/id", "/teams/0/*", "/*/1/id"] {
+    expect team_edit(mark) == team_edit("/teams") and team_edit(mark).keyed.is_empty()
+  }
+
+  inner = team_edit("/teams/0/tags/1")
+  expect inner == team_edit("/teams/*/tags") and inner.keyed == [["teams"]]
+}
+
+test "a mark below a key doesn't cover it" {
+  expect team_edit(each("/teams/*/id/x", "/teams/*/tags/*/*", "/teams/*/ids")).masked.is_empty()
+}
+
+test "a list whose keys are masked doesn't show that it appeared, even if it's empty" {
+  left = masked_between(
+    `{}`,
+    each(`{"ips":[]}`, `{"ips":["p"]}`, `{"ips":[{}]}`),
+    ["/ips/*"],
+    [declared("/ips")],
+  )
+  expect left == Masked { changes: [], masked: [["ips"]], keyed: [] }
+}
+
+test "a key that's a star doesn't spread its masked list to other items" {
+  after = `{"l":[{"id":"*","tags":["x"]},{"id":"a","tags":"none"}]}`
+  left = masked_between(`{}`, after, ["/l/*/tags/*"], [declared("/l", "id"), declared("/l/*/tags")])
+  expect left.masked.map(pointers.format) == ["/l/*/tags"]
 }

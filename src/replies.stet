@@ -24,6 +24,7 @@ pub data EntryReply {
   since: Moment?,
   changes: List<ChangeReply>,
   masked: List<Text>,
+  keyed: List<Text>?,  // left out when it's empty
 }
 
 pub EntryReply is Json
@@ -43,6 +44,7 @@ pub fn entry(shown: Visible) -> EntryReply {
     since: gap?.since,
     changes: shown.changes.map(change_reply),
     masked: shown.masked.map(pointers.format).sorted(),
+    keyed: if shown.keyed.is_empty() { none } else { shown.keyed.map(pointers.format).sorted() },
   }
 }
 
