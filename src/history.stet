@@ -4,6 +4,7 @@ part history_walk
 
 import server/store
 import ./access { Reader, Writer }
+import ./comparing { Comparison, compare }
 import ./entries { Action, Entry, EntryId, Gap, Report, Visible }
 import ./fields { Fields }
 import ./filters { Conditions, Filter }
@@ -46,6 +47,7 @@ pub fn History.add(edit self, writer: Writer, report: Report, now: Moment) -> Ad
   spec customer = writer.customer
   spec known = (old @latest).row((customer, report.record.type, report.record.id))
   spec last_id = (old self).last_id(customer)
+  spec declared = (old self).declared_for(report.record.type)
 
   // The actor is charged with just the changes that were reported, whatever came before.
   claim @entries.row((customer, result.entry)) is some(entry)
@@ -56,10 +58,15 @@ pub fn History.add(edit self, writer: Writer, report: Report, now: Moment) -> Ad
     and action.correlation == report.correlation
     and action.group == result.group
     and entry.record == report.record
-    and fields.is_difference(entry.changes, report.before, report.after)
+    and holds(entry, compare(report.before, report.after, declared))
 
   // There's a gap just when the report doesn't start where the last one ended.
-  claim (result.gap is not none) == (known is some(last) and last.fields != report.before)
+  claim (result.gap is not none)
+    == (known is some(last)
+      and not compare(last.fields, report.before, declared).changes.is_empty())
+
+  // Whatever is declared, or was, a report that starts exactly there has none.
+  claim if known is some(last) and last.fields == report.before { result.gap is none }
 
   // The gap holds every unexplained change, names nobody, and points to the last report.
   claim if result.gap is some(id) {
@@ -68,7 +75,7 @@ pub fn History.add(edit self, writer: Writer, report: Report, now: Moment) -> Ad
       and gap.at == now
       and gap.cause == :gap(Gap { previous: last.entry, since: last.at })
       and gap.record == report.record
-      and fields.is_difference(gap.changes, last.fields, report.before)
+      and holds(gap, compare(last.fields, report.before, declared))
   }
 
   // They go at the end, with the gap first.
@@ -101,27 +108,43 @@ pub fn History.add(edit self, writer: Writer, report: Report, now: Moment) -> Ad
 
   Report { actor, action, correlation, record, before, after } = report
   record_key = (copy writer.customer, copy record.type, copy record.id)
+  declarations = @declarations.get(record.type) else []
 
   var gap: EntryId? = none
   if @latest.get(record_key) is some(last) and last.fields != before {
-    gap = @append(writer.customer, Entry {
-      at: now,
-      record,
-      cause: :gap(Gap { previous: last.entry, since: last.at }),
-      changes: fields.differences(last.fields, before),
-    })
+    // There are no changes if only the order of a list's items differs, and it goes by key.
+    unreported = compare(last.fields, before, declarations)
+    if not unreported.changes.is_empty() {
+      gap = @append(writer.customer, Entry {
+        at: now,
+        record,
+        cause: :gap(Gap { previous: last.entry, since: last.at }),
+        changes: take unreported.changes,
+        lists: take unreported.lists,
+      })
+    }
   }
 
   group = @groups.join(writer, report, @next_id(writer.customer), now)
+  reported = compare(before, after, declarations)
   entry = @append(writer.customer, Entry {
     at: now,
     record,
     cause: :reported(Action { actor, name: action, correlation, group }),
-    changes: fields.differences(before, after),
+    changes: take reported.changes,
+    lists: take reported.lists,
   })
 
   @latest.put(record_key, Latest { entry, at: now, fields: after })
   Added { entry, group, gap }
+}
+
+spec fn holds(entry: Entry, compared: Comparison) -> Bool {
+  entry.changes == compared.changes and identical(entry.lists, compared.lists)
+}
+
+spec fn History.declared_for(self, record_type: Str) -> [Declaration] {
+  @declarations.row(record_type) else []
 }
 
 spec fn History.last_id(self, customer: Str) -> Int { @entries.count_in(:under(customer)) }

@@ -1,0 +1,172 @@
+// Declared lists, from the post to the reply.
+import tasks
+import server/scenarios { Reply, TestClient, power_loss, start }
+import ./scenes { declare, entries, holder, mark_sensitive, members_and_ips, report, with_server }
+
+with scenarios
+
+const a = `{"email":"a@x","role":"admin"}`
+const b = `{"email":"b@x","role":"member"}`
+const b2 = `{"email":"b@x","role":"admin"}`
+const c = `{"email":"c@x","role":"member"}`
+
+fn post_members(app: TestClient, before: [Str], after: [Str]) -> Reply {
+  app.post(
+    entries,
+    report("ann", "\{\"members\":[{before.join(",")}]}", "\{\"members\":[{after.join(",")}]}"),
+  )
+}
+
+fn count(client: TestClient, query: Str) -> Int {
+  total = client.get("/customers/acme/count?{query}").int_at("count")
+  expect client.get("{entries}?{query}").int_at("entries.size") == total
+  total
+}
+
+fn fields_in(entry: Reply) -> List<Text> {
+  List.filled_by(entry.int_at("changes.size"), i => entry.text_at("changes.{i}.field"))
+}
+
+const a_left = `{"field":"/members/a@x","before":{}},{"field":"/members/a@x/email","before":"a@x"}`
+const a_s_role = `{"field":"/members/a@x/role","before":"admin"}`
+const b_s_role = `{"field":"/members/b@x/role","before":"member","after":"admin"}`
+
+fn remove_a_and_promote_b() {
+  declare(members_and_ips)
+  expect post_members(holder("application"), [a, b, c], [c, b2]).int_at("id") == 1
+}
+
+fn expect_whole_entry(client: TestClient) {
+  entry = client.get("{entries}/1")
+  expect entry.json_at("changes") == "[{a_left},{a_s_role},{b_s_role}]"
+  expect entry.json_at("keyed") == `["/members"]` and entry.json_at("masked") == "[]"
+}
+
+fn expect_only_masked(entry: Reply, list: Str) {
+  expect entry.json_at("changes") == "[]" and entry.json_at("masked") == "[\"{list}\"]"
+  expect not entry.contains("keyed")
+}
+
+test "an entry has the members that were touched, and isn't found by the others" {
+  with_server(() => {
+    remove_a_and_promote_b()
+    admin = holder("administrator")
+    expect_whole_entry(admin)
+    expect count(admin, "field=/members/b@x") == 1
+    expect count(admin, "field=/members/*/role&value=admin") == 1
+    expect count(admin, "value=c@x") == 0 and count(admin, "field=/members/c@x") == 0
+  })
+}
+
+test "an item may be its own key, and declared lists may nest" {
+  with_server(() => {
+    (app, admin) = (holder("application"), holder("administrator"))
+    declare(members_and_ips)
+    _ = app.post(entries, report("ann", `{"ips":["10.0.0.0/8","h"]}`, `{"ips":["h",5.0]}`))
+    expect admin.get("{entries}/1").json_at("changes")
+      == `[{"field":"/ips/10.0.0.0~18","before":"10.0.0.0/8"},{"field":"/ips/5","after":5}]`
+
+    declare(`{"field":"/teams","key":"id"},{"field":"/teams/*/tags"}`)
+    teams = `{"teams":[{"id":7,"tags":["x","y"]}]}`
+    _ = app.post(entries, report("ann", teams, teams.replace(`"x",`, "")).replace("main", "spare"))
+    nested = admin.get("{entries}/2")
+    expect nested.json_at("changes") == `[{"field":"/teams/7/tags/x","before":"x"}]`
+    expect nested.json_at("keyed") == `["/teams","/teams/7/tags"]`
+  })
+}
+
+test "the declarations in force govern a report and its gap, and older entries keep their paths" {
+  with_server(() => {
+    (app, admin) = (holder("application"), holder("administrator"))
+    declare(members_and_ips)
+    declare("")
+    _ = post_members(app, [a], [a, b])
+    first = admin.get("{entries}/1")
+    expect fields_in(first) == ["/members/1", "/members/1/email", "/members/1/role"]
+
+    declare(members_and_ips)
+    expect post_members(app, [b, a], [a, b]).body == `{"id":2,"group":1,"gap":null}`
+    reordered = admin.get("{entries}/2")
+    expect reordered.json_at("changes") == "[]" and not reordered.contains("keyed")
+    expect post_members(app, [b2, a], [b2, a]).body == `{"id":4,"group":1,"gap":3}`
+    gap = admin.get("{entries}/3")
+    expect gap.json_at("changes") == "[{b_s_role}]"
+    expect admin.get("{entries}/1").body == first.body
+
+    declare("")
+    expect post_members(app, [b2, a], [b2, a]).body == `{"id":5,"group":1,"gap":null}`
+    expect post_members(app, [a, b2], [a, b2]).int_at("gap") == 6
+    expect fields_in(admin.get("{entries}/6")) == ["/members/0/email", "/members/1/email"]
+    expect admin.get("{entries}/1").body == first.body and admin.get("{entries}/3").body == gap.body
+  })
+}
+
+test "a list with a repeated key goes by index in that comparison, and is masked all the same" {
+  with_server(() => {
+    (app, admin) = (holder("application"), holder("administrator"))
+    declare(members_and_ips)
+    expect app.post(entries, report("ann", `{"ips":["p","q"]}`, `{"ips":["q","q"]}`)).status()
+      == 201
+    expect app.post(entries, report("ann", `{"ips":["q"]}`, `{"ips":["r","q"]}`)).int_at("gap") == 2
+    (first, gap, last) =
+      (admin.get("{entries}/1"), admin.get("{entries}/2"), admin.get("{entries}/3"))
+    expect first.json_at("changes") == `[{"field":"/ips/0","before":"p","after":"q"}]`
+    expect gap.json_at("changes") == `[{"field":"/ips/1","before":"q"}]`
+    expect not first.contains("keyed") and not gap.contains("keyed")
+    expect last.json_at("changes") == `[{"field":"/ips/r","after":"r"}]`
+    expect last.json_at("keyed") == `["/ips"]`
+
+    mark_sensitive(["/ips/*"])
+    for id in 1..=3 { expect_only_masked(admin.get("{entries}/{id}"), "/ips") }
+  })
+}
+
+test "a mark on one member's role masks every member's, and leaves their keys in view" {
+  with_server(() => {
+    remove_a_and_promote_b()
+    mark_sensitive(["/members/0/role"])
+    entry = holder("administrator").get("{entries}/1")
+    expect entry.json_at("changes") == "[{a_left}]"
+    expect entry.json_at("masked") == `["/members/a@x/role","/members/b@x/role"]`
+    expect entry.json_at("keyed") == `["/members"]`
+  })
+}
+
+test "a mark on the keys masks the whole list, though it's no longer declared" {
+  with_server(() => {
+    (admin, auditor) = (holder("administrator"), holder("auditor"))
+    remove_a_and_promote_b()
+    declare("")
+    power_loss()
+    start([])
+    mark_sensitive(["/members/*/email"])
+    expect_only_masked(admin.get("{entries}/1"), "/members")
+    expect_whole_entry(auditor)
+
+    guesses = ["field=/members/a@x", "field=/members/nobody", "value=admin"]
+    expect guesses.map(guess => count(admin, guess)) == [1, 1, 0]
+    expect guesses.map(guess => count(auditor, guess)) == [1, 0, 1]
+  })
+}
+
+test "`keyed` is in the order of its pointers, and has no list for an object's names" {
+  with_server(() => {
+    declare(`{"field":"/*"},{"field":"/a/b"}`)
+    after = `{"a":{"b":[1]},"a-":[1],"empty":[],"was":{"x":1}}`
+    _ = holder("application").post(entries, report("ann", `{"was":[]}`, after))
+    expect holder("auditor").get("{entries}/1").json_at("keyed") == `["/a-","/a/b"]`
+  })
+}
+
+test "a post that races with a declaration has the same one for its entry and its gap" {
+  with_server(() => {
+    (app, admin) = (holder("application"), holder("administrator"))
+    _ = post_members(app, [], [a])
+    _ = simulate(
+      only: [],
+      () => tasks.all(() => declare(members_and_ips), () => post_members(app, [b], [c])),
+    )
+    expect admin.get("{entries}/2").contains("keyed") == admin.get("{entries}/3").contains("keyed")
+    expect count(admin, "field=/members/0") + count(admin, "field=/members/b@x") == 3
+  })
+}
