@@ -32,6 +32,7 @@ claim before State.rules(was, now, _) inside saved_state.Database.write {
 const store_options = saved_state.Options {
   max_idempotency_keys_per_caller: system.no_limit,
   idempotency_key_ttl: receipts.retry_period,
+  max_change_bytes: 128 << 20,  // for the largest post (recording.stet)
 }
 
 fn add_routes(edit router: http.Router<Text>) {

@@ -3,7 +3,7 @@ import error
 import format
 import json { Json }
 import url
-import server/http { Request, SignedIn }
+import server/http { Request, Response, SignedIn }
 import server/verbs { Verbs }
 import ./access
 import ./entries { EntryId }
@@ -14,21 +14,23 @@ import ./search { Activity, PageSize, Paging }
 import ./state { database }
 
 pub fn add_routes(edit router: http.Router<Text>) {
-  router.read("GET /customers/:customer/entries/:id", show)
   router.read("GET /customers/:customer/groups", list_groups)
 
-  // These may read a customer's whole history, which they do at a low priority.
-  router.with(http.Options { slow: :finish }, group => {
+  // These may read a customer's whole history, which they do at a low priority. With the longest
+  // keys in every path, even one entry can take nearly 200 MB of JSON. So entries are encoded
+  // inside `database.read`, where other requests get their turns.
+  router.with(http.Options { slow: :finish, memory: 1 << 30 }, group => {
+    group.read("GET /customers/:customer/entries/:id", show)
     group.read("GET /customers/:customer/entries", list)
     group.read("GET /customers/:customer/count", count)
     group.read("GET /customers/:customer/activity", activity)
   })
 }
 
-fn show(caller: SignedIn<Text>, request: Request, customer: Slug, id: Int) -> EntryReply {
+fn show(caller: SignedIn<Text>, request: Request, customer: Slug, id: Int) -> Response {
   database.read(request, state => {
     reader = access.reader(state, caller, customer)
-    replies.entry(error.found(state.history.entry(reader, id)))
+    http.json_of(200, replies.entry(error.found(state.history.entry(reader, id))))
   })
 }
 
@@ -58,12 +60,12 @@ fn list(
   customer: Slug,
   wanted: Conditions,
   paging: Paging,
-) -> PageReply {
+) -> Response {
   refuse_unknown_parameters(request, search_parameters)
   database.read(request, state => {
     reader = access.reader(state, caller, customer)
     page = search.page(state.history, reader, Filter(wanted), paging)
-    PageReply { entries: page.entries.map(replies.entry), next: page.next }
+    http.json_of(200, PageReply { entries: page.entries.map(replies.entry), next: page.next })
   })
 }
 

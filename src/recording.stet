@@ -12,7 +12,9 @@ import ./receipts
 import ./state { database }
 
 pub fn add_routes(edit router: http.Router<Text>) {
-  router.with(http.Options { max_body: 4 << 20, cpu: 2s }, group => {
+  // Every path in a declared list repeats its keys, so a gap and its entry can take nearly 100 MB
+  // though each version of the record has 1 MiB. No post may be refused for that.
+  router.with(http.Options { max_body: 4 << 20, cpu: 15s, memory: 1 << 30 }, group => {
     group.write("POST /customers/:customer/entries", post)
   })
 }

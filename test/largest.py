@@ -40,12 +40,12 @@ def issue(role):
     return call(OPERATOR, "POST", "/keys", key, 201)["token"]
 
 
-def post(app, record, before, after, status=201):
+def post(app, record, before, after, status=201, record_type="large"):
     report = {
         "actor": "a" * 500,
         "action": "b" * 500,
         "correlation": "c" * 500,
-        "record": {"type": "large", "id": record * 500},
+        "record": {"type": record_type, "id": record * 500},
         "before": before,
         "after": after,
     }
@@ -112,6 +112,73 @@ def read_back(app, admin, auditor):
     assert post(app, "w", wide("d"), None)["gap"] is None
 
 
+def nested(key, innermost, levels):
+    """Puts an item inside that many lists, so that each of its paths gets the longest keys."""
+    for _ in range(levels):
+        innermost = {"l": [dict(innermost, k=key * 256)]}
+    return innermost
+
+
+def long_paths(key):
+    return nested(key, {str(i): "v" * 78 for i in range(MAX_FIELDS - 16)}, 5)
+
+
+def many_lists(key):
+    return nested(key, {"x": {f"{i:080}": [] for i in range(MAX_FIELDS - 14)}}, 4)
+
+
+def many_keyed(key):
+    return nested(key, {"x": {f"{i:080}": [0] for i in range(MAX_FIELDS // 2 - 7)}}, 4)
+
+
+def many_items(key):
+    return {"ips": [f"{key}{i:090}" for i in range(MAX_FIELDS - 2)]}
+
+
+def many_names(key):
+    item = {str(i): 0 for i in range(9_000)}
+    for _ in range(86):
+        item = {"": item}
+    return nested(key, item, 5)
+
+
+def long_key_name(key):
+    return {"named": {f"{key}{i}": [{}] for i in range(MAX_FIELDS // 2 - 1)}}
+
+
+def follow_largest_lists(app, admin, auditor):
+    """Keys make these entries many times the size of their records. None may be refused."""
+    declared = [{"field": "/*" * 9 + f"/{i}"} for i in range(192)]
+    declared += [{"field": "/l/*" * levels + "/l", "key": "k"} for levels in range(5)]
+    declared += [{"field": "/*" * 10}, {"field": "/ips"}, {"field": "/named/*", "key": "k" * 55_000}]
+    call(OPERATOR, "PUT", "/record-types/keyed/lists", {"lists": declared})
+    assert call(OPERATOR, "GET", "/record-types/keyed/lists") == {"lists": declared}
+    marks = ["/l/0" * 5 + f"/{i}" for i in range(200)]
+    call(OPERATOR, "PUT", "/record-types/keyed/sensitive-fields", {"fields": marks})
+
+    for record, shape, changes, masked, keyed in [
+        ("1", long_paths, 19_996, 400, 9),
+        ("2", many_lists, 19_996, 0, 7),
+        ("3", many_keyed, 19_996, 0, 9_993),
+        ("4", many_items, 19_996, 0, 1),
+        ("5", many_names, 18_200, 0, 9),
+        ("6", long_key_name, 19_996, 0, 0),
+    ]:
+        # JSON takes six bytes for a control character, so those make the longest reply.
+        versions = [shape(key) for key in ("\x01\x02\x03" if shape is many_keyed else "abc")]
+        post(app, record, versions[0], versions[0], record_type="keyed")
+        added = post(app, record, versions[1], versions[2], record_type="keyed")
+        gap = call(admin, "GET", f"{ACME}/entries/{added['gap']}")
+        assert (len(gap["changes"]), len(gap["masked"])) == (changes - masked, masked), shape
+        assert len(gap.get("keyed", [])) == keyed, shape
+        [entry] = call(auditor, "GET", ACME + "/entries?limit=1")["entries"]
+        assert len(entry["changes"]) == changes, shape
+
+    largest = "field=/l&record_id=" + "2" * 500
+    assert call(admin, "GET", f"{ACME}/count?{largest}")["count"] == 2
+    assert call(auditor, "GET", f"{ACME}/activity?{largest}")["gaps"] == 1
+
+
 server = start()
 try:
     app, admin, auditor = issue("application"), issue("administrator"), issue("auditor")
@@ -120,6 +187,7 @@ try:
     server.wait()
     server = start()
     read_back(app, admin, auditor)
+    follow_largest_lists(app, admin, auditor)
     server.terminate()
     assert server.wait(20) == 0, "the server didn't stop cleanly"
 finally:
