@@ -4,7 +4,7 @@ import server/request_search
 import server/scenarios { TestClient }
 import server/two_worlds
 import ./scenes {
-  bearer, entries, holder, issue_key, mark_sensitive, operator, report, with_server,
+  bearer, declare, entries, holder, issue_key, mark_sensitive, operator, report, with_server,
 }
 
 with scenarios
@@ -126,6 +126,42 @@ test "an administrator gets the same replies whatever is under a star or in a li
       "field=/cards/1/number/digits", "field=/codes/0/0/0&value=tulip", "field=/login&contains=ros",
       "field=/tokens/ci/digits/1", "kind=gap&contains=8", "field=/cards/%2A/number/%2A",
       "field=/%2A/%2A/digits", "field=/cards/%2A/%2A&value=4821.0",
+    ]
+
+    for route in ["entries?limit=1&", "count?"] {
+      worlds.also_get(guesses.map(guess => "/customers/acme/{route}{guess}"))
+    }
+  })
+}
+
+// The cards are keyed by their numbers, and have lists of their own.
+fn post_cards(app: TestClient, first: Str, second: Str) -> scenarios.Reply {
+  card = "\{\"number\":{first},\"uses\":[{second}]}"
+  one = "\{\"cards\":[{card}],\"codes\":[{first}]}"
+  two = "\{\"cards\":[\{\"number\":{second}},{card}],\"codes\":[{second},{first}]}"
+  _ = app.post(entries, report("ann", "null", one))
+  app.post(entries, report("bo", two, `{"cards":[],"codes":[]}`))
+}
+
+test "an administrator gets the same replies whatever a list's masked keys are, usable or not" {
+  set_time_limit(5m)
+  (first, second) = each(("5500", "1"), ("7", `"7"`), ("null", "[]"))
+  two_worlds.run(with_server, worlds => {
+    (app, admin, auditor) = (holder("application"), holder("administrator"), holder("auditor"))
+    declare(`{"field":"/cards","key":"number"},{"field":"/cards/*/uses"},{"field":"/codes"}`)
+    mark_sensitive(["/cards/9/number", "/codes/4111"])
+    _ = worlds.secretly_either(
+      owner: auditor,
+      outsiders: [admin],
+      () => post_cards(app, "4111", `"tulip"`),
+      () => post_cards(app, first, second),
+    )
+
+    expect admin.delete("/keys/{issue_key("auditor", "acme").text_at("id")}").status() == 403
+
+    guesses = [
+      "field=/cards/4111", "field=/cards/0", "field=/%2A/tulip", "field=/cards/%2A/uses/tulip",
+      "field=/codes/4111", "value=4111", "contains=tul",
     ]
 
     for route in ["entries?limit=1&", "count?"] {
