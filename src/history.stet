@@ -43,11 +43,20 @@ pub data Added { entry: EntryId, group: Int, gap: EntryId? }
 
 // Records a report. If it starts from something other than the record's last known state, that
 // difference is recorded first, as a gap.
-pub fn History.add(edit self, writer: Writer, report: Report, now: Moment) -> Added {
+pub fn History.add(
+  edit self,
+  writer: Writer,
+  report: Report,
+  now: Moment,
+  given: ProofOnly<History>,
+) -> Added {
   spec customer = writer.customer
   spec known = (old @latest).row((customer, report.record.type, report.record.id))
   spec last_id = (old self).last_id(customer)
-  spec declared = (old self).declared_for(report.record.type)
+  spec declared = (old @declarations).row(report.record.type) else []
+
+  // This shows the rule in main.stet what the report was compared with.
+  proved require every key: (Text, Text, Text) { @keeps_latest_of(given, key) }
 
   // The actor is charged with just the changes that were reported, whatever came before.
   claim @entries.row((customer, result.entry)) is some(entry)
@@ -60,13 +69,12 @@ pub fn History.add(edit self, writer: Writer, report: Report, now: Moment) -> Ad
     and entry.record == report.record
     and holds(entry, compare(report.before, report.after, declared))
 
-  // There's a gap just when the report doesn't start where the last one ended.
+  // There's a gap just when the report doesn't start where the last one ended, and comparing the
+  // two finds a change. So no declaration can cause one for a report that starts exactly there.
   claim (result.gap is not none)
     == (known is some(last)
+      and last.fields != report.before
       and not compare(last.fields, report.before, declared).changes.is_empty())
-
-  // Whatever is declared, or was, a report that starts exactly there has none.
-  claim if known is some(last) and last.fields == report.before { result.gap is none }
 
   // The gap holds every unexplained change, names nobody, and points to the last report.
   claim if result.gap is some(id) {
@@ -139,12 +147,10 @@ pub fn History.add(edit self, writer: Writer, report: Report, now: Moment) -> Ad
   Added { entry, group, gap }
 }
 
+pub fn History.for_proofs(self) -> ProofOnly<History> { proof_only(self) }
+
 spec fn holds(entry: Entry, compared: Comparison) -> Bool {
   entry.changes == compared.changes and identical(entry.lists, compared.lists)
-}
-
-spec fn History.declared_for(self, record_type: Str) -> [Declaration] {
-  @declarations.row(record_type) else []
 }
 
 spec fn History.last_id(self, customer: Str) -> Int { @entries.count_in(:under(customer)) }
@@ -263,7 +269,7 @@ pub spec fn History.seen_by(self, reader: Reader) -> [Visible] {
 pub proof fn views_only_grow(before: History, after: History, reader: Reader) {
   require before.is_valid(), after.is_valid(), identical(before.sensitive, after.sensitive)
   require every key: (Text, Int) {
-    before.entries.row(key) is none or after.entries.row(key) == before.entries.row(key)
+    before.entries.row(key) is none or identical(after.entries.row(key), before.entries.row(key))
   }
 
   claim before.seen_by(reader).is_prefix_of(after.seen_by(reader))
@@ -281,7 +287,7 @@ pub proof fn views_hide_secrets(one: History, other: History, reader: Reader) {
   require not reader.is_auditor
   require every id: Int {
     match (one.entries.row((reader.customer, id)), other.entries.row((reader.customer, id))) {
-      (some(a), some(b)) => a == b
+      (some(a), some(b)) => identical(a, b)
         or (b == Entry { ..a, changes: b.changes, lists: b.lists }
           and one.sensitive.row(a.record.type) is some(patterns)
           and masking.mask(a.changes, patterns, a.lists)
@@ -313,13 +319,15 @@ pub fn History.only_extends(self, before: History) -> Bool {
   })
 }
 
-// A record's last known field only takes a value that one of its new entries shows. `State.rules`
-// requires this of every change, so none can hide a gap by altering them ahead of a report.
+// Outside its declared lists, a record's last known field only takes a value that one of its new
+// entries shows. `State.rules` requires this of every change, so none can hide a gap by altering
+// them ahead of a report.
 pub spec fn History.explains_latest_since(self, before: History) -> Bool {
   every key: (Text, Text, Text) {
     every path: fields.FieldPath {
       if before.latest.row(key) is some(known)
           and @latest.row(key) is some(last)
+          and not lists.is_below_any(path, before.declarations.row(key.1) else [])
           and known.fields.get(path) != last.fields.get(path) {
         any id: Int {
           id > before.last_id(key.0)

@@ -155,7 +155,7 @@ fn History.offer(
 ) -> Bool {
   spec matches = route.matches(@seen_by(reader), filter)
   spec is_next = @is_valid()
-    and @entries.row((reader.customer, id)) == entry
+    and identical(@entries.row((reader.customer, id)), some(entry))
     and route.reaches(id)
     and route.order.has_taken((old collector).taken(), matches, route.order.previous(id))
 

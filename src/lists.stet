@@ -12,6 +12,13 @@ pub fn Declaration.fits(self, list: FieldPath) -> Bool {
   @field.size == list.size and masking.matches(@field, list)
 }
 
+// Whether a path is below one that a declaration names. No other field can be renamed by a key.
+pub spec fn is_below_any(path: [Text], declarations: [Declaration]) -> Bool {
+  any declared in declarations {
+    declared.field.size < path.size and masking.covers(declared.field, path)
+  }
+}
+
 // What an entry remembers of the declared lists that its changes are in, or are to. Masking needs
 // that for good, though the declarations may change.
 pub data DeclaredLists {
@@ -32,8 +39,26 @@ pub fn DeclaredLists.at(self, path: [Text]) -> DeclaredList? {
 
 // Returns the list, if any, at each depth of a path. It stops where there can be no more.
 pub fn DeclaredLists.along(self, path: FieldPath) -> List<DeclaredList?> {
+  claim @are_along(result, path)
+
   if @by_path.is_empty() { return [] }
   List.filled_by(min(path.size, max_depth) + 1, depth => @at(path[..depth]))
+}
+
+pub spec fn DeclaredLists.are_along(self, found: [DeclaredList?], path: FieldPath) -> Bool {
+  found.size <= path.size + 1 and every depth in 0..=path.size {
+    @at(path[..depth]) == if depth < found.size { found[depth] } else { none }
+  }
+}
+
+// Whether a field holds the key of an item of this declared list.
+pub spec fn DeclaredLists.is_key_field(self, field: FieldPath, list: FieldPath) -> Bool {
+  @at(list) is some(declared)
+    and list.is_prefix_of(field)
+    and match @key_names.get(declared.declaration) {
+      some(name) => field.size == list.size + 2 and field[list.size + 1] == name
+      none => field.size == list.size + 1
+    }
 }
 
 pub fn DeclaredLists.shows_keys_of(self, path: FieldPath) -> Bool {

@@ -44,6 +44,35 @@ pub fn mask(changes: [Change], patterns: [Pattern], lists: DeclaredLists) -> Mas
   }
 }
 
+// If a mark is on the key of any item of a declared list, nothing that's left is inside that list.
+pub proof fn keys_are_hidden(
+  changes: [Change],
+  patterns: [Pattern],
+  lists: DeclaredLists,
+  list: FieldPath,
+  key: FieldPath,
+) {
+  require lists.is_key_field(key, list)
+  require any pattern in patterns { covers(pattern, key) }
+
+  spec left = mask(changes, patterns, lists)
+  claim every change in left.changes { not list.is_prefix_of(change.path) }
+  claim every field in left.masked { field == list or not list.is_prefix_of(field) }
+  claim every other in left.keyed { not list.is_prefix_of(other) }
+
+  prove every path: FieldPath {
+    every pattern in patterns {
+      if covers(pattern, key) and list.is_prefix_of(path) {
+        masks_at(pattern, path, min(pattern.size, list.size), lists)
+      }
+    }
+  }
+
+  prove every path: FieldPath {
+    if list.is_prefix_of(path) { is_sensitive(path, patterns, lists) }
+  }
+}
+
 // Take two edits that differ only in sensitive fields, and that change the same ones. Whatever
 // those fields hold, and whatever is inside them, what's left of the two is the same.
 pub proof fn secrets_are_hidden(
@@ -147,6 +176,13 @@ fn masked_depth(
   on_path: [DeclaredList?],
   lists: DeclaredLists,
 ) -> Size? {
+  proved require lists.are_along(on_path, path)
+
+  claim if result is some(found) { masks_at(mark, path, found, lists) }
+  claim every other: Int {
+    if masks_at(mark, path, other, lists) { result is some(found) and found <= other }
+  }
+
   var depth = mark.size
   if on_path.get(mark.size - 1) is some(some(_)) { depth = mark.size - 1 }
   if on_path.get(mark.size - 2) is some(some(list))
@@ -200,7 +236,7 @@ spec fn covers_keys(rest: [Text], list: DeclaredList, lists: DeclaredLists) -> B
       and (rest[1] == "*" or rest[1] == key))
 }
 
-spec fn covers(pattern: [Text], path: [Text]) -> Bool {
+pub spec fn covers(pattern: [Text], path: [Text]) -> Bool {
   pattern.size <= path.size
     and every i in 0..pattern.size { pattern[i] == "*" or pattern[i] == path[i] }
 }

@@ -51,7 +51,7 @@ fn post(
       return reply(first)
     }
 
-    added = state.history.add(writer, report, tx.now)
+    added = state.history.add(writer, report, tx.now, state.history.for_proofs())
     if fingerprint is some(sent) { state.receipts.keep(writer, sent, added, tx.now) }
     reply(added)
   })
