@@ -45,6 +45,7 @@ The last two print this, apart from the times:
 | `POST /keys` | operator | Issues a key for a `role` and a `customer`, and shows its token once. An application's or an auditor's may be for `*`, every customer |
 | `GET /keys`, `DELETE /keys/:id` | operator | Lists keys, by `cursor`, or revokes one |
 | `PUT`, `GET /record-types/:type/sensitive-fields` | operator | The type's sensitive `fields`, each with all that's below it. `*` is any one name or index, as in `/cards/*/number` |
+| `PUT`, `GET /record-types/:type/lists` | operator | The type's `lists` whose items are matched by key, for all customers |
 | `POST /customers/:customer/entries` | application | Records a change, and replies with its `id`, its `group` and the `gap` before it, if any |
 | `GET /customers/:customer/entries` | administrator, auditor | Searches |
 | `GET /customers/:customer/entries/:id` | administrator, auditor | One entry |
@@ -58,6 +59,25 @@ characters, as in `/pin*`. If a field really has such a name, mark it through `*
 Other misspellings can't be noticed: `/pim` is accepted, and leaves `/pin` in view. Mark a list's
 items by `*` and not by index, since they move. The mark `""` is the whole record.
 
+**Declaring lists.** A list is compared by index, so removing its first item changes all the rest.
+To follow its items by key, declare it:
+
+    {"lists": [{"field": "/members", "key": "email"}, {"field": "/ips"}]}
+
+`key` is the literal name of the member that identifies an item. Without it, each item is its own
+key. The key replaces the index in paths, as in `/members/b@x/role`. **Don't declare a list whose
+order matters,** such as firewall rules: reordering it would be neither a change nor a gap.
+- `field` is the list's path as an entry names it, with `*` for any one name, so lists may nest, as
+  in `/teams/*/tags`. The first declaration that fits wins.
+- Over 200 declarations, an empty `key`, or a `field` that has over 10 names or would be refused as
+  a mark, gets 400 and changes nothing.
+- A key has to be a text or a number of 1 to 256 bytes, and unique in its list. If one isn't, in
+  either of the versions compared, that list goes by index.
+- Declarations apply to the reports that arrive from then on. Older entries keep their paths.
+- In a list that was declared when its entry was recorded, a mark on one item counts for all of
+  them. If a mark then covers the keys, as `/members/0/email` or `/ips/*` does, the whole list is
+  masked. Otherwise an administrator sees the keys, also in `masked`.
+
 **Posting.** `before` and `after` are the whole record, or null if it didn't or doesn't exist. Add a
 `correlation` id to group the changes that one request or job made. Send an `Idempotency-Key`
 header, so that a retry within a day isn't recorded twice, even if it comes with a new API key.
@@ -65,6 +85,7 @@ header, so that a retry within a day isn't recorded twice, even if it comes with
 **Entries.** A field is named by a JSON Pointer. A change leaves out `before` or `after` if the
 field wasn't there. `masked` lists the sensitive fields that changed, for an administrator. A gap
 has no actor, and happened between `since`, the time of the record's `previous` entry, and `at`.
+`keyed` lists the lists whose keys are in the paths of `changes` or `masked`, if there are any.
 
 **Filters.** An entry has to meet all that are given. `entries`, `count`, `activity` and `groups`
 refuse a parameter that they don't know, with 400 and its name in `field`.
@@ -87,22 +108,30 @@ field or value alone, reads every entry in its period. That took about 1.2 s for
 entries, and 20 s for 10,000 that each changed 5,000 fields. It fails with 504 after 30 s, or with
 503 after 10 s if the store is compacting its files.
 
+Each path in a declared list repeats its keys. At worst, with 256-byte keys nested four or five deep
+above 10,000 fields, a post took 2 s, during which other posts wait, and the server about 750 MB.
+One such entry can be nearly 190 MB of JSON.
+
 ## How the rules are checked
 **Proved,** given that the store works as documented, and for calls that return:
 - **Entries.** A report's entry has its actor, action, correlation id, record and time. It lists
   every field that differs between its own before and after, once, with the true values, and no
-  other field.
+  other field. For a type with declarations, that's proved of the fields that aren't below one.
 - **Gaps.** A gap is recorded just when a report's start differs from the last result for that
-  record. It comes right before the report's entry, has exactly those differences and no actor, and
-  gives the id and time of the record's previous report. A report adds no other entry.
+  record, compared under the declarations in force, and never if it's exactly the same. It comes
+  right before the report's entry, has exactly those differences and no actor, and gives the id and
+  time of the record's previous report. A report adds no other entry.
 - **Every route.** None alters or removes an entry, or removes a group, or forgets which entry was a
-  record's last. A new entry goes at the end. Only the operator changes keys and sensitive fields.
+  record's last. A new entry goes at the end. Only the operator changes keys, sensitive fields and
+  declarations.
 - **Last known fields.** Every route leaves a record's last known fields as they were, or as the
-  result of a report on it that the route has just recorded. If the record already had some, each
-  one that this changes is listed, with its new value, in one of that record's new entries.
+  result of a report on it that the route has just recorded, and compared with them as they were. If
+  the record already had some, each one that this changes, and that isn't below a declaration, is
+  listed, with its new value, in one of that record's new entries.
 - **Masking.** In an administrator's view of an entry, a sensitive field leaves only its name. Two
-  edits that differ only inside sensitive fields, and change the same ones, have the same view. An
-  auditor's view has every change.
+  edits that differ only inside sensitive fields, and change the same ones, have the same view,
+  given the same notes on their declared lists. If a mark covers an item's key in one of an entry's
+  declared lists, no path in the view is inside that list. An auditor's view has every change.
 - **Searches.** A page has the next entries that meet the filter, in order. Following the cursors to
   the end gives every entry that matched at the start, and none twice, however many arrive
   meanwhile. A count is the number of matches, and the counts by actor give each just their own.
@@ -127,14 +156,18 @@ entries, and 20 s for 10,000 that each changed 5,000 fields. It fails with 504 a
 - Two texts that differ only in halves of surrogate pairs are read as the same (NOTES.md).
 
 **Also checked on every write:** that entries are only appended, and that only the operator changes
-keys and sensitive fields.
+keys, sensitive fields and declarations.
 
 **Only tested:**
+- Matching a declared list's items by key, and so which changes and gaps it has, and noting in an
+  entry which lists were declared and show keys. Entries, gaps and masks are compared with a plain
+  model, while the declarations change.
 - The index, and searches, counts and groups from end to end. They're compared with a plain model,
   by every condition, while entries arrive and the clock moves. Paging through entries and through
   groups is also raced against posts.
 - That whole replies, refusals included, give no secret away. Two servers that differ in secrets
-  have to send an administrator the same bytes, with secrets at the top, in lists and under a `*`.
+  have to send an administrator the same bytes, with secrets at the top, in lists, under a `*` and
+  as a list's keys.
 - That a mistyped mark or an unknown query parameter is refused, and which spellings are the same
   number.
 - Signing in, and each route's asking for the right permission. Every route is tried across
