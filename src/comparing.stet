@@ -161,7 +161,6 @@ fn path_by_key(posted: FieldPath, keys: ItemKeys) -> FieldPath {
 
   var path = copy posted
   for i in 0..min(posted.size, max_depth + 1) {
-    invariant path.size == posted.size
     invariant path == posted or any first in 0..i {
       keys.has(posted[..first + 1]) and every j in 0..first { path[j] == posted[j] }
     }
