@@ -158,6 +158,7 @@ pub fn sensitive_field(path: FieldPath, patterns: [Pattern], lists: DeclaredList
       }
   }
 
+  if patterns.is_empty() { return none }
   on_path = lists.along(path)
   var outermost: Size? = none
   for pattern in patterns {
