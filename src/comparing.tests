@@ -242,8 +242,11 @@ fn Version.tree(self) -> json.Tree? {
   if self is :deleted { none } else { json.Tree.read_json(@json()) }
 }
 
+// More are refused (declaring.tests).
+type Rules = List<Rule> where it.size <= 200
+
 // A post with no `before` starts where the last one ended.
-data Post { rules: List<Rule>, before: Version?, after: Version }
+data Post { rules: Rules, before: Version?, after: Version }
 
 fn check_against_model(posts: [Post], marks: [Mark]) {
   with_server(() => {
