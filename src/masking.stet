@@ -162,6 +162,8 @@ pub fn sensitive_field(path: FieldPath, patterns: [Pattern], lists: DeclaredList
   on_path = lists.along(path)
   var outermost: Size? = none
   for pattern in patterns {
+    // Most entries have no declared list, and searches are quicker for skipping those rules.
+    if on_path.is_empty() and not matches(pattern, path) { continue }
     if masked_depth(pattern, path, on_path, lists) is some(depth) {
       outermost = min(outermost else depth, depth)
     }
