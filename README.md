@@ -145,7 +145,8 @@ One such entry can be nearly 190 MB of JSON.
 **Where the proofs stop:**
 - A search by `actor`, `action`, `correlation`, `group`, `record_type`, `record_id` or `kind=gap`
   reads an index on disk, which the prover can't follow. What's proved of searches then takes it for
-  granted that reading the index gives the tagged entries in the range, in order. That's only tested.
+  granted that reading the index gives the tagged entries in the range, in order. That's only
+  tested.
 - The proof of paging is for a search during which the sensitive fields stay the same.
 - What's said of searches, and of a record's last or previous entry, rests on the history's being
   consistent (`History.is_valid`). It's proved that a new one is and that every route keeps it so,
@@ -173,6 +174,6 @@ keys, sensitive fields and declarations.
 - Signing in, and each route's asking for the right permission. Every route is tried across
   customers and roles, and with a revoked key.
 - Reading JSON into fields, reading JSON Pointers, writing replies, and which group an action joins.
-- An acknowledged entry survives crashes and disk faults, and a retry isn't recorded twice, whichever
-  key sends it.
+- An acknowledged entry survives crashes and disk faults, and a retry isn't recorded twice,
+  whichever key sends it.
 - The largest records, through the built server (test/largest.py).
