@@ -1,12 +1,20 @@
 # Notes
 
 ## Open questions about the spec
-None.
+The ticket that shows a record as it stands doesn't mention masking. Rules 2 and 11 outrank it, so
+an administrator isn't shown every field.
+- Should they be told which sensitive fields the record has? Taken as no. An entry doesn't say
+  whether a masked field was added or removed, since being there at all can give its value away. So
+  they can't tell a masked field from an absent one, or a wholly masked record from a deleted one.
+- If a list was masked whole only because a mark covered its keys, should its other fields stay
+  hidden in the record once it's undeclared, or keyed by something else? Taken as no, as in new
+  entries: no mark covers them, and their paths no longer have those keys.
 
 ## Rules that must always hold
 1. Paging through a search gives me each matching entry exactly once, even while new ones arrive.
-2. A value that's masked for me can't be discovered, whether from an entry, a filter or a count.
-   No wildcard or spelling of a number tells me anything about it, or about the names inside it.
+2. A value that's masked for me can't be discovered, whether from an entry, a record, a filter or a
+   count. No wildcard or spelling of a number tells me anything about it, or about the names inside
+   it.
 3. A change that nobody reported shows up as a gap, and is never pinned on the next actor.
 4. An entry lists exactly the fields that changed, with their true values before and after.
 5. Nobody sees or adds to a customer's history without a current key that allows it.
@@ -18,6 +26,8 @@ None.
 10. Changing the declarations never causes a gap for a report that starts exactly where the last one
     ended, and hides no unreported change but a declared list's order.
 11. A key that's masked for me can't be discovered from any path, filter or count.
+12. Once a post is acknowledged, I'm never shown its record as an earlier report left it.
+13. Looking at a record changes nothing: it adds no entry, and neither causes nor hides a later gap.
 
 ## Other rules
 - An application posts the whole record. One that posts only part of a record will cause gaps.
@@ -49,6 +59,10 @@ None.
   the reverse, an item is compared with the member that has its key's name.
 - In a list that was declared when an entry was recorded, any name that a mark has in an item's
   place counts as `*`, whether or not the list has such an item.
+- A record is shown under the declarations in force when I ask. An administrator gets only the
+  fields that they'd see in an entry that created it then, and no `masked`.
+- Removing a declaration doesn't uncover a record's other items: a mark on one item still counts for
+  all of a list, if any of the record's entries changed a declared list of that name and depth.
 - A type may have 200 declarations, each with a `field` of up to 10 names, in a body of 64 KiB. A
   `key` that's null counts as left out.
 - An object or a list that appears or disappears is a change of its own, shown as `{}` or `[]`,
@@ -80,8 +94,8 @@ None.
 - A group has the id of its first entry. A correlation id's group never closes, and its actions
   aren't part of any actor's run.
 - A customer needs no setting up. The operator's own token can't read or post entries.
-- `entries`, `count`, `activity` and `groups` refuse an unknown query parameter, even an empty one.
-  Other routes ignore it. An unknown member of a body is refused.
+- `entries`, `count`, `activity`, `groups` and `record` refuse an unknown query parameter, even an
+  empty one. Other routes ignore it. An unknown member of a body is refused.
 - A customer or a record type is 1 to 100 ASCII letters, digits, `.`, `_` or `-`, and doesn't begin
   with `.`. Other names have 1 to 500 bytes, and are compared exactly.
 - A post may have 4 MiB. Each version of a record may have 10,000 fields, counting objects, lists
