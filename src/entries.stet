@@ -1,5 +1,5 @@
 // What's reported to the trail, and the entries that it keeps.
-import ./fields { Change, FieldPath, Fields }
+import ./fields { Change, FieldPath, Fields, Value }
 import ./lists { DeclaredLists }
 
 // Each customer's entries are numbered from 1, in the order that they were recorded.
@@ -36,6 +36,17 @@ pub data Visible {
   masked: List<FieldPath>,
   keyed: List<FieldPath>,
 }
+
+// A record as its latest report left it, with just the fields that one reader may see.
+pub data Snapshot {
+  record: Record,
+  entry: Int,
+  at: Moment,
+  fields: List<Field>,
+  keyed: List<FieldPath>,
+}
+
+pub data Field { path: FieldPath, value: Value }
 
 // A gap has no actor, so there's nobody that it could be pinned on.
 pub type Cause = reported(Action) | gap(Gap)

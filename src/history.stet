@@ -1,11 +1,12 @@
 // Every customer's entries. Their tables are private, and an entry only leaves this module as a
-// Visible, so the code that filters, counts and replies never has a masked value to give away.
-part history_walk
+// Visible, and a record as a Snapshot. So the code that filters, counts and replies never has a
+// masked value to give away.
+part history_snapshot, history_walk
 
 import server/store
 import ./access { Reader, Writer }
 import ./comparing { Comparison, compare }
-import ./entries { Action, Entry, EntryId, Gap, Report, Visible }
+import ./entries { Action, Entry, EntryId, Field, Gap, Record, Report, Snapshot, Visible }
 import ./fields { Fields }
 import ./filters { Conditions, Filter }
 import ./groups { Groups }
@@ -176,14 +177,13 @@ fn History.view(self, reader: Reader, id: Int, entry: Entry) -> Visible {
   claim @is_view(result, reader, id, entry)
   claim result == @masked_form(reader, id, entry)
 
-  patterns: List<Pattern> = if reader.is_auditor {
-    []
-  } else {
-    @sensitive.get(entry.record.type) else []
-  }
-
+  patterns = @marks_for(reader, entry.record.type)
   masking.Masked { changes, masked, keyed } = masking.mask(entry.changes, patterns, entry.lists)
   Visible { id, at: entry.at, record: entry.record, cause: entry.cause, changes, masked, keyed }
+}
+
+fn History.marks_for(self, reader: Reader, record_type: Str) -> List<Pattern> {
+  if reader.is_auditor { [] } else { @sensitive.get(record_type) else [] }
 }
 
 // An auditor sees every change. Anyone else sees those that aren't sensitive, and the outermost

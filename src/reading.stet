@@ -6,9 +6,9 @@ import url
 import server/http { Request, Response, SignedIn }
 import server/verbs { Verbs }
 import ./access
-import ./entries { EntryId }
+import ./entries { EntryId, Record }
 import ./filters { Conditions, Filter }
-import ./names { Slug }
+import ./names { Label, Slug }
 import ./replies { EntryReply, GroupReply }
 import ./search { Activity, PageSize, Paging }
 import ./state { database }
@@ -24,6 +24,7 @@ pub fn add_routes(edit router: http.Router<Text>) {
     group.read("GET /customers/:customer/entries", list)
     group.read("GET /customers/:customer/count", count)
     group.read("GET /customers/:customer/activity", activity)
+    group.read("GET /customers/:customer/record", show_record)
   })
 }
 
@@ -95,6 +96,25 @@ fn activity(
   database.read(request, state => {
     auditor = access.reader(state, caller, customer).as_auditor()
     search.activity(state.history, auditor, Filter(wanted))
+  })
+}
+
+data RecordWanted { record_type: Slug, record_id: Label }
+RecordWanted is http.Query { null_is_none = false }
+
+const record_parameters = names_in<RecordWanted>()
+
+fn show_record(
+  caller: SignedIn<Text>,
+  request: Request,
+  customer: Slug,
+  wanted: RecordWanted,
+) -> Response {
+  refuse_unknown_parameters(request, record_parameters)
+  record = Record { type: wanted.record_type, id: wanted.record_id }
+  database.read(request, state => {
+    reader = access.reader(state, caller, customer)
+    http.json_of(200, replies.snapshot(error.found(state.history.snapshot(reader, record))))
   })
 }
 

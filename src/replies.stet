@@ -1,7 +1,7 @@
-// How entries and groups are written in JSON.
+// How entries, records and groups are written in JSON.
 import json { Json }
-import ./entries { Kind, Visible }
-import ./fields { Change, Value }
+import ./entries { Kind, Snapshot, Visible }
+import ./fields { Change, FieldPath, Value }
 import ./groups { Group }
 import ./pointers
 
@@ -44,8 +44,12 @@ pub fn entry(shown: Visible) -> EntryReply {
     since: gap?.since,
     changes: shown.changes.map(change_reply),
     masked: shown.masked.map(pointers.format).sorted(),
-    keyed: if shown.keyed.is_empty() { none } else { shown.keyed.map(pointers.format).sorted() },
+    keyed: keyed_reply(shown.keyed),
   }
+}
+
+fn keyed_reply(lists: [FieldPath]) -> List<Text>? {
+  if lists.is_empty() { none } else { lists.map(pointers.format).sorted() }
 }
 
 fn change_reply(change: Change) -> ChangeReply {
@@ -65,6 +69,31 @@ fn value_reply(value: Value) -> json.RawJson {
   }
 
   json.RawJson.read_json(source) else panic("each of those is JSON")
+}
+
+data FieldReply { field: Text, value: json.RawJson }
+
+pub data SnapshotReply {
+  record: RecordReply,
+  entry: Int,
+  at: Moment,
+  fields: List<FieldReply>,
+  keyed: List<Text>?,  // left out when it's empty
+}
+
+pub SnapshotReply is Json
+
+pub fn snapshot(shown: Snapshot) -> SnapshotReply {
+  SnapshotReply {
+    record: RecordReply { type: shown.record.type, id: shown.record.id },
+    entry: shown.entry,
+    at: shown.at,
+    fields: shown.fields.map(field => FieldReply {
+      field: pointers.format(field.path),
+      value: value_reply(field.value),
+    }),
+    keyed: keyed_reply(shown.keyed),
+  }
 }
 
 // It has either a correlation id or an actor.

@@ -26,6 +26,8 @@ pub fn holder(role: Str, customer: Str = "acme") -> TestClient {
 
 pub const entries = "/customers/acme/entries"
 
+pub const main_record = "/customers/acme/record?record_type=settings&record_id=main"
+
 // The body that reports a change to the record settings/main.
 pub fn report(actor: Str, before: Str, after: Str) -> Text {
   """

@@ -1,0 +1,174 @@
+// A record as it stands, from the post to the reply.
+import json
+import server/scenarios { Reply, TestClient, anonymous, kill, start, wait }
+import ./scenes { entries, holder, main_record, mark_sensitive, operator, report, with_server }
+
+with scenarios
+
+fn post(app: TestClient, before: Str, after: Str) -> Reply {
+  app.post(entries, report("ann", before, after))
+}
+
+// Takes each field's pointer and its value in JSON.
+fn listing(fields: [(Str, Str)]) -> Text {
+  "[{fields.map(((field, value)) => "\{\"field\":\"{field}\",\"value\":{value}}").join(",")}]"
+}
+
+const object = `{}`
+
+fn expect_settings(reader: TestClient, entry: Int, fields: [(Str, Str)]) {
+  at = reader.get("{entries}/{entry}").json_at("at")
+  shown = reader.get(main_record)
+  expect shown.status() == 200
+  expect shown.body
+    == `{"record":{"type":"settings","id":"main"},`
+      + "\"entry\":{entry},\"at\":{at},\"fields\":{listing(fields)}}"
+}
+
+fn follow_settings(app: TestClient, reader: TestClient) {
+  _ = post(app, "null", `{"mail":{"to":"a"},"seats":5.0,"note":null}`)
+  wait(1m)
+  expect_settings(reader, 1, [
+    ("", object),
+    ("/mail", object),
+    ("/mail/to", `"a"`),
+    ("/note", "null"),
+    ("/seats", "5"),
+  ])
+
+  (pro, pro_fields) =
+    (`{"plan":"pro","seats":7}`, [("", object), ("/plan", `"pro"`), ("/seats", "7")])
+  expect post(app, `{"plan":"pro","seats":6}`, pro).int_at("gap") == 2
+  expect_settings(reader, 3, pro_fields)
+  kill()
+  start([])
+  expect_settings(reader, 3, pro_fields)
+
+  wait(1m)
+  expect post(app, pro, pro).json_at("gap") == "null"
+  expect_settings(reader, 4, pro_fields)
+
+  _ = post(app, pro, object)
+  expect_settings(reader, 5, [("", object)])
+  _ = post(app, object, "null")
+  expect_settings(reader, 6, [])
+}
+
+fn post_team(app: TestClient, before: Str, after: Str) -> Reply {
+  app.post(
+    entries,
+    report("ann", before, after).replace("settings", "team").replace("main", "a/b é"),
+  )
+}
+
+// Takes each member's name in its path, and its email.
+fn expect_team(reader: TestClient, entry: Int, members: [(Str, Str)], is_keyed: Bool) {
+  shown = reader.get("/customers/acme/record?record_type=team&record_id=a%2Fb%20%C3%A9")
+  expect shown.text_at("record.id") == "a/b é" and shown.int_at("entry") == entry
+  [(one, one_email), (two, two_email)] = members else panic("the team has two members")
+  expect shown.json_at("fields") == listing([
+    ("", object),
+    ("/members", "[]"),
+    ("/members/{one}", object),
+    ("/members/{one}/email", json.quote(one_email)),
+    ("/members/{two}", object),
+    ("/members/{two}/email", json.quote(two_email)),
+  ])
+
+  expect if is_keyed {
+    shown.json_at("keyed") == `["/members"]`
+  } else {
+    not shown.contains("keyed")
+  }
+}
+
+fn follow_team(app: TestClient, reader: TestClient) {
+  team = `{"members":[{"email":"b@x"},{"email":"a@x"}]}`
+  _ = post_team(app, "null", team)
+  expect_team(reader, 7, [("0", "b@x"), ("1", "a@x")], is_keyed: false)
+
+  declared = `{"lists":[{"field":"/members","key":"email"}]}`
+  expect operator().put("/record-types/team/lists", declared).status() == 200
+  expect_team(reader, 7, [("a@x", "a@x"), ("b@x", "b@x")], is_keyed: true)
+
+  expect post_team(app, team, team.replace("b@x", "a@x")).json_at("gap") == "null"
+  expect_team(reader, 8, [("0", "a@x"), ("1", "a@x")], is_keyed: false)
+}
+
+fn expect_refusals(app: TestClient, reader: TestClient) {
+  (beta_admin, never_reported) =
+    (holder("administrator", "beta"), main_record.replace("main", "other"))
+  expect reader.get(never_reported).status() == 404
+  expect reader.get(main_record.replace("settings", "team")).status() == 404
+  expect beta_admin.get(main_record.replace("acme", "beta")).status() == 404
+
+  for (query, name) in [
+    ("record_type=settings", "record_id"),
+    ("record_type=settings&record_id=", "record_id"),
+    ("record_type=settings&record_id=main&limit=5", "limit"),
+    ("record_type=settings&record_id=main&cursor=", "cursor"),
+    ("record_id=main", "record_type"),
+    ("record_type=&record_id=main", "record_type"),
+  ] {
+    refusal = reader.get("/customers/acme/record?{query}")
+    expect refusal.status() == 400 and refusal.text_at("field") == name
+  }
+
+  for (client, status) in [
+    (anonymous(), 401),
+    (copy app, 403),
+    (operator(), 403),
+    (beta_admin, 403),
+  ] {
+    for path in [main_record, never_reported[..]] {
+      refusal = client.get(path)
+      expect refusal.status() == status and refusal.body == client.get(entries).body
+    }
+  }
+}
+
+test "a record is shown as its latest report left it, under today's declarations" {
+  role = each("administrator", "auditor")
+  with_server(() => {
+    (app, reader) = (holder("application"), holder(role))
+    follow_settings(app, reader)
+    follow_team(app, reader)
+    expect_refusals(app, reader)
+    expect reader.get("/customers/acme/count").int_at("count") == 8
+  })
+}
+
+test "a record's type and id are refused just as they are in a search" {
+  with_server(() => {
+    admin = holder("administrator")
+    faulty: List<Text> = [
+      "record_type=.a&record_id=main",
+      "record_type={"a".repeat(101)}&record_id=main",
+      "record_type=a&record_id={"a".repeat(501)}",
+      "record_type=a&record_id=",
+      "record_type=a&record_id=b&record_id=c",
+    ]
+
+    for query in faulty {
+      refusal = admin.get("/customers/acme/record?{query}")
+      expect refusal.status() == 400 and refusal.body == admin.get("{entries}?{query}").body
+    }
+  })
+}
+
+test "an administrator isn't shown a record's sensitive fields, and an auditor is" {
+  with_server(() => {
+    (app, admin, auditor) = (holder("application"), holder("administrator"), holder("auditor"))
+    unchanged = `{"pin":{"code":4821},"seats":1}`
+    _ = post(app, unchanged, unchanged)
+    whole = [("", object), ("/pin", object), ("/pin/code", "4821"), ("/seats", "1")]
+
+    mark_sensitive(["/pin"])
+    expect_settings(admin, 1, [("", object), ("/seats", "1")])
+    expect_settings(auditor, 1, whole)
+    mark_sensitive([""])
+    expect_settings(admin, 1, [])
+    mark_sensitive([])
+    expect_settings(admin, 1, whole)
+  })
+}
