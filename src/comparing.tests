@@ -1,8 +1,8 @@
 import random
-import server/scenarios
+import server/scenarios { Reply }
 import ./fields { fields_of }
 import ./pointers
-import ./scenes { declare, entries, holder, mark_sensitive, report, with_server }
+import ./scenes { declare, entries, holder, main_record, mark_sensitive, report, with_server }
 
 pub fn declared(field: Str, key: Str? = none) -> Declaration {
   Declaration { field: pointers.parse(field) else panic("it's a pointer"), key }
@@ -248,6 +248,24 @@ type Rules = List<Rule> where it.size <= 200
 // A post with no `before` starts where the last one ended.
 data Post { rules: Rules, before: Version?, after: Version }
 
+fn Seen.expect_keyed(self, shown: Reply) {
+  expect shown.contains("keyed") == not @keyed.is_empty()
+  expect @keyed.is_empty() or shown.json_at("keyed") == json.encode(@keyed.keys().sorted())
+}
+
+// A record has the fields that an entry would give if it were created now.
+fn check_record(shown: Reply, log: [ModelEntry], rules: List<Rule>, marks: [Mark]) {
+  last = log.last() else {
+    expect shown.status() == 404
+    return
+  }
+
+  seen = ModelEntry { before: :deleted, after: last.after, rules }.seen_with(marks)
+  expect shown.int_at("entry") == log.size
+  expect shown.json_at("fields") == "[{seen.changes.join(",")}]".replace(`"after"`, `"value"`)
+  seen.expect_keyed(shown)
+}
+
 fn check_against_model(posts: [Post], marks: [Mark]) {
   with_server(() => {
     (app, admin, auditor) = (holder("application"), holder("administrator"), holder("auditor"))
@@ -258,6 +276,11 @@ fn check_against_model(posts: [Post], marks: [Mark]) {
           .map(rule => json.object().put("field", rule.field).put("key", rule.key).finish())
           .join(",")
       )
+      mark_sensitive(marks.map(mark => copy mark.field))
+      check_record(admin.get(main_record), log, rules, marks)
+      check_record(auditor.get(main_record), log, rules, [])
+      mark_sensitive([])
+
       before = start else log.last()?.after else :deleted
       gap = ModelEntry { before: log.last()?.after else before, after: before, rules }
       if gap.seen_with([]).size() > 0 { log.push(gap) }
@@ -271,16 +294,16 @@ fn check_against_model(posts: [Post], marks: [Mark]) {
         shown = client.get("{entries}/{i + 1}")
         expect shown.json_at("changes") == "[{seen.changes.join(",")}]"
         expect shown.json_at("masked") == json.encode(seen.masked.sorted())
-        expect shown.contains("keyed") == not seen.keyed.is_empty()
-        expect seen.keyed.is_empty()
-          or shown.json_at("keyed") == json.encode(seen.keyed.keys().sorted())
+        seen.expect_keyed(shown)
       }
     }
   })
 }
 
-test "entries, gaps and masks agree with a plain model" (posts: List<Post>, marks: List<Mark>)
-    with scenarios {
+test "entries, gaps, records and masks agree with a plain model" (
+  posts: List<Post>,
+  marks: List<Mark>,
+) with scenarios {
   set_time_limit(5m)
   check_against_model(posts, marks.first_items(2))
 }

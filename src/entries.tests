@@ -1,7 +1,11 @@
 // A record as it stands, from the post to the reply.
 import json
-import server/scenarios { Reply, TestClient, anonymous, kill, start, wait }
-import ./scenes { entries, holder, main_record, mark_sensitive, operator, report, with_server }
+import tasks
+import server/scenarios { Reply, TestClient, anonymous, kill, move_clock, power_loss, start, wait }
+import ./scenes {
+  declare, entries, holder, main_record, mark_sensitive, members_and_ips, operator, report,
+  with_server,
+}
 
 with scenarios
 
@@ -170,5 +174,88 @@ test "an administrator isn't shown a record's sensitive fields, and an auditor i
     expect_settings(admin, 1, [])
     mark_sensitive([])
     expect_settings(admin, 1, whole)
+  })
+}
+
+test "an administrator can't tell whether a sensitive field is there, or how many items it has" {
+  with_server(() => {
+    (app, admin) = (holder("application"), holder("administrator"))
+    mark_sensitive(["/on_leave", "/codes/*"])
+    for i, after in [`{"codes":[]}`, `{"codes":[1,2],"on_leave":true}`] {
+      _ = post(app, `{"codes":[]}`, after)
+      expect_settings(admin, i + 1, [("", object), ("/codes", "[]")])
+    }
+  })
+}
+
+test "declaring a list puts no masked key in a record's paths" {
+  with_server(() => {
+    (app, admin, auditor) = (holder("application"), holder("administrator"), holder("auditor"))
+    _ = post(app, "null", `{"members":[{"email":"b@x"},{"email":"a@x"}]}`)
+    mark_sensitive(["/members/1/email"])
+    expect admin.get(main_record).contains("b@x") and not admin.get(main_record).contains("a@x")
+
+    declare(members_and_ips)
+    expect_settings(admin, 1, [("", object)])
+    expect auditor.get(main_record).json_at("keyed") == `["/members"]`
+  })
+}
+
+fn seats(count: Int) -> Text { "\{\"seats\":{count}}" }
+
+// Posts a number of seats, and returns the reply and the record as it's shown next.
+fn post_and_look(app: TestClient, admin: TestClient, count: Int) -> (Reply, Reply) {
+  added = post(app, object, seats(count))
+  (added, admin.get(main_record))
+}
+
+test "whatever fails or races, a record is never older than a post that was acknowledged" {
+  with_server(() => {
+    (app, admin) = (holder("application"), holder("administrator"))
+    _ = post(app, "null", seats(9))
+    looks = simulate(() => tasks.map_index(3, count => post_and_look(app, admin, count)))
+    for (added, shown) in looks {
+      expect shown.end is not :status(404)
+      if shown.end is not :status(200) { continue }
+      if added.end is :status(201) { expect shown.int_at("entry") >= added.int_at("id") }
+
+      // Its id, time and fields are all from one report.
+      entry = admin.get("{entries}/{shown.int_at("entry")}")
+      expect shown.text_at("at") == entry.text_at("at")
+      last_change = entry.int_at("changes.size") - 1
+      expect shown.int_at("fields.1.value") == entry.int_at("changes.{last_change}.after")
+    }
+  })
+}
+
+test "neither a late retry nor a clock that's set back brings an earlier report back" {
+  with_server(() => {
+    (app, admin) = (holder("application"), holder("administrator"))
+    retrying = app.with_header("idempotency-key", "k")
+    _ = post(retrying, "null", seats(1))
+    move_clock(-1h)
+    _ = post(app, seats(1), seats(2))
+    expect post(retrying, "null", seats(1)).int_at("id") == 1
+    power_loss()
+    start([])
+    expect_settings(admin, 2, [("", object), ("/seats", "2")])
+  })
+}
+
+test "looking at a record neither causes nor hides a gap" {
+  with_server(() => {
+    (app, admin) = (holder("application"), holder("administrator"))
+    mark_sensitive(["/pin"])
+    record = `{"ips":["q","p"],"pin":1}`
+    expect admin.get(main_record).status() == 404
+    expect post(app, record, record).body == `{"id":1,"group":1,"gap":null}`
+
+    // It's shown in another order than it was posted in, and without its pin.
+    declare(members_and_ips)
+    expect admin.get(main_record).text_at("fields.2.field") == "/ips/p"
+    declare("")
+    expect post(app, record, record).body == `{"id":2,"group":1,"gap":null}`
+    expect admin.get(main_record).int_at("entry") == 2
+    expect post(app, `{"ips":["q","p"]}`, object).body == `{"id":4,"group":1,"gap":3}`
   })
 }
