@@ -138,7 +138,18 @@ table Mark | field: Str {
   below_id | "/teams/*/id/*"
 }
 
-data Seen { changes: List<Text> = [], masked: List<Text> = [], keyed: Set<Text> = Set() }
+// A list's depth and name.
+type ListName = (Int, Text)
+
+fn list_name(pointer: Str) -> ListName { (pointer.count("/"), pointer.cut_last('/').1 else "") }
+
+data Seen {
+  changes: List<Text> = [],
+  masked: List<Text> = [],
+  keyed: Set<Text> = Set(),
+  declared: Set<ListName> = Set(),       // the declared lists that changed
+  once_declared: Set<ListName> = Set(),  // for a record, those in its entries
+}
 
 fn Seen.size(self) -> Int { @changes.size + @masked.size }
 
@@ -193,8 +204,12 @@ fn Seen.add(
     none
   }
 
-  has_masked_keys = rule is some(declaration)
-    and marks.any(mark => mark.size == 1 or (mark.size == 2 and declaration.key == mark[1]))
+  spreads_marks = rule is not none
+    or (after is some(:list(_))
+      and @once_declared.has(list_name(pointer))
+      and marks.any(mark => mark.first() is some(name) and name != "*"))
+  has_masked_keys =
+    spreads_marks and marks.any(mark => mark.size == 1 or (mark.size == 2 and rule?.key == mark[1]))
   if has_masked_keys or marks.any(mark => mark.is_empty()) {
     var inside = Seen {}
     inside.add(pointer, before, after, rules, [])
@@ -202,6 +217,7 @@ fn Seen.add(
     return
   }
 
+  at_start = @size()
   if outline(before) != outline(after) {
     was = outline(before).map(text => ",\"before\":{text}") else ""
     now = outline(after).map(text => ",\"after\":{text}") else ""
@@ -213,7 +229,7 @@ fn Seen.add(
     (parts_of(before, usable), parts_of(after, usable)) else panic("an index is always usable")
   for name in Set.of(old_parts.keys() + new_parts.keys()).keys().sorted() {
     below = marks
-      .filter(mark => rule is not none or mark[0] == "*" or mark[0] == name)
+      .filter(mark => spreads_marks or mark[0] == "*" or mark[0] == name)
       .map(mark => copy mark[1..])
     so_far = @size()
     @add("{pointer}/{name}", old_parts.get(name), new_parts.get(name), rules, below)
@@ -221,12 +237,14 @@ fn Seen.add(
       or (after is some(:list(_)) and new_parts.has(name))
     if usable is not none and is_item and @size() > so_far { @keyed.add(pointer) }
   }
+
+  if rule is not none and @size() > at_start { @declared.add(list_name(pointer)) }
 }
 
 data ModelEntry { before: Version, after: Version, rules: List<Rule> }
 
-fn ModelEntry.seen_with(self, marks: [Mark]) -> Seen {
-  var seen = Seen {}
+fn ModelEntry.seen_with(self, marks: [Mark], once_declared: Set<ListName> = Set()) -> Seen {
+  var seen = Seen { once_declared }
   (before, after) = (@before.tree(), @after.tree())
   seen.add(
     "",
@@ -260,7 +278,8 @@ fn check_record(shown: Reply, log: [ModelEntry], rules: List<Rule>, marks: [Mark
     return
   }
 
-  seen = ModelEntry { before: :deleted, after: last.after, rules }.seen_with(marks)
+  once_declared = Set.of(log.flat_map(entry => entry.seen_with([]).declared.keys()))
+  seen = ModelEntry { before: :deleted, after: last.after, rules }.seen_with(marks, once_declared)
   expect shown.int_at("entry") == log.size
   expect shown.json_at("fields") == "[{seen.changes.join(",")}]".replace(`"after"`, `"value"`)
   seen.expect_keyed(shown)

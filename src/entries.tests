@@ -259,3 +259,72 @@ test "looking at a record neither causes nor hides a gap" {
     expect post(app, `{"ips":["q","p"]}`, object).body == `{"id":4,"group":1,"gap":3}`
   })
 }
+
+test "removing a declaration uncovers none of the items that a mark on one of them masked" {
+  mark = each("/members/0/email", "/members/a@x/email", "/*/nobody/email")
+  with_server(() => {
+    (app, admin) = (holder("application"), holder("administrator"))
+    declare(members_and_ips)
+    mark_sensitive([mark, "/login/1"])
+    record = `{"login":["ann","pw"],"members":[{"email":"b@x"},{"email":"a@x"}]}`
+    _ = post(app, "null", record)
+    expect admin.get("{entries}/1").json_at("masked") == `["/login/1","/members"]`
+
+    // The latest entry says nothing of the list, and /login was never declared.
+    declare("")
+    _ = post(app, record, record)
+    expect_settings(admin, 2, [
+      ("", object),
+      ("/login", "[]"),
+      ("/login/0", `"ann"`),
+      ("/members", "[]"),
+      ("/members/0", object),
+      ("/members/1", object),
+    ])
+  })
+}
+
+test "a list stays masked though the one around it no longer goes by key" {
+  with_server(() => {
+    (app, admin) = (holder("application"), holder("administrator"))
+    declare(`{"field":"/teams","key":"id"},{"field":"/teams/7/codes"}`)
+    mark_sensitive(["/teams/7/codes/4111"])
+    _ = post(app, "null", `{"teams":[{"id":7,"codes":[4111,5500]}]}`)
+    declare("")
+    expect_settings(admin, 1, [
+      ("", object),
+      ("/teams", "[]"),
+      ("/teams/0", object),
+      ("/teams/0/id", "7"),
+    ])
+  })
+}
+
+test "lists that are a list's items all stay masked" {
+  with_server(() => {
+    (app, admin) = (holder("application"), holder("administrator"))
+    declare(`{"field":"/grid"},{"field":"/grid/*"}`)
+    mark_sensitive(["/grid/0/p"])
+    _ = post(app, "null", `{"grid":[["p"],["q"]]}`)
+    declare("")
+    expect_settings(admin, 1, [("", object), ("/grid", "[]")])
+  })
+}
+
+test "a list that was only declared for other records is masked by index" {
+  with_server(() => {
+    (app, admin) = (holder("application", "*"), holder("administrator"))
+    mark_sensitive(["/ips/1"])
+    body = report("ann", "null", `{"ips":["p","q"]}`)
+    declare(members_and_ips)
+    expect operator().put("/record-types/team/lists", `{"lists":[{"field":"/ips"}]}`).status()
+      == 200
+    _ = app.post("/customers/beta/entries", body)
+    _ = app.post(entries, body.replace("main", "spare"))
+    _ = app.post(entries, body.replace("settings", "team"))
+
+    declare("")
+    _ = app.post(entries, body)
+    expect_settings(admin, 3, [("", object), ("/ips", "[]"), ("/ips/0", `"p"`)])
+  })
+}

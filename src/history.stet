@@ -7,10 +7,10 @@ import server/store
 import ./access { Reader, Writer }
 import ./comparing { Comparison, compare }
 import ./entries { Action, Entry, EntryId, Field, Gap, Record, Report, Snapshot, Visible }
-import ./fields { Fields }
+import ./fields { FieldPath, Fields }
 import ./filters { Conditions, Filter }
 import ./groups { Groups }
-import ./lists { Declaration }
+import ./lists { Declaration, DeclaredList }
 import ./masking { Pattern }
 import ./tags { EntryIndexes, Tag }
 import ./timeline { IdRange, Timeline }
