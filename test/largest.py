@@ -76,6 +76,11 @@ def every_entry(token, query):
     return found
 
 
+def fields_of(token, record, record_type="large"):
+    path = f"{ACME}/record?record_type={record_type}&record_id={record * 500}"
+    return {field["field"]: field["value"] for field in call(token, "GET", path)["fields"]}
+
+
 def post_largest(app):
     patterns = [f"/a{i}" for i in range(100)] + ["/*" * 97 + f"/{i}" for i in range(100)]
     call(OPERATOR, "PUT", "/record-types/large/sensitive-fields", {"fields": patterns})
@@ -109,7 +114,11 @@ def read_back(app, admin, auditor):
         assert call(auditor, "GET", f"{ACME}/{route}?" + "x&" * 4_000, status=400)["field"] == "x"
     assert call(auditor, "GET", ACME + "/activity")["gaps"] == 3
     assert call(admin, "GET", ACME + "/groups")["groups"][0]["size"] == 6
+    assert fields_of(admin, "w") == {"": {}} | {f"/{name}": v for name, v in wide("d").items()}
+    assert len(fields_of(auditor, "d")) == 4_598 and len(fields_of(admin, "d")) == 4_498
+    assert fields_of(admin, "l") == {"": {}, "/k": long("d")["k"]}
     assert post(app, "w", wide("d"), None)["gap"] is None
+    assert fields_of(admin, "w") == {}
 
 
 def nested(key, innermost, levels):
@@ -156,13 +165,13 @@ def follow_largest_lists(app, admin, auditor):
     marks = ["/l/0" * 5 + f"/{i}" for i in range(200)]
     call(OPERATOR, "PUT", "/record-types/keyed/sensitive-fields", {"fields": marks})
 
-    for record, shape, changes, masked, keyed in [
-        ("1", long_paths, 19_996, 400, 9),
-        ("2", many_lists, 19_996, 0, 7),
-        ("3", many_keyed, 19_996, 0, 9_993),
-        ("4", many_items, 19_996, 0, 1),
-        ("5", many_names, 18_200, 0, 9),
-        ("6", long_key_name, 19_996, 0, 0),
+    for record, shape, changes, masked, keyed, fields in [
+        ("1", long_paths, 19_996, 400, 9, 10_000),
+        ("2", many_lists, 19_996, 0, 7, 10_000),
+        ("3", many_keyed, 19_996, 0, 9_993, 10_000),
+        ("4", many_items, 19_996, 0, 1, 10_000),
+        ("5", many_names, 18_200, 0, 9, 9_102),
+        ("6", long_key_name, 19_996, 0, 0, 10_000),
     ]:
         # JSON takes six bytes for a control character, so those make the longest reply.
         versions = [shape(key) for key in ("\x01\x02\x03" if shape is many_keyed else "abc")]
@@ -173,10 +182,18 @@ def follow_largest_lists(app, admin, auditor):
         assert len(gap.get("keyed", [])) == keyed, shape
         [entry] = call(auditor, "GET", ACME + "/entries?limit=1")["entries"]
         assert len(entry["changes"]) == changes, shape
+        assert len(fields_of(auditor, record, "keyed")) == fields, shape
+        assert len(fields_of(admin, record, "keyed")) == fields - masked // 2, shape
 
     largest = "field=/l&record_id=" + "2" * 500
     assert call(admin, "GET", f"{ACME}/count?{largest}")["count"] == 2
     assert call(auditor, "GET", f"{ACME}/activity?{largest}")["gaps"] == 1
+
+    # With no declarations, these marks make the server look for each list in the record's entries.
+    call(OPERATOR, "PUT", "/record-types/keyed/lists", {"lists": []})
+    marks = ["/*" * 10 + f"/{i}" for i in range(1, 201)]
+    call(OPERATOR, "PUT", "/record-types/keyed/sensitive-fields", {"fields": marks})
+    assert len(fields_of(admin, "3", "keyed")) == 14
 
 
 server = start()
