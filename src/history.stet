@@ -10,7 +10,7 @@ import ./entries { Action, Entry, EntryId, Field, Gap, Record, Report, Snapshot,
 import ./fields { FieldPath, Fields }
 import ./filters { Conditions, Filter }
 import ./groups { Groups }
-import ./lists { Declaration, DeclaredList }
+import ./lists { Declaration }
 import ./masking { Pattern }
 import ./tags { EntryIndexes, Tag }
 import ./timeline { IdRange, Timeline }

@@ -3,18 +3,83 @@ part of history
 
 // Returns none if the record was never reported for the reader's customer.
 pub fn History.snapshot(self, reader: Reader, record: Record) -> Snapshot? {
+  spec known = @latest.row((reader.customer, record.type, record.id))
+  spec declared = @declarations.row(record.type) else []
+  spec sensitive = @sensitive.row(record.type) else []
+
+  claim (result is none) == (known is none)
+  claim if result is some(shown) {
+    known is some(last)
+      and shown.record == record
+      and shown.entry == last.entry
+      and shown.at == last.at
+  }
+
+  // Its entry is a report on the record, and the record has no later one.
+  claim if @is_valid() and result is some(shown) {
+    @entries.row((reader.customer, shown.entry)) is some(entry)
+      and entry.record == record
+      and entry.at == shown.at
+      and entry.cause is :reported(_)
+  }
+
+  claim every id: Int {
+    if @is_valid()
+        and @entries.row((reader.customer, id)) is some(entry)
+        and entry.record == record {
+      result is some(shown) and id <= shown.entry
+    }
+  }
+
+  // No path comes twice. Outside the declared lists, each field has its last reported value, and
+  // none is left out unless something is masked for the reader.
+  claim if result is some(shown) { shown.fields.strictly_sorted((a, b) => a.path < b.path) }
+  claim if result is some(shown) and known is some(last) {
+    every field in shown.fields {
+      lists.is_below_any(field.path, declared) or last.fields.get(field.path) == field.value
+    }
+  }
+
+  claim if result is some(shown)
+      and known is some(last)
+      and (reader.is_auditor or sensitive.is_empty()) {
+    every path: FieldPath {
+      if last.fields.has(path) and not lists.is_below_any(path, declared) {
+        any field in shown.fields { field.path == path }
+      }
+    }
+  }
+
+  // An administrator sees nothing at or below a mark, nor anything else that an entry would mask.
+  claim if result is some(shown) and not reader.is_auditor {
+    every field in shown.fields {
+      every mark in sensitive { not masking.covers(mark, field.path) }
+    }
+  }
+
+  claim if result is some(shown) and known is some(last) and not reader.is_auditor {
+    noted = compare(Map(), last.fields, declared).lists
+    (every field in shown.fields { not masking.is_sensitive(field.path, sensitive, noted) })
+      and every list in shown.keyed { not masking.is_sensitive(list, sensitive, noted) }
+  }
+
   last = try @latest.get((reader.customer, record.type, record.id))
-  declarations = @declarations.get(record.type) else []
   marks = @marks_for(reader, record.type)
 
   // An entry that created the record now would have just these paths and values.
-  var created = compare(Map(), last.fields, declarations)
+  var created = compare(Map(), last.fields, @declarations.get(record.type) else [])
+  spec in_force = created.lists
 
   // Where a list was declared, a mark on one item masks them all in the record's entries. So it has
-  // to here too, though the list now goes by index, and has no declaration to name a key.
+  // to here too, though the list now goes by index.
   for list in @once_declared(reader.customer, record, lists_with_marked_item(created, marks)) {
-    created.lists.by_path[list] = DeclaredList { declaration: declarations.size, shows_keys: false }
+    invariant created.lists.extends(in_force)
+
+    created.lists.add_undeclared(list)
   }
+
+  proof masking.marks_always_mask(marks, created.lists)
+  proof masking.more_lists_mask_more(marks, in_force, created.lists)
 
   // The masked fields aren't named, since whether one is there at all could give its value away.
   left = masking.mask(created.changes, marks, created.lists)

@@ -51,6 +51,21 @@ pub spec fn DeclaredLists.are_along(self, found: [DeclaredList?], path: FieldPat
   }
 }
 
+// Notes a list that goes by index, unless it's noted already. Its `declaration` is no position, so
+// it has no key's name.
+pub fn DeclaredLists.add_undeclared(edit self, list: FieldPath) {
+  claim @extends(old self)
+
+  if @by_path.has(list) { return }
+  @by_path[list] = DeclaredList { declaration: -1, shows_keys: false }
+}
+
+pub spec fn DeclaredLists.extends(self, other: DeclaredLists) -> Bool {
+  identical(@key_names, other.key_names) and every path: FieldPath {
+    if other.by_path.has(path) { @by_path.get(path) == other.by_path.get(path) }
+  }
+}
+
 // Whether a field holds the key of an item of this declared list.
 pub spec fn DeclaredLists.is_key_field(self, field: FieldPath, list: FieldPath) -> Bool {
   @at(list) is some(declared)

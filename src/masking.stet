@@ -73,6 +73,38 @@ pub proof fn keys_are_hidden(
   }
 }
 
+// Whatever is at or below a mark is sensitive, whichever lists are declared.
+pub proof fn marks_always_mask(patterns: [Pattern], lists: DeclaredLists) {
+  claim every path: FieldPath {
+    every pattern in patterns {
+      if covers(pattern, path) { is_sensitive(path, patterns, lists) }
+    }
+  }
+
+  prove every path: FieldPath {
+    every pattern in patterns {
+      if covers(pattern, path) { masks_at(pattern, path, pattern.size, lists) }
+    }
+  }
+}
+
+// Noting more lists as declared uncovers nothing.
+pub proof fn more_lists_mask_more(patterns: [Pattern], lists: DeclaredLists, more: DeclaredLists) {
+  require more.extends(lists)
+
+  claim every path: FieldPath {
+    if is_sensitive(path, patterns, lists) { is_sensitive(path, patterns, more) }
+  }
+
+  prove every path: FieldPath {
+    every pattern in patterns {
+      every depth: Int {
+        if masks_at(pattern, path, depth, lists) { masks_at(pattern, path, depth, more) }
+      }
+    }
+  }
+}
+
 // Take two edits that differ only in sensitive fields, and that change the same ones. Whatever
 // those fields hold, and whatever is inside them, what's left of the two is the same.
 pub proof fn secrets_are_hidden(
