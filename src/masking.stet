@@ -95,14 +95,6 @@ pub proof fn more_lists_mask_more(patterns: [Pattern], lists: DeclaredLists, mor
   claim every path: FieldPath {
     if is_sensitive(path, patterns, lists) { is_sensitive(path, patterns, more) }
   }
-
-  prove every path: FieldPath {
-    every pattern in patterns {
-      every depth: Int {
-        if masks_at(pattern, path, depth, lists) { masks_at(pattern, path, depth, more) }
-      }
-    }
-  }
 }
 
 // Take two edits that differ only in sensitive fields, and that change the same ones. Whatever
