@@ -62,7 +62,8 @@ an administrator isn't shown every field.
 - A record is shown under the declarations in force when I ask. An administrator gets only the
   fields that they'd see in an entry that created it then, and no `masked`.
 - Removing a declaration doesn't uncover a record's other items: a mark on one item still counts for
-  all of a list, if any of the record's entries changed a declared list of that name and depth.
+  all of a list, if any of the record's entries changed a declared list of that name and depth. Once
+  a list has become an object, a mark covers just the member that it names.
 - A type may have 200 declarations, each with a `field` of up to 10 names, in a body of 64 KiB. A
   `key` that's null counts as left out.
 - An object or a list that appears or disappears is a change of its own, shown as `{}` or `[]`,

@@ -49,6 +49,7 @@ The last two print this, apart from the times:
 | `POST /customers/:customer/entries` | application | Records a change, and replies with its `id`, its `group` and the `gap` before it, if any |
 | `GET /customers/:customer/entries` | administrator, auditor | Searches |
 | `GET /customers/:customer/entries/:id` | administrator, auditor | One entry |
+| `GET /customers/:customer/record` | administrator, auditor | The record with a `record_type` and a `record_id`, as it was last reported |
 | `GET /customers/:customer/count` | administrator, auditor | Counts a search's matches. Only an auditor may give it an `actor` |
 | `GET /customers/:customer/groups` | administrator, auditor | Groups of related actions, newest first, by `cursor` and `limit` |
 | `GET /customers/:customer/activity` | auditor | Counts a search's matches by actor, and its gaps apart |
@@ -87,6 +88,16 @@ field wasn't there. `masked` lists the sensitive fields that changed, for an adm
 has no actor, and happened between `since`, the time of the record's `previous` entry, and `at`.
 `keyed` lists the lists whose keys are in the paths of `changes` or `masked`, if there are any.
 
+**Records.** `record?record_type=settings&record_id=main` needs both parameters, and refuses any
+other. It gives the id and time of the record's latest report, and that report's `after`, unpaged:
+
+    {"record":{"type":"settings","id":"main"},"entry":3,"at":"…","fields":[{"field":"","value":{}},
+      {"field":"/mail","value":{}},{"field":"/mail/to","value":"d"}]}
+
+Paths, values and `keyed` are as in an entry, but lists follow the declarations in force when you
+ask. A deleted record has no fields, and one that was never reported gets 404. **An administrator's
+reply leaves out the sensitive fields,** such as `/pin` here, and doesn't say whether there are any.
+
 **Filters.** An entry has to meet all that are given. `entries`, `count`, `activity` and `groups`
 refuse a parameter that they don't know, with 400 and its name in `field`.
 - `kind` (`change` or `gap`), `actor`, `action`, `correlation`, `group`, `record_type`, `record_id`.
@@ -110,7 +121,11 @@ entries, and 20 s for 10,000 that each changed 5,000 fields. It fails with 504 a
 
 Each path in a declared list repeats its keys. At worst, with 256-byte keys nested four or five deep
 above 10,000 fields, a post took 2 s, during which other posts wait, and the server about 750 MB.
-One such entry can be nearly 190 MB of JSON.
+One such entry can be nearly 190 MB of JSON. Its record was 94 MB, and took under a second to show.
+
+If a mark names one item of an undeclared list, as `/login/1` does, showing an administrator the
+record reads its entries, to see whether the list was ever declared. That took 50 ms for 24,000
+small ones, and has a search's time limits. A mark with `*` for the item avoids it.
 
 ## How the rules are checked
 **Proved,** given that the store works as documented, and for calls that return:
@@ -132,6 +147,11 @@ One such entry can be nearly 190 MB of JSON.
   edits that differ only inside sensitive fields, and change the same ones, have the same view,
   given the same notes on their declared lists. If a mark covers an item's key in one of an entry's
   declared lists, no path in the view is inside that list. An auditor's view has every change.
+- **Records.** A record is found just when it was reported for that customer, and has the id and
+  time of its last entry, which is a report. No path comes twice. Outside declared lists, each field
+  that's shown has its last reported value, and none is left out for an auditor, or if the type has
+  no marks. An administrator sees no field at or below a mark, nor any that would be masked in an
+  entry that created the record now. Looking saves nothing, which the compiler checks.
 - **Searches.** A page has the next entries that meet the filter, in order. Following the cursors to
   the end gives every entry that matched at the start, and none twice, however many arrive
   meanwhile. A count is the number of matches, and the counts by actor give each just their own.
@@ -163,6 +183,10 @@ keys, sensitive fields and declarations.
 - Matching a declared list's items by key, and so which changes and gaps it has, and noting in an
   entry which lists were declared and show keys. Entries, gaps and masks are compared with a plain
   model, while the declarations change.
+- A record's fields inside declared lists, its `keyed`, that an administrator gets all the fields
+  that aren't masked, and that items stay masked once a declaration is removed. They're compared
+  with the same model. That a record is never older than an acknowledged post is tested under races,
+  crashes and disk faults.
 - The index, and searches, counts and groups from end to end. They're compared with a plain model,
   by every condition, while entries arrive and the clock moves. Paging through entries and through
   groups is also raced against posts.
