@@ -128,52 +128,57 @@ record reads its entries, to see whether the list was ever declared. That took 5
 small ones, and has a search's time limits. A mark with `*` for the item avoids it.
 
 ## How the rules are checked
-**Proved,** given that the store works as documented, and for calls that return:
+**Proved,** given that the store works as documented, and for calls that return. Which fields an entry,
+a gap or a record has, and their values, is proved outside declared lists, and only tested inside.
 - **Entries.** A report's entry has its actor, action, correlation id, record and time. It lists
   every field that differs between its own before and after, once, with the true values, and no
-  other field. For a type with declarations, that's proved of the fields that aren't below one.
-- **Gaps.** A gap is recorded just when a report's start differs from the last result for that
-  record, compared under the declarations in force, and never if it's exactly the same. It comes
+  other field.
+- **Gaps.** A gap is recorded just when a field at the start of a report differs from that record's
+  last result. A report that starts exactly there never has one, whatever is declared. A gap comes
   right before the report's entry, has exactly those differences and no actor, and gives the id and
   time of the record's previous report. A report adds no other entry.
 - **Every route.** None alters or removes an entry, or removes a group, or forgets which entry was a
   record's last. A new entry goes at the end. Only the operator changes keys, sensitive fields and
   declarations.
-- **Last known fields.** Every route leaves a record's last known fields as they were, or as the
-  result of a report on it that the route has just recorded, and compared with them as they were. If
-  the record already had some, each one that this changes, and that isn't below a declaration, is
-  listed, with its new value, in one of that record's new entries.
-- **Masking.** In an administrator's view of an entry, a sensitive field leaves only its name. Two
-  edits that differ only inside sensitive fields, and change the same ones, have the same view,
-  given the same notes on their declared lists. If a mark covers an item's key in one of an entry's
-  declared lists, no path in the view is inside that list. An auditor's view has every change.
+- **Last known fields.** Only a recorded report changes what a record's next report is compared
+  with. After the record's first report, each field that takes a new value there is listed, with
+  that value, in one of the record's new entries.
+- **Masking.** An administrator's view of an entry has only the name of a sensitive field that
+  changed. If the entry notes a list as declared, and a mark covers its keys, they see no path
+  inside that list. An auditor's view has every change. Two edits that differ only inside sensitive
+  fields, and change the same ones, look the same to an administrator. That last is only tested for
+  a type with declarations.
 - **Records.** A record is found just when it was reported for that customer, and has the id and
-  time of its last entry, which is a report. No path comes twice. Outside declared lists, each field
-  that's shown has its last reported value, and none is left out for an auditor, or if the type has
-  no marks. An administrator sees no field at or below a mark, nor any that would be masked in an
-  entry that created the record now. Looking saves nothing, which the compiler checks.
+  time of its latest report. No path comes twice, and each field that's shown has its last reported
+  value. An auditor gets every field, as does an administrator if the type has no marks. An
+  administrator sees no field at or below a mark, nor any that would be masked in an entry that
+  created the record now. Looking saves nothing, which the compiler checks.
 - **Searches.** A page has the next entries that meet the filter, in order. Following the cursors to
   the end gives every entry that matched at the start, and none twice, however many arrive
   meanwhile. A count is the number of matches, and the counts by actor give each just their own.
-- **No leak through a search.** A page, where it ends, its cursor and a count are all fixed by the
-  reader's view of the entries. So they show that a masked field changed, and no more about it.
+- **No leak through a search.** A page, where it ends, its cursor and a count depend only on what
+  the reader may see of the entries. So they tell no more about a masked field than those do.
 - **Pages of groups.** A page has the next groups below its cursor, each once, and skips none.
 - **Permission** to read a customer's history goes to just the administrators and auditors whose
   current key covers it, to read the activity report to just those auditors, and to post to just
   those applications. An administrator can still add up an actor's entries or groups.
 
 **Where the proofs stop:**
+- "Inside a declared list" means anywhere below a declaration's `field`, even if that isn't a list.
+  So declaring `/*` leaves only a record's top-level fields proved.
+- It isn't proved that an administrator's record has all the unmasked fields, or that what it leaves
+  out tells nothing about a masked one. Both can fail today (REVIEWS.md, bug 1).
 - A search by `actor`, `action`, `correlation`, `group`, `record_type`, `record_id` or `kind=gap`
   reads an index on disk, which the prover can't follow. What's proved of searches then takes it for
   granted that reading the index gives the tagged entries in the range, in order. That's only
   tested.
 - The proof of paging is for a search during which the sensitive fields stay the same.
-- What's said of searches, and of a record's last or previous entry, rests on the history's being
-  consistent (`History.is_valid`). It's proved that a new one is and that every route keeps it so,
-  but nothing checks the files as they're opened.
-- They begin with a record's fields and a parsed query, and end before a reply is written. They
-  cover the functions that today's routes call, and say nothing of how long a reply takes, which
-  can show roughly how large a masked value is.
+- What's said of searches, and of a record's last or previous entry, assumes that the stored history
+  is consistent (`History.is_valid`). It's proved that a new one is and that every route keeps it
+  so, but that isn't checked as the files are opened.
+- The proofs begin with a record's fields and a parsed query, and end before a reply is written.
+  They cover the functions that today's routes call, and say nothing of how long a reply takes,
+  which can show roughly how large a masked value is.
 - Two texts that differ only in halves of surrogate pairs are read as the same (NOTES.md).
 
 **Also checked on every write:** that entries are only appended, and that only the operator changes
@@ -183,10 +188,10 @@ keys, sensitive fields and declarations.
 - Matching a declared list's items by key, and so which changes and gaps it has, and noting in an
   entry which lists were declared and show keys. Entries, gaps and masks are compared with a plain
   model, while the declarations change.
-- A record's fields inside declared lists, its `keyed`, that an administrator gets all the fields
-  that aren't masked, and that items stay masked once a declaration is removed. They're compared
-  with the same model. That a record is never older than an acknowledged post is tested under races,
-  crashes and disk faults.
+- A record's fields inside declared lists, its `keyed`, which unmarked fields an administrator gets,
+  and which items stay masked once a declaration is removed (not all do: see NOTES.md). They're
+  compared with the same model. That a record is never older than an acknowledged post is tested
+  under races, crashes and disk faults.
 - The index, and searches, counts and groups from end to end. They're compared with a plain model,
   by every condition, while entries arrive and the clock moves. Paging through entries and through
   groups is also raced against posts.
