@@ -1,7 +1,10 @@
 // Declared lists, from the post to the reply.
 import tasks
 import server/scenarios { Reply, TestClient, power_loss, start }
-import ./scenes { declare, entries, holder, mark_sensitive, members_and_ips, report, with_server }
+import ./scenes {
+  declare, entries, holder, main_record, mark_sensitive, members_and_ips, operator, report,
+  with_server,
+}
 
 with scenarios
 
@@ -168,5 +171,50 @@ test "a post that races with a declaration has the same one for its entry and it
     )
     expect admin.get("{entries}/2").contains("keyed") == admin.get("{entries}/3").contains("keyed")
     expect count(admin, "field=/members/0") + count(admin, "field=/members/b@x") == 3
+  })
+}
+
+fn paths_in(record: Reply) -> List<Text> {
+  List.filled_by(record.int_at("fields.size"), i => record.text_at("fields.{i}.field"))
+}
+
+fn with_pin(email: Str, pin: Int) -> Text { "\{\"email\":\"{email}\",\"pin\":{pin}}" }
+
+test "a mark by key covers entries from before the declaration, and lasts after it's removed" {
+  is_marked_first = each(true, false)
+  with_server(() => {
+    (app, admin, auditor) = (holder("application"), holder("administrator"), holder("auditor"))
+    (a1, a7, b_two, b_eight) =
+      (with_pin("a@x", 1), with_pin("a@x", 7), with_pin("b@x", 2), with_pin("b@x", 8))
+    _ = post_members(app, [a1, b_two], [a7, b_two])
+    if is_marked_first { mark_sensitive(["/members/a@x/pin"]) }
+    declare(`{"field":"/members","key":"email"}`)
+    if not is_marked_first { mark_sensitive(["/members/a@x/pin"]) }
+    expect_only_masked(admin.get("{entries}/1"), "/members/0/pin")
+    expect count(admin, "value=7") == 0 and count(auditor, "value=7") == 1
+
+    declare("")
+    power_loss()
+    start([])
+    expect_only_masked(admin.get("{entries}/1"), "/members/0/pin")
+    expect paths_in(admin.get(main_record))
+      == ["", "/members", "/members/0", "/members/0/email", "/members/1", "/members/1/email"]
+    expect post_members(app, [a7, b_two], [a7, b_eight]).json_at("gap") == "null"
+    expect_only_masked(admin.get("{entries}/2"), "/members/1/pin")
+
+    mark_sensitive([])
+    expect count(admin, "value=7") == 1 and count(admin, "value=8") == 1
+  })
+}
+
+test "in a list that was only declared for another type, a mark covers just what it names" {
+  with_server(() => {
+    expect operator().put("/record-types/team/lists", `{"lists":[{"field":"/login"}]}`).status()
+      == 200
+    mark_sensitive(["/login/1", "/*/password"])
+    after = `{"login":["u","s"],"smtp":{"host":"h","password":"p"}}`
+    _ = holder("application").post(entries, report("ann", "null", after))
+    expect paths_in(holder("administrator").get(main_record))
+      == ["", "/login", "/login/0", "/smtp", "/smtp/host"]
   })
 }
