@@ -107,7 +107,9 @@ table Name.json(self) -> Str {
 type Tags = List<Name> where it.size <= 3
 data Team { id: Name, is_open: Bool, tags: Tags? }
 type TeamList = List<Team> where it.size <= 3
-type Version = teams(TeamList) | team_in_object(Team) | deleted
+
+// An object's members are named 7, which could be an index, and x, which couldn't.
+type Version = teams(TeamList) | teams_in_object(seven: Team?, x: Team?) | deleted
 
 fn Team.json(self) -> Text {
   tags = @tags.map(names => ",\"tags\":[{names.map(name => name.json()).join(",")}]") else ""
@@ -117,7 +119,12 @@ fn Team.json(self) -> Text {
 fn Version.json(self) -> Text {
   match self {
     :teams(teams) => "\{\"teams\":[{teams.map(team => team.json()).join(",")}]}"
-    :team_in_object(team) => "\{\"teams\":\{\"7\":{team.json()}}}"
+    :teams_in_object(seven, x) => {
+      members =
+        [("7", seven), ("x", x)].filter_map(((name, team)) => { "\"{name}\":{(try team).json()}" })
+
+      "\{\"teams\":\{{members.join(",")}}}"
+    }
     :deleted => "null"
   }
 }
@@ -189,7 +196,26 @@ fn parts_of(value: json.Tree?, rule: Rule?) -> Map<Text, json.Tree>? {
   if parts.size == items.size { parts } else { none }
 }
 
-// `marks` has the rest of each mark that leads here.
+// Whether an entry has nothing to show that this is an object in both versions, and not a list.
+fn may_be_list(before: json.Tree?, after: json.Tree?, has_changed: fn(Str) -> Bool) -> Bool {
+  if before is some(:list(_)) or after is some(:list(_)) { return true }
+  (some(:object(_)), some(:object(_))) = (before, after) else return false
+  names = [before, after].flat_map(version => parts_of(version, none)?.keys() else [])
+  names.all(name => name == "7" or not has_changed(name))
+}
+
+fn names_in(pointer: Str) -> List<Text> { pointer[1..].split('/').map(name => copy name) }
+
+// Takes the rest of each pattern that leads here, and returns those of the ones that lead on.
+fn leading_to(name: Str, patterns: [List<Text>], is_item: Bool) -> List<List<Text>> {
+  patterns
+    .filter(
+      pattern => pattern.first() is some(first) and (is_item or first == "*" or first == name)
+    )
+    .map(pattern => copy pattern[1..])
+}
+
+// `marks` has the rest of each mark that leads here, and `ever` that of each list ever declared.
 fn Seen.add(
   edit self,
   pointer: Str,
@@ -197,6 +223,7 @@ fn Seen.add(
   after: json.Tree?,
   rules: [Rule],
   marks: [List<Text>],
+  ever: [List<Text>],
 ) {
   rule = if before is some(:list(_)) or after is some(:list(_)) {
     rules.filter(each => each.is_for(pointer)).first()
@@ -204,15 +231,23 @@ fn Seen.add(
     none
   }
 
+  was_declared = ever.any(field => field.is_empty()) and may_be_list(before, after, name => {
+    var member = Seen {}
+    member.add("{pointer}/{name}", before?.get(name), after?.get(name), rules, [], [])
+    member.size() > 0
+  })
+
   spreads_marks = rule is not none
+    or was_declared
     or (after is some(:list(_))
       and @once_declared.has(list_name(pointer))
       and marks.any(mark => mark.first() is some(name) and name != "*"))
-  has_masked_keys =
-    spreads_marks and marks.any(mark => mark.size == 1 or (mark.size == 2 and rule?.key == mark[1]))
-  if has_masked_keys or marks.any(mark => mark.is_empty()) {
+  has_masked_keys = rule is not none
+    and marks.any(mark => mark.size == 1 or (mark.size == 2 and rule?.key == mark[1]))
+  has_marked_item = spreads_marks and marks.any(mark => mark.size == 1 and mark[0] != "*")
+  if has_masked_keys or has_marked_item or marks.any(mark => mark.is_empty()) {
     var inside = Seen {}
-    inside.add(pointer, before, after, rules, [])
+    inside.add(pointer, before, after, rules, [], [])
     if inside.size() > 0 { @masked.push(pointer) }
     return
   }
@@ -228,11 +263,16 @@ fn Seen.add(
   (some(old_parts), some(new_parts)) =
     (parts_of(before, usable), parts_of(after, usable)) else panic("an index is always usable")
   for name in Set.of(old_parts.keys() + new_parts.keys()).keys().sorted() {
-    below = marks
-      .filter(mark => spreads_marks or mark[0] == "*" or mark[0] == name)
-      .map(mark => copy mark[1..])
     so_far = @size()
-    @add("{pointer}/{name}", old_parts.get(name), new_parts.get(name), rules, below)
+    @add(
+      "{pointer}/{name}",
+      old_parts.get(name),
+      new_parts.get(name),
+      rules,
+      leading_to(name, marks, spreads_marks),
+      leading_to(name, ever, rule is not none or was_declared),
+    )
+
     is_item = (before is some(:list(_)) and old_parts.has(name))
       or (after is some(:list(_)) and new_parts.has(name))
     if usable is not none and is_item and @size() > so_far { @keyed.add(pointer) }
@@ -243,7 +283,12 @@ fn Seen.add(
 
 data ModelEntry { before: Version, after: Version, rules: List<Rule> }
 
-fn ModelEntry.seen_with(self, marks: [Mark], once_declared: Set<ListName> = Set()) -> Seen {
+fn ModelEntry.seen_with(
+  self,
+  marks: [Mark],
+  ever: [Rule] = [],
+  once_declared: Set<ListName> = Set(),
+) -> Seen {
   var seen = Seen { once_declared }
   (before, after) = (@before.tree(), @after.tree())
   seen.add(
@@ -251,7 +296,8 @@ fn ModelEntry.seen_with(self, marks: [Mark], once_declared: Set<ListName> = Set(
     before,
     after,
     @rules,
-    marks.map(mark => mark.field[1..].split('/').map(name => copy name)),
+    marks.map(mark => names_in(mark.field)),
+    ever.map(rule => names_in(rule.field)),
   )
   seen
 }
@@ -272,14 +318,15 @@ fn Seen.expect_keyed(self, shown: Reply) {
 }
 
 // A record has the fields that an entry would give if it were created now.
-fn check_record(shown: Reply, log: [ModelEntry], rules: List<Rule>, marks: [Mark]) {
+fn check_record(shown: Reply, log: [ModelEntry], rules: List<Rule>, marks: [Mark], ever: [Rule]) {
   last = log.last() else {
     expect shown.status() == 404
     return
   }
 
   once_declared = Set.of(log.flat_map(entry => entry.seen_with([]).declared.keys()))
-  seen = ModelEntry { before: :deleted, after: last.after, rules }.seen_with(marks, once_declared)
+  seen =
+    ModelEntry { before: :deleted, after: last.after, rules }.seen_with(marks, ever, once_declared)
   expect shown.int_at("entry") == log.size
   expect shown.json_at("fields") == "[{seen.changes.join(",")}]".replace(`"after"`, `"value"`)
   seen.expect_keyed(shown)
@@ -288,16 +335,17 @@ fn check_record(shown: Reply, log: [ModelEntry], rules: List<Rule>, marks: [Mark
 fn check_against_model(posts: [Post], marks: [Mark]) {
   with_server(() => {
     (app, admin, auditor) = (holder("application"), holder("administrator"), holder("auditor"))
-    var log = List<ModelEntry>()
+    var log = List<ModelEntry>(), ever = List<Rule>()
     for Post { rules, before: start, after } in posts {
       declare(
         rules
           .map(rule => json.object().put("field", rule.field).put("key", rule.key).finish())
           .join(",")
       )
+      for rule in rules { ever.push_unique(rule) }
       mark_sensitive(marks.map(mark => copy mark.field))
-      check_record(admin.get(main_record), log, rules, marks)
-      check_record(auditor.get(main_record), log, rules, [])
+      check_record(admin.get(main_record), log, rules, marks, ever)
+      check_record(auditor.get(main_record), log, rules, [], ever)
       mark_sensitive([])
 
       before = start else log.last()?.after else :deleted
@@ -309,7 +357,10 @@ fn check_against_model(posts: [Post], marks: [Mark]) {
 
     mark_sensitive(marks.map(mark => copy mark.field))
     for i, entry in log {
-      for (client, seen) in [(admin, entry.seen_with(marks)), (auditor, entry.seen_with([]))] {
+      for (client, seen) in [
+        (admin, entry.seen_with(marks, ever)),
+        (auditor, entry.seen_with([])),
+      ] {
         shown = client.get("{entries}/{i + 1}")
         expect shown.json_at("changes") == "[{seen.changes.join(",")}]"
         expect shown.json_at("masked") == json.encode(seen.masked.sorted())
@@ -340,7 +391,7 @@ fn any_team(edit rng: random.Rng) -> Team {
 fn any_version(edit rng: random.Rng) -> Version {
   match rng.below(12) {
     0 => :deleted
-    1 => :team_in_object(any_team(edit rng))
+    1 => :teams_in_object(any_team(edit rng), none)
     else => :teams(List.filled_by(rng.below(4), _ => any_team(edit rng)))
   }
 }
@@ -355,6 +406,27 @@ test "a long history agrees with the model, under each mark" with scenarios {
     rng.shuffle(edit rules)
     before = if i % 3 == 0 { some(any_version(edit rng)) } else { none }
     posts.push(Post { rules, before, after: any_version(edit rng) })
+  }
+
+  check_against_model(posts, [mark])
+}
+
+// In that history, every list has soon been declared, and an object seldom follows another.
+test "a declaration that comes and goes agrees with the model, under each mark" with scenarios {
+  set_time_limit(5m)
+  (mark, rule) = (each(Mark.all), each(Rule.all))
+  var rng = random.new(Int(mark)), posts = List<Post>()
+  for i in 0..8 {
+    posts.push(Post {
+      rules: if i == 3 { [rule] } else { [] },
+      before: none,
+      after: any_version(edit rng),
+    })
+  }
+
+  (one, other) = (Team { id: :zero, is_open: true, tags: [:word] }, any_team(edit rng))
+  for (seven, x) in [(one, one), (other, one), (other, other), (one, one)] {
+    posts.push(Post { rules: [], before: none, after: :teams_in_object(seven, x) })
   }
 
   check_against_model(posts, [mark])

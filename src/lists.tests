@@ -218,3 +218,65 @@ test "in a list that was only declared for another type, a mark covers just what
       == ["", "/login", "/login/0", "/smtp", "/smtp/host"]
   })
 }
+
+// Each of these marks is on one item, of a list that `declare_all` declares.
+table ItemMark | pointer: Str                | hides: Str {
+  by_key       | "/teams/red/pin"            | "secret-pin"
+  by_index     | "/teams/1/pin"              | "secret-pin"
+  whole_item   | "/teams/red"                | "secret"
+  inner_item   | "/teams/red/codes/4111"     | "secret-code"
+  below_a_star | "/*/0/users/nobody/contact" | "secret-contact"
+}
+
+const teams_by_id = `{"field":"/teams","key":"id"}`
+
+fn declare_all() {
+  declare(teams_by_id + `,{"field":"/teams/red/codes"},{"field":"/teams/*/users","key":"name"}`)
+}
+
+fn team(id: Str, version: Int) -> Text {
+  """
+    \{"id": "{id}", "pin": "secret-pin{version}", "codes": ["secret-code{version}"],
+    "users": [\{"name": "u", "contact": "secret-contact{version}"}]}
+    """
+}
+
+type Step = declare_all | declare_outer | undeclare | post | post_reversed | post_after_gap
+type Steps = List<Step> where it.size <= 8
+
+// This doesn't go by the rule, but by what the operator meant to hide.
+test "once its list has been declared, what a mark on one item hides is in no reply" (
+  mark: ItemMark,
+  earlier: Steps,
+  later: Steps,
+) {
+  set_time_limit(5m)
+  with_server(() => {
+    (app, admin) = (holder("application"), holder("administrator"))
+    mark_sensitive([mark.pointer])
+    var record = "null", was_declared = false
+    for i, step in earlier + [:declare_all] + later {
+      match step {
+        :declare_all => {
+          declare_all()
+          was_declared = true
+        }
+        :declare_outer => declare(teams_by_id)
+        :undeclare => declare("")
+        :post | :post_reversed | :post_after_gap => {
+          var teams = [team("red", i), team("blue", i)]
+          if step is :post_reversed { teams.reverse() }
+          after = "\{\"teams\":[{teams.join(",")}]}"
+          before = if step is :post_after_gap { after } else { record }
+          expect app.post(entries, report("ann", before, after)).status() == 201
+          record = after
+        }
+      }
+
+      if was_declared {
+        expect [entries, main_record].all(path => not admin.get(path).contains(mark.hides))
+        expect count(admin, "contains={mark.hides}") == 0
+      }
+    }
+  })
+}
