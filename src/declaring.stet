@@ -51,7 +51,7 @@ fn replace_all(
   declarations = new.lists.map(list => list.declaration())
   database.write(request, operator, (state, tx) => {
     tx.allow_when_full()
-    state.history.declarations.put(record_type, declarations)
+    state.history.declare(record_type, declarations)
     http.json_of(200, reply(declarations))
   })
 }

@@ -33,12 +33,30 @@ pub type History {
   pub sensitive: store.Table<Text, List<Pattern>> = store.Table(),
 
   // By record type. These are applied as reports arrive, so older entries keep their paths.
-  pub declarations: store.Table<Text, List<Declaration>> = store.Table(),
+  pub readonly declarations: store.Table<Text, List<Declaration>> = store.Table(),
+
+  // By record type, the fields of the declarations that have been removed. Masking goes by these
+  // too.
+  pub readonly former_lists: store.Table<Text, List<Pattern>> = store.Table(),
 }
 
 pub History is store.Tables
 
 pub fn History.new() -> History { History {} }
+
+// Replaces a type's declarations.
+pub fn History.declare(edit self, record_type: Str, take declarations: List<Declaration>) {
+  in_force = Set.of(declarations.map(list => list.field))
+  former = Set.of(@ever_declared(record_type)).difference(in_force)
+  @former_lists.put(record_type, former.keys())
+  @declarations.put(record_type, declarations)
+}
+
+// Returns the field of every declaration that the type has, or has had.
+fn History.ever_declared(self, record_type: Str) -> List<Pattern> {
+  in_force = @declarations.get(record_type) else []
+  (@former_lists.get(record_type) else []) + in_force.map(list => list.field)
+}
 
 pub data Added { entry: EntryId, group: Int, gap: EntryId? }
 
@@ -105,6 +123,7 @@ pub fn History.add(
   // Nor does a report change what's masked or declared.
   claim identical(@sensitive, old @sensitive)
   claim identical(@declarations, old @declarations)
+  claim identical(@former_lists, old @former_lists)
 
   // The next report on this record will be compared with this one's result.
   claim @latest.row((customer, report.record.type, report.record.id)) is some(last)

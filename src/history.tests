@@ -1,5 +1,6 @@
 // These break each rule on purpose. No route does, so nothing else would notice a weakened one.
 import server/saved_state
+import ./comparing { declared }
 import ./entries { Record }
 import ./state { State }
 
@@ -35,4 +36,18 @@ test "only the operator says what's sensitive" {
 
 test "only the operator declares lists" {
   expect not is_allowed(history => history.declarations.put("settings", []))
+  expect not is_allowed(history => history.former_lists.put("settings", []))
+}
+
+test "a list that was declared is remembered, and only once" {
+  var history = History()
+
+  // An older release saved just the declarations in force.
+  history.declarations.put("settings", [declared("/a", "id")])
+  for field in ["/b", "/b", "/a", "/b"] {
+    history.declare("settings", [declared(field)])
+    expect history.ever_declared("settings").sorted() == [["a"], ["b"]]
+  }
+
+  expect history.ever_declared("team").is_empty()
 }

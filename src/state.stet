@@ -52,7 +52,8 @@ pub State is saved_state.Stored {
 
     kept_declarations = tx.keeps_rule(
       "only the operator declares lists",
-      history.declarations.all_changes(before.history.declarations, (_, _, _) => by_operator),
+      history.declarations.all_changes(before.history.declarations, (_, _, _) => by_operator)
+        and history.former_lists.all_changes(before.history.former_lists, (_, _, _) => by_operator),
     )
     proved require kept_declarations
   }
