@@ -28,6 +28,8 @@ an administrator isn't shown every field.
 11. A key that's masked for me can't be discovered from any path, filter or count.
 12. Once a post is acknowledged, I'm never shown its record as an earlier report left it.
 13. Looking at a record changes nothing: it adds no entry, and neither causes nor hides a later gap.
+14. While the marks stay the same, removing a declaration never uncovers a value that a mark on one
+    of its items covered.
 
 ## Other rules
 - An application posts the whole record. One that posts only part of a record will cause gaps.
@@ -39,7 +41,7 @@ an administrator isn't shown every field.
   page through an actor's entries, and so can work out how active an actor was.
 - The operator says which fields are sensitive, for each type of record, and none is until then. A
   mark covers a place and not a value, so a secret under `/login/1` is shown once it moves to
-  `/login/0`, unless `/login` is a declared list.
+  `/login/0`, unless `/login` has been declared as a list.
 - Actions are related if the application gives them the same correlation id, or else if they're a
   run of one actor's with no pause of over five minutes.
 - An auditor may work for the company or for a customer. Each key says which.
@@ -57,13 +59,10 @@ an administrator isn't shown every field.
   result counts as it was posted, in its order, and older entries keep their paths.
 - A declaration has no effect where neither version has a list. Where a list becomes an object, or
   the reverse, an item is compared with the member that has its key's name.
-- In a list that was declared when an entry was recorded, any name that a mark has in an item's
-  place counts as `*`, whether or not the list has such an item.
+- Once a list has been declared for a type, any name that a mark has in an item's place counts as
+  `*`, whether or not the list has such an item. README.md gives that rule's limits.
 - A record is shown under the declarations in force when I ask. An administrator gets only the
   fields that they'd see in an entry that created it then, and no `masked`.
-- Removing a declaration doesn't uncover a record's other items: a mark on one item still counts for
-  all of a list, if any of the record's entries changed a declared list of that name and depth. Once
-  a list has become an object, a mark covers just the member that it names.
 - A type may have 200 declarations, each with a `field` of up to 10 names, in a body of 64 KiB. A
   `key` that's null counts as left out.
 - An object or a list that appears or disappears is a change of its own, shown as `{}` or `[]`,
@@ -83,7 +82,8 @@ an administrator isn't shown every field.
   reply. A key that reuses its own `Idempotency-Key` for another post within a day gets 409.
 - An application is told whether there was a gap, even one that's only in a sensitive field.
 - Marking or unmarking a sensitive field applies at once, to every customer and to older entries.
-  If that happens between two pages, the later pages have what matches under the new marks.
+  So does a new declaration's effect on marks. If either happens between two pages, the later pages
+  have what matches under the new masking.
 - A list with a mistyped mark, `/**` included, gets a 400 that quotes the first one, and changes
   nothing. Such a mark that's already stored still masks the field of just that name, but has to be
   reworded the next time its type's list is put.

@@ -75,9 +75,25 @@ order matters,** such as firewall rules: reordering it would be neither a change
 - A key has to be a text or a number of 1 to 256 bytes, and unique in its list. If one isn't, in
   either of the versions compared, that list goes by index.
 - Declarations apply to the reports that arrive from then on. Older entries keep their paths.
-- In a list that was declared when its entry was recorded, a mark on one item counts for all of
-  them. If a mark then covers the keys, as `/members/0/email` or `/ips/*` does, the whole list is
-  masked. Otherwise an administrator sees the keys, also in `masked`.
+- If a mark covers the keys of a list that was declared when its entry was recorded, as
+  `/members/0/email` or `/ips/*` does, the whole list is masked. Otherwise an administrator sees the
+  keys, also in `masked`.
+
+**Marks on items.** Once a list has been declared for a type, a mark on one of its items counts for
+all of them, in all of that type's entries and records. That includes entries from before the
+declaration, and lasts after it's removed. So `/members/a@x/pin` also masks `/members/1/pin`. In a
+list that was never declared, a mark covers only what it names.
+- Paths stay as they were recorded, and `masked` has them so.
+- A mark that names a whole item, as `/ips/0` does, masks the whole list. So does `/*/password`, for
+  every such list at the top of a record, since `password` is in an item's place.
+- If `/teams` has been declared, declaring one item's list, such as `/teams/7/tags`, counts for the
+  marks on every item's.
+- If an object takes the list's place, a mark covers just the member that it names. But an entry
+  that only changes members with names such as `0` or `12` can't tell them from indexes, so it's
+  masked as for a list. So is the entry in which the list becomes an object, or the reverse.
+- A declaration can't be forgotten, even a mistaken one. To show more, change the marks. The
+  exception is one that was removed under a release from before this rule. It only counts in the
+  entries that were recorded while it was in force.
 
 **Posting.** `before` and `after` are the whole record, or null if it didn't or doesn't exist. Add a
 `correlation` id to group the changes that one request or job made. Send an `Idempotency-Key`

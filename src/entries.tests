@@ -311,20 +311,20 @@ test "lists that are a list's items all stay masked" {
   })
 }
 
-test "a list that was only declared for other records is masked by index" {
+test "a declaration counts for all of its type's records, and for no other type's" {
   with_server(() => {
-    (app, admin) = (holder("application", "*"), holder("administrator"))
+    (app, admin) = (holder("application"), holder("administrator"))
     mark_sensitive(["/ips/1"])
     body = report("ann", "null", `{"ips":["p","q"]}`)
-    declare(members_and_ips)
     expect operator().put("/record-types/team/lists", `{"lists":[{"field":"/ips"}]}`).status()
       == 200
-    _ = app.post("/customers/beta/entries", body)
-    _ = app.post(entries, body.replace("main", "spare"))
     _ = app.post(entries, body.replace("settings", "team"))
-
-    declare("")
     _ = app.post(entries, body)
-    expect_settings(admin, 3, [("", object), ("/ips", "[]"), ("/ips/0", `"p"`)])
+    expect_settings(admin, 2, [("", object), ("/ips", "[]"), ("/ips/0", `"p"`)])
+
+    // Nothing is posted under this one.
+    declare(members_and_ips)
+    declare("")
+    expect_settings(admin, 2, [("", object)])
   })
 }

@@ -7,11 +7,11 @@ import server/store
 import ./access { Reader, Writer }
 import ./comparing { Comparison, compare }
 import ./entries { Action, Entry, EntryId, Field, Gap, Record, Report, Snapshot, Visible }
-import ./fields { FieldPath, Fields }
+import ./fields { Change, FieldPath, Fields }
 import ./filters { Conditions, Filter }
 import ./groups { Groups }
-import ./lists { Declaration }
-import ./masking { Pattern }
+import ./lists { Declaration, DeclaredLists }
+import ./masking { Masked, Pattern }
 import ./tags { EntryIndexes, Tag }
 import ./timeline { IdRange, Timeline }
 import ./walks { Collector, Order, Route }
@@ -196,9 +196,30 @@ fn History.view(self, reader: Reader, id: Int, entry: Entry) -> Visible {
   claim @is_view(result, reader, id, entry)
   claim result == @masked_form(reader, id, entry)
 
-  patterns = @marks_for(reader, entry.record.type)
-  masking.Masked { changes, masked, keyed } = masking.mask(entry.changes, patterns, entry.lists)
+  Masked { changes, masked, keyed } = @mask(reader, entry.record.type, entry.changes, entry.lists)
   Visible { id, at: entry.at, record: entry.record, cause: entry.cause, changes, masked, keyed }
+}
+
+// `noted` has the lists that were declared when the changes were worked out.
+fn History.mask(
+  self,
+  reader: Reader,
+  record_type: Str,
+  changes: [Change],
+  noted: DeclaredLists,
+) -> Masked {
+  marks = @marks_for(reader, record_type)
+  if marks.is_empty() { return masking.mask(changes, marks, noted) }
+  masking.mask(changes, marks, @lists_in(record_type, changes, noted))
+}
+
+fn History.lists_in(
+  self,
+  record_type: Str,
+  changes: [Change],
+  noted: DeclaredLists,
+) -> DeclaredLists {
+  noted.with_ever_declared(changes, @ever_declared(record_type))
 }
 
 fn History.marks_for(self, reader: Reader, record_type: Str) -> List<Pattern> {
@@ -209,37 +230,33 @@ fn History.marks_for(self, reader: Reader, record_type: Str) -> List<Pattern> {
 // sensitive field that each of the others is in, named once.
 spec fn History.is_view(self, shown: Visible, reader: Reader, id: Int, entry: Entry) -> Bool {
   patterns = @sensitive.row(entry.record.type) else []
+  declared = @lists_in(entry.record.type, entry.changes, entry.lists)
   shown.id == id
     and shown.at == entry.at
     and shown.cause == entry.cause
     and shown.record == entry.record
     and shown.changes == entry.changes.filter(change => {
-      reader.is_auditor or not masking.is_sensitive(change.path, patterns, entry.lists)
+      reader.is_auditor or not masking.is_sensitive(change.path, patterns, declared)
     })
     and shown.keyed.strictly_sorted((a, b) => a < b)
     and (every list: fields.FieldPath {
       shown.keyed.has(list)
         == (entry.lists.shows_keys_of(list)
-          and (reader.is_auditor or not masking.is_sensitive(list, patterns, entry.lists)))
+          and (reader.is_auditor or not masking.is_sensitive(list, patterns, declared)))
     })
     and shown.masked.strictly_sorted((a, b) => a < b)
     and every field: fields.FieldPath {
       shown.masked.has(field)
         == (not reader.is_auditor
           and entry.changes.any(
-            change => masking.sensitive_field(change.path, patterns, entry.lists) == field
+            change => masking.sensitive_field(change.path, patterns, declared) == field
           ))
     }
 }
 
 // What `view` returns, for the claims that compare two histories.
 spec fn History.masked_form(self, reader: Reader, id: Int, entry: Entry) -> Visible {
-  left = if not reader.is_auditor and @sensitive.row(entry.record.type) is some(patterns) {
-    masking.mask(entry.changes, patterns, entry.lists)
-  } else {
-    masking.mask(entry.changes, [], entry.lists)
-  }
-
+  left = @mask(reader, entry.record.type, entry.changes, entry.lists)
   Visible {
     id,
     at: entry.at,
@@ -284,9 +301,15 @@ pub spec fn History.seen_by(self, reader: Reader) -> [Visible] {
   seen
 }
 
-// While the same fields are sensitive, new entries only add to the end of what a reader sees.
+pub spec fn History.masks_like(self, other: History) -> Bool {
+  identical(@sensitive, other.sensitive)
+    and identical(@declarations, other.declarations)
+    and identical(@former_lists, other.former_lists)
+}
+
+// While the marks and declarations stay the same, new entries only add to the end of what a reader sees.
 pub proof fn views_only_grow(before: History, after: History, reader: Reader) {
-  require before.is_valid(), after.is_valid(), identical(before.sensitive, after.sensitive)
+  require before.is_valid(), after.is_valid(), before.masks_like(after)
   require every key: (Text, Int) {
     before.entries.row(key) is none or identical(after.entries.row(key), before.entries.row(key))
   }
@@ -302,15 +325,15 @@ pub proof fn views_only_grow(before: History, after: History, reader: Reader) {
 // Two histories look the same to an administrator if their entries do once they're masked.
 // `masking.secrets_are_hidden` shows when that is.
 pub proof fn views_hide_secrets(one: History, other: History, reader: Reader) {
-  require one.is_valid(), other.is_valid(), identical(one.sensitive, other.sensitive)
+  require one.is_valid(), other.is_valid(), one.masks_like(other)
   require not reader.is_auditor
   require every id: Int {
     match (one.entries.row((reader.customer, id)), other.entries.row((reader.customer, id))) {
       (some(a), some(b)) => identical(a, b)
         or (b == Entry { ..a, changes: b.changes, lists: b.lists }
           and one.sensitive.row(a.record.type) is some(patterns)
-          and masking.mask(a.changes, patterns, a.lists)
-            == masking.mask(b.changes, patterns, b.lists))
+          and masking.mask(a.changes, patterns, one.lists_in(a.record.type, a.changes, a.lists))
+            == masking.mask(b.changes, patterns, one.lists_in(b.record.type, b.changes, b.lists)))
       (a, b) => a is none and b is none
     }
   }

@@ -1,5 +1,5 @@
 // The lists whose items are followed by key, and not by position.
-import ./fields { FieldPath }
+import ./fields { Change, FieldPath }
 import ./masking { Pattern }
 
 // The most names that a declared list's path can have.
@@ -32,6 +32,12 @@ pub data DeclaredLists {
 // has one of the list's keys, so it's false if the list went by index.
 pub data DeclaredList { declaration: Int, shows_keys: Bool }
 
+// Stands for a list that wasn't declared when its entry was recorded, but was before or has been
+// since. It went by index, and has no key's name. No entry is saved with one.
+const at_another_time = DeclaredList { declaration: -1, shows_keys: false }
+
+pub fn DeclaredList.was_in_force(self) -> Bool { self != at_another_time }
+
 pub fn DeclaredLists.at(self, path: [Text]) -> DeclaredList? {
   if path.size > max_depth { return none }
   try @by_path.get(path)
@@ -51,13 +57,55 @@ pub spec fn DeclaredLists.are_along(self, found: [DeclaredList?], path: FieldPat
   }
 }
 
-// Notes a list that goes by index, unless it's noted already. Its `declaration` is no position, so
-// it has no key's name.
+// Adds the other lists that an entry's changes are in, or are to, and that have ever been declared.
+// `declared` has the fields of those declarations.
+pub fn DeclaredLists.with_ever_declared(
+  self,
+  changes: [Change],
+  declared: [Pattern],
+) -> DeclaredLists {
+  claim result.extends(self)
+
+  var lists = copy self
+
+  // The outer lists go first, since they decide which declarations fit the inner ones.
+  for depth in 1..=max_depth {
+    at_depth = declared.filter(field => field.size == depth)
+    if at_depth.is_empty() { continue }
+    for inside in changes.chunks_by(change => change.path.first_items(depth)) {
+      path = inside[0].path.first_items(depth)
+      if path.size == depth and may_be_list(inside, depth) and lists.any_fits(at_depth, copy path) {
+        lists.add_undeclared(copy path)
+      }
+    }
+  }
+
+  lists
+}
+
+// Takes an entry's changes to one field and below it, in order. They only say what the field is if
+// it changed itself. Otherwise, it may be a list unless it has a name that no index has.
+fn may_be_list(inside: [Change], depth: Size) -> Bool {
+  Change { path, before, after } = inside[0]
+  if path.size == depth { return before is some(:list) or after is some(:list) }
+  inside.all(change => change.path.get(depth) is some(name) and is_index(name))
+}
+
+fn is_index(name: Str) -> Bool { name == "0" or (name.to_u64() is not none and name[0] != '0') }
+
+// An item may have its key in a declaration and its index in a path, or the reverse. So in a list
+// that's noted here, any name that a declaration has in an item's place counts as "*".
+fn DeclaredLists.any_fits(self, declared: [Pattern], list: FieldPath) -> Bool {
+  on_path = @along(list)
+  declared.any(field => masking.leads_to(field, list, on_path))
+}
+
+// Notes a list that goes by index, unless it's noted already.
 pub fn DeclaredLists.add_undeclared(edit self, list: FieldPath) {
   claim @extends(old self)
 
   if @by_path.has(list) { return }
-  @by_path[list] = DeclaredList { declaration: -1, shows_keys: false }
+  @by_path[list] = at_another_time
 }
 
 pub spec fn DeclaredLists.extends(self, other: DeclaredLists) -> Bool {
@@ -69,6 +117,7 @@ pub spec fn DeclaredLists.extends(self, other: DeclaredLists) -> Bool {
 // Whether a field holds the key of an item of this declared list.
 pub spec fn DeclaredLists.is_key_field(self, field: FieldPath, list: FieldPath) -> Bool {
   @at(list) is some(declared)
+    and declared.was_in_force()
     and list.is_prefix_of(field)
     and match @key_names.get(declared.declaration) {
       some(name) => field.size == list.size + 2 and field[list.size + 1] == name

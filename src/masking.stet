@@ -211,19 +211,28 @@ fn masked_depth(
   }
 
   var depth = mark.size
-  if on_path.get(mark.size - 1) is some(some(_)) { depth = mark.size - 1 }
+  if on_path.get(mark.size - 1) is some(some(list))
+      and (list.was_in_force() or mark[mark.size - 1] != "*") {
+    depth = mark.size - 1
+  }
+
   if on_path.get(mark.size - 2) is some(some(list))
       and lists.key_names.get(list.declaration) is some(key)
       and (mark[mark.size - 1] == "*" or mark[mark.size - 1] == key) {
     depth = mark.size - 2
   }
 
-  if depth > path.size { return none }
-  for i in 0..depth {
-    if mark[i] != "*" and mark[i] != path[i] and on_path.get(i) is not some(some(_)) { return none }
+  if leads_to(mark[..depth], path, on_path) { depth } else { none }
+}
+
+// Like `matches`, but in the lists that are on the path, any name counts as "*".
+pub fn leads_to(pattern: [Text], path: [Text], on_path: [DeclaredList?]) -> Bool {
+  if pattern.size > path.size { return false }
+  for i, name in pattern {
+    if name != "*" and name != path[i] and on_path.get(i) is not some(some(_)) { return false }
   }
 
-  depth
+  true
 }
 
 // Whether the path is that of a field which the pattern names, or is below one.
@@ -245,19 +254,20 @@ pub spec fn is_sensitive(path: FieldPath, patterns: [Pattern], lists: DeclaredLi
 }
 
 // Whether a mark masks the field that's named by the start of a path. It has to name that field, or
-// cover its keys if it's a declared list. In a declared list, any name counts as "*".
+// cover its keys or name a whole item if it's a declared list. In a declared list, any name counts
+// as "*".
 spec fn masks_at(mark: Pattern, path: FieldPath, depth: Int, lists: DeclaredLists) -> Bool {
   0 <= depth <= min(mark.size, path.size)
     and (every i in 0..depth {
       mark[i] == "*" or mark[i] == path[i] or lists.at(path[..i]) is not none
     })
     and (depth == mark.size
-      or (lists.at(path[..depth]) is some(list) and covers_keys(mark[depth..], list, lists)))
+      or (lists.at(path[..depth]) is some(list) and masks_whole(mark[depth..], list, lists)))
 }
 
 // `rest` is the part of a mark that's below the list.
-spec fn covers_keys(rest: [Text], list: DeclaredList, lists: DeclaredLists) -> Bool {
-  rest.size == 1
+spec fn masks_whole(rest: [Text], list: DeclaredList, lists: DeclaredLists) -> Bool {
+  (rest.size == 1 and (list.was_in_force() or rest[0] != "*"))
     or (rest.size == 2
       and lists.key_names.get(list.declaration) is some(key)
       and (rest[1] == "*" or rest[1] == key))

@@ -117,6 +117,34 @@ test "a list whose keys are masked doesn't show that it appeared, even if it's e
   expect left == Masked { changes: [], masked: [["ips"]], keyed: [] }
 }
 
+// Lists what's masked in an entry that was recorded while `list` wasn't declared.
+fn masked_at_another_time(before: Str, after: Str, mark: Str, list: Str) -> List<Text> {
+  changes = fields.differences(fields_of(before), fields_of(after))
+  lists = DeclaredLists {}.with_ever_declared(changes, [declared(list).field])
+  mask(changes, [declared(mark).field], lists).masked.map(pointers.format)
+}
+
+fn pins(names: [Str], pin: Int) -> Text {
+  `{"l":{` + names.map(name => "\"{name}\":\{\"pin\":{pin}}").join(",") + "}}"
+}
+
+test "an object in a declared list's place is masked like it, unless the entry shows what it is" {
+  for numbered in ["0", "10"] {
+    expect masked_at_another_time(pins([numbered], 1), pins([numbered], 2), "/l/a/pin", "/l")
+      == ["/l/{numbered}/pin"]
+    expect masked_at_another_time("null", pins([numbered], 2), "/l/a/pin", "/l").is_empty()
+  }
+
+  names = ["0", each("b", "01", "-1", "+1", "1.5", "")]
+  expect masked_at_another_time(pins(names, 1), pins(names, 2), "/l/a/pin", "/l").is_empty()
+}
+
+test "a list that wasn't declared at the time is masked whole by a mark on an item, but not a star" {
+  (before, after) = (`{"ips":["p","q"]}`, `{"ips":["p","r"]}`)
+  expect masked_at_another_time(before, after, each("/ips/0", "/ips/p"), "/ips") == ["/ips"]
+  expect masked_at_another_time(before, after, "/ips/*", "/ips") == ["/ips/1"]
+}
+
 test "a key that's a star doesn't spread its masked list to other items" {
   after = `{"l":[{"id":"*","tags":["x"]},{"id":"a","tags":"none"}]}`
   left = masked_between(`{}`, after, ["/l/*/tags/*"], [declared("/l", "id"), declared("/l/*/tags")])
