@@ -328,3 +328,23 @@ test "a declaration counts for all of its type's records, and for no other type'
     expect_settings(admin, 2, [("", object)])
   })
 }
+
+test "a declared list in a masked field has no effect on another of the same name" {
+  security = each(`{"contacts":["z"]}`, `{"other":["z"]}`)
+  with_server(() => {
+    (app, admin) = (holder("application"), holder("administrator"))
+    declare(`{"field":"/security/contacts"}`)
+    mark_sensitive(["/security", "/billing/contacts/0"])
+    _ = post(app, "null", `{"billing":{"contacts":["owner@x","ap@x"]},"security":` + security + "}")
+    fields = [
+      ("", object),
+      ("/billing", object),
+      ("/billing/contacts", "[]"),
+      ("/billing/contacts/1", `"ap@x"`),
+    ]
+
+    expect_settings(admin, 1, fields)
+    declare("")
+    expect_settings(admin, 1, fields)
+  })
+}

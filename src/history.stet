@@ -307,7 +307,8 @@ pub spec fn History.masks_like(self, other: History) -> Bool {
     and identical(@former_lists, other.former_lists)
 }
 
-// While the marks and declarations stay the same, new entries only add to the end of what a reader sees.
+// While the marks and declarations stay the same, new entries only add to the end of what a reader
+// sees.
 pub proof fn views_only_grow(before: History, after: History, reader: Reader) {
   require before.is_valid(), after.is_valid(), before.masks_like(after)
   require every key: (Text, Int) {

@@ -69,7 +69,9 @@ pub fn History.snapshot(self, reader: Reader, record: Record) -> Snapshot? {
   // An entry that created the record now would have just these paths and values.
   var created = compare(Map(), last.fields, @declarations.get(record.type) else [])
   spec in_force = created.lists
-  if not marks.is_empty() { created.lists = @lists_in(record.type, created.changes, created.lists) }
+  if not marks.is_empty() {
+    created.lists = @lists_in(record.type, created.changes, created.lists)
+  }
 
   // Where a list was declared, a mark on one item masks them all in the record's entries. So it has
   // to here too, though the list now goes by index.

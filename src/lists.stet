@@ -91,7 +91,9 @@ fn may_be_list(inside: [Change], depth: Size) -> Bool {
   inside.all(change => change.path.get(depth) is some(name) and is_index(name))
 }
 
-fn is_index(name: Str) -> Bool { name == "0" or (name.to_u64() is not none and name[0] != '0') }
+fn is_index(name: Str) -> Bool {
+  name == "0" or (name.to_u64() is not none and name[0] != '0')
+}
 
 // An item may have its key in a declaration and its index in a path, or the reverse. So in a list
 // that's noted here, any name that a declaration has in an item's place counts as "*".
