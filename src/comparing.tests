@@ -145,18 +145,7 @@ table Mark | field: Str {
   below_id | "/teams/*/id/*"
 }
 
-// A list's depth and name.
-type ListName = (Int, Text)
-
-fn list_name(pointer: Str) -> ListName { (pointer.count("/"), pointer.cut_last('/').1 else "") }
-
-data Seen {
-  changes: List<Text> = [],
-  masked: List<Text> = [],
-  keyed: Set<Text> = Set(),
-  declared: Set<ListName> = Set(),       // the declared lists that changed
-  once_declared: Set<ListName> = Set(),  // for a record, those in its entries
-}
+data Seen { changes: List<Text> = [], masked: List<Text> = [], keyed: Set<Text> = Set() }
 
 fn Seen.size(self) -> Int { @changes.size + @masked.size }
 
@@ -237,11 +226,7 @@ fn Seen.add(
     member.size() > 0
   })
 
-  spreads_marks = rule is not none
-    or was_declared
-    or (after is some(:list(_))
-      and @once_declared.has(list_name(pointer))
-      and marks.any(mark => mark.first() is some(name) and name != "*"))
+  spreads_marks = rule is not none or was_declared
   has_masked_keys = rule is not none
     and marks.any(mark => mark.size == 1 or (mark.size == 2 and rule?.key == mark[1]))
   has_marked_item = spreads_marks and marks.any(mark => mark.size == 1 and mark[0] != "*")
@@ -252,7 +237,6 @@ fn Seen.add(
     return
   }
 
-  at_start = @size()
   if outline(before) != outline(after) {
     was = outline(before).map(text => ",\"before\":{text}") else ""
     now = outline(after).map(text => ",\"after\":{text}") else ""
@@ -270,26 +254,19 @@ fn Seen.add(
       new_parts.get(name),
       rules,
       leading_to(name, marks, spreads_marks),
-      leading_to(name, ever, rule is not none or was_declared),
+      leading_to(name, ever, spreads_marks),
     )
 
     is_item = (before is some(:list(_)) and old_parts.has(name))
       or (after is some(:list(_)) and new_parts.has(name))
     if usable is not none and is_item and @size() > so_far { @keyed.add(pointer) }
   }
-
-  if rule is not none and @size() > at_start { @declared.add(list_name(pointer)) }
 }
 
 data ModelEntry { before: Version, after: Version, rules: List<Rule> }
 
-fn ModelEntry.seen_with(
-  self,
-  marks: [Mark],
-  ever: [Rule] = [],
-  once_declared: Set<ListName> = Set(),
-) -> Seen {
-  var seen = Seen { once_declared }
+fn ModelEntry.seen_with(self, marks: [Mark], ever: [Rule] = []) -> Seen {
+  var seen = Seen {}
   (before, after) = (@before.tree(), @after.tree())
   seen.add(
     "",
@@ -324,9 +301,7 @@ fn check_record(shown: Reply, log: [ModelEntry], rules: List<Rule>, marks: [Mark
     return
   }
 
-  once_declared = Set.of(log.flat_map(entry => entry.seen_with([]).declared.keys()))
-  seen =
-    ModelEntry { before: :deleted, after: last.after, rules }.seen_with(marks, ever, once_declared)
+  seen = ModelEntry { before: :deleted, after: last.after, rules }.seen_with(marks, ever)
   expect shown.int_at("entry") == log.size
   expect shown.json_at("fields") == "[{seen.changes.join(",")}]".replace(`"after"`, `"value"`)
   seen.expect_keyed(shown)

@@ -63,6 +63,17 @@ pub fn History.snapshot(self, reader: Reader, record: Record) -> Snapshot? {
       and every list in shown.keyed { not masking.is_sensitive(list, sensitive, noted) }
   }
 
+  // It has exactly what the reader would see of an entry that created the record now.
+  claim if result is some(shown) and known is some(last) {
+    created = compare(Map(), last.fields, declared)
+    seen = @mask(reader, record.type, created.changes, created.lists)
+    shown.keyed == seen.keyed
+      and shown.fields.size == seen.changes.size
+      and every i, field in shown.fields {
+        field.path == seen.changes[i].path and field.value == seen.changes[i].after
+      }
+  }
+
   last = try @latest.get((reader.customer, record.type, record.id))
   marks = @marks_for(reader, record.type)
 
