@@ -1,0 +1,67 @@
+#!/usr/bin/env python3
+"""Checks that the built server answers at once about one small entry, among many large ones."""
+import json
+import os
+import subprocess
+import time
+import urllib.request
+
+OPERATOR = "the-operators-long-token"
+ACME = "/customers/acme"
+AT_ONCE = 0.2  # seconds, where reading the large entries takes over 1
+
+
+def call(token, method, path, body=None):
+    request = urllib.request.Request(
+        os.environ["URL"] + path,
+        method=method,
+        data=None if body is None else json.dumps(body).encode(),
+        headers={"authorization": "Bearer " + token, "content-type": "application/json"},
+    )
+    return json.load(urllib.request.urlopen(request, timeout=60))
+
+
+def at_once(token, path):
+    """Goes by the quickest of three tries, since other scripts share the machine."""
+    times = []
+    for _ in range(3):
+        start = time.monotonic()
+        answer = call(token, "GET", ACME + path)
+        times.append(time.monotonic() - start)
+    assert min(times) < AT_ONCE, (path, times)
+    return answer
+
+
+def issue(role):
+    key = {"role": role, "customer": "acme", "label": role}
+    return call(OPERATOR, "POST", "/keys", key)["token"]
+
+
+def post(app, actor, record_type, before, after):
+    record = {"type": record_type, "id": "main"}
+    report = {"actor": actor, "action": "update", "record": record}
+    call(app, "POST", ACME + "/entries", report | {"before": before, "after": after})
+
+
+def post_history(app):
+    post(app, "ann", "settings", None, {"cards": [{"number": 1}], "hours": [[9, 17], [9, 12]]})
+    time.sleep(3)
+    catalogs = [{f"f{i}": value for i in range(5_000)} for value in "ab"]
+    for i in range(2_000):
+        post(app, "sync", "catalog", catalogs[i % 2], catalogs[1 - i % 2])
+
+
+def show_record(admin):
+    for mark, shown in [("/cards/*/number", 10), ("/*/password", 11), ("/hours/0", 8)]:
+        call(OPERATOR, "PUT", "/record-types/settings/sensitive-fields", {"fields": [mark]})
+        assert len(at_once(admin, "/record?record_type=settings&record_id=main")["fields"]) == shown
+
+
+environment = dict(os.environ, OPERATOR_TOKEN=OPERATOR)
+server = subprocess.Popen([os.environ["PROGRAM"]], env=environment, stdout=subprocess.PIPE)
+try:
+    assert server.stdout.readline(), "the server didn't start"
+    post_history(issue("application"))
+    show_record(issue("administrator"))
+finally:
+    server.kill()
