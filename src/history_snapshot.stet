@@ -74,7 +74,11 @@ pub fn History.snapshot(self, reader: Reader, record: Record) -> Snapshot? {
       }
   }
 
-  last = try @latest.get((reader.customer, record.type, record.id))
+  // However long the history is, it reads just one row from the disk.
+  claim never uses store.DiskReads except [History.latest_of]
+  claim History.latest_of.calls.size <= 1
+
+  last = try @latest_of(reader.customer, record)
   marks = @marks_for(reader, record.type)
 
   // An entry that created the record now would have just these paths and values.
@@ -107,6 +111,10 @@ pub fn History.snapshot(self, reader: Reader, record: Record) -> Snapshot? {
     }),
     keyed: left.keyed,
   }
+}
+
+fn History.latest_of(self, customer: Str, record: Record) -> Latest? {
+  @latest.get((customer, record.type, record.id))
 }
 
 // Returns the undeclared lists in which a mark may name a single item. There are seldom any.
