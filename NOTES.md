@@ -30,6 +30,9 @@ an administrator isn't shown every field.
 13. Looking at a record changes nothing: it adds no entry, and neither causes nor hides a later gap.
 14. While the marks stay the same, removing a declaration never uncovers a value that a mark on one
     of its items covered.
+15. My record has exactly the fields that I'd see in an entry that created it now, and nothing in it
+    depends on what's inside a masked field.
+16. Showing a record gets no slower as the history grows, whatever is marked.
 
 ## Other rules
 - An application posts the whole record. One that posts only part of a record will cause gaps.
@@ -61,8 +64,7 @@ an administrator isn't shown every field.
   the reverse, an item is compared with the member that has its key's name.
 - Once a list has been declared for a type, any name that a mark has in an item's place counts as
   `*`, whether or not the list has such an item. README.md gives that rule's limits.
-- A record is shown under the declarations in force when I ask. An administrator gets only the
-  fields that they'd see in an entry that created it then, and no `masked`.
+- A record is shown under the declarations in force when I ask, and has no `masked`.
 - A type may have 200 declarations, each with a `field` of up to 10 names, in a body of 64 KiB. A
   `key` that's null counts as left out.
 - An object or a list that appears or disappears is a change of its own, shown as `{}` or `[]`,

@@ -139,10 +139,6 @@ Each path in a declared list repeats its keys. At worst, with 256-byte keys nest
 above 10,000 fields, a post took 2 s, during which other posts wait, and the server about 750 MB.
 One such entry can be nearly 190 MB of JSON. Its record was 94 MB, and took under a second to show.
 
-If a mark names one item of an undeclared list, as `/login/1` does, showing an administrator the
-record reads its entries, to see whether the list was ever declared. That took 50 ms for 24,000
-small ones, and has a search's time limits. A mark with `*` for the item avoids it.
-
 ## How the rules are checked
 **Proved,** given that the store works as documented, and for calls that return. Which fields an entry,
 a gap or a record has, and their values, is proved outside declared lists, and only tested inside.
@@ -182,8 +178,6 @@ a gap or a record has, and their values, is proved outside declared lists, and o
 **Where the proofs stop:**
 - "Inside a declared list" means anywhere below a declaration's `field`, even if that isn't a list.
   So declaring `/*` leaves only a record's top-level fields proved.
-- It isn't proved that an administrator's record has all the unmasked fields, or that what it leaves
-  out tells nothing about a masked one. Both can fail today (REVIEWS.md, bug 1).
 - A search by `actor`, `action`, `correlation`, `group`, `record_type`, `record_id` or `kind=gap`
   reads an index on disk, which the prover can't follow. What's proved of searches then takes it for
   granted that reading the index gives the tagged entries in the range, in order. That's only

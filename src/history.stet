@@ -208,7 +208,7 @@ fn History.mask(
   changes: [Change],
   noted: DeclaredLists,
 ) -> Masked {
-  marks = @marks_for(reader, record_type)
+  marks = if reader.is_auditor { [] } else { @sensitive.get(record_type) else [] }
   if marks.is_empty() { return masking.mask(changes, marks, noted) }
   masking.mask(changes, marks, @lists_in(record_type, changes, noted))
 }
@@ -220,10 +220,6 @@ fn History.lists_in(
   noted: DeclaredLists,
 ) -> DeclaredLists {
   noted.with_ever_declared(changes, @ever_declared(record_type))
-}
-
-fn History.marks_for(self, reader: Reader, record_type: Str) -> List<Pattern> {
-  if reader.is_auditor { [] } else { @sensitive.get(record_type) else [] }
 }
 
 // An auditor sees every change. Anyone else sees those that aren't sensitive, and the outermost

@@ -44,14 +44,14 @@ pub fn DeclaredLists.at(self, path: [Text]) -> DeclaredList? {
 }
 
 // Returns the list, if any, at each depth of a path. It stops where there can be no more.
-pub fn DeclaredLists.along(self, path: FieldPath) -> List<DeclaredList?> {
+pub fn DeclaredLists.along(self, path: [Text]) -> List<DeclaredList?> {
   claim @are_along(result, path)
 
   if @by_path.is_empty() { return [] }
   List.filled_by(min(path.size, max_depth) + 1, depth => @at(path[..depth]))
 }
 
-pub spec fn DeclaredLists.are_along(self, found: [DeclaredList?], path: FieldPath) -> Bool {
+pub spec fn DeclaredLists.are_along(self, found: [DeclaredList?], path: [Text]) -> Bool {
   found.size <= path.size + 1 and every depth in 0..=path.size {
     @at(path[..depth]) == if depth < found.size { found[depth] } else { none }
   }
@@ -74,8 +74,9 @@ pub fn DeclaredLists.with_ever_declared(
     if at_depth.is_empty() { continue }
     for inside in changes.chunks_by(change => change.path.first_items(depth)) {
       path = inside[0].path.first_items(depth)
-      if path.size == depth and may_be_list(inside, depth) and lists.any_fits(at_depth, copy path) {
-        lists.add_undeclared(copy path)
+      if path.size < depth or lists.by_path.has(path) { continue }
+      if may_be_list(inside, depth) and lists.any_fits(at_depth, path) {
+        lists.by_path[copy path] = at_another_time
       }
     }
   }
@@ -97,17 +98,9 @@ fn is_index(name: Str) -> Bool {
 
 // An item may have its key in a declaration and its index in a path, or the reverse. So in a list
 // that's noted here, any name that a declaration has in an item's place counts as "*".
-fn DeclaredLists.any_fits(self, declared: [Pattern], list: FieldPath) -> Bool {
+fn DeclaredLists.any_fits(self, declared: [Pattern], list: [Text]) -> Bool {
   on_path = @along(list)
   declared.any(field => masking.leads_to(field, list, on_path))
-}
-
-// Notes a list that goes by index, unless it's noted already.
-pub fn DeclaredLists.add_undeclared(edit self, list: FieldPath) {
-  claim @extends(old self)
-
-  if @by_path.has(list) { return }
-  @by_path[list] = at_another_time
 }
 
 pub spec fn DeclaredLists.extends(self, other: DeclaredLists) -> Bool {
