@@ -1,5 +1,6 @@
 #!/usr/bin/env python3
-"""Checks that the built server answers at once about one small entry, among many large ones."""
+"""Checks that the built server answers small questions at once, among many large entries."""
+import datetime
 import json
 import os
 import subprocess
@@ -51,6 +52,33 @@ def post_history(app):
         post(app, "sync", "catalog", catalogs[i % 2], catalogs[1 - i % 2])
 
 
+def time_of(auditor, entry):
+    return call(auditor, "GET", f"{ACME}/entries/{entry}")["at"]
+
+
+def seconds_after(at, count):
+    second = datetime.datetime.strptime(at[:19], "%Y-%m-%dT%H:%M:%S")
+    return (second + datetime.timedelta(seconds=count)).isoformat() + "Z"
+
+
+def search_short_periods(auditor):
+    start, end, next_end = (seconds_after(time_of(auditor, 1), count) for count in range(3))
+    for order in ["newest", "oldest"]:
+        page = at_once(auditor, f"/entries?from={start}&until={end}&order={order}")
+        assert [entry["id"] for entry in page["entries"]] == [1] and page["next"] is None
+    assert at_once(auditor, f"/count?from={start}&until={end}") == {"count": 1}
+    activity = at_once(auditor, f"/activity?from={start}&until={end}")
+    assert activity == {"actors": [{"actor": "ann", "entries": 1}], "gaps": 0}
+    assert at_once(auditor, f"/count?from={end}&until={next_end}") == {"count": 0}
+    assert at_once(auditor, f"/count?until={end}&actor=sync") == {"count": 0}
+
+    # That's entries 1,000 to 1,002, unless some were recorded in the same millisecond.
+    times = [time_of(auditor, entry) for entry in range(995, 1_008)]
+    start, end = times[5], times[8]
+    count = sum(start <= at < end for at in times)
+    assert at_once(auditor, f"/count?from={start}&until={end}") == {"count": count}
+
+
 def show_record(admin):
     for mark, shown in [("/cards/*/number", 10), ("/*/password", 11), ("/hours/0", 8)]:
         call(OPERATOR, "PUT", "/record-types/settings/sensitive-fields", {"fields": [mark]})
@@ -62,6 +90,7 @@ server = subprocess.Popen([os.environ["PROGRAM"]], env=environment, stdout=subpr
 try:
     assert server.stdout.readline(), "the server didn't start"
     post_history(issue("application"))
+    search_short_periods(issue("auditor"))
     show_record(issue("administrator"))
 finally:
     server.kill()
