@@ -189,6 +189,16 @@ fn History.ids_to_read(self, customer: Str, filter: Filter, route: Route) -> IdR
     }
   }
 
+  // It has no entry from outside the period, so none of those can slow a search.
+  claim every id: Int {
+    if @is_valid()
+        and @entries.row((customer, id)) is some(entry)
+        and result is some(ids)
+        and ids.has(id) {
+      filter.allows_time(entry.at)
+    }
+  }
+
   Conditions { from, until, .. } = filter.wanted
   var ids = if from is none and until is none {
     IdRange { first: 1, last: @entries.count_under(customer) }

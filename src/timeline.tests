@@ -1,6 +1,6 @@
 fn minute(n: i16) -> Moment { Moment.epoch() + 1m * n }
 
-test "a period's range has all of its entries, in whatever order their times come" (
+test "a period has just its own entries, in whatever order their times come" (
   times: List<i16>,
   from: i16?,
   until: i16?,
@@ -10,9 +10,8 @@ test "a period's range has all of its entries, in whatever order their times com
 
   found = timeline.ids_between("acme", from.map(minute), until.map(minute))
   for id, time in times {
-    if time >= (from else time) and not (until is some(end) and time >= end) {
-      expect found is some(ids) and ids.first <= id <= ids.last
-    }
+    expect (found is some(ids) and ids.first <= id <= ids.last)
+      == (time >= (from else time) and not (until is some(end) and time >= end))
   }
 }
 
