@@ -33,6 +33,8 @@ an administrator isn't shown every field.
 15. My record has exactly the fields that I'd see in an entry that created it now, and nothing in it
     depends on what's inside a masked field.
 16. Showing a record gets no slower as the history grows, whatever is marked.
+17. A search by period gives exactly the matching entries recorded in that period, and entries
+    outside it don't slow it.
 
 ## Other rules
 - An application posts the whole record. One that posts only part of a record will cause gaps.

@@ -12,6 +12,10 @@ Build it with `stet build`, and then start it with a secret of at least 16 bytes
 It listens on `HOST` and `PORT` (127.0.0.1:8080), and keeps its data, unencrypted, in the folder
 `DATA` (data). Behind a proxy, list its public names in `HOSTS`.
 
+If the data is from a release that indexed entries by the hour, the first start reads every entry
+before it listens, which took about 20 s for 20,000 that each changed 5,000 fields. If that's cut
+short, the next start goes on with it. Take a backup first, since going back needs one.
+
 The operator issues keys, and says which fields are sensitive. In bash:
 
     call() { curl -s -H "Authorization: Bearer $1" "127.0.0.1:8080$2" "${@:3}"; echo; }
@@ -131,9 +135,10 @@ matched when you began, and with `oldest` you also get what arrives meanwhile. `
 `activity` ignore all three, so that a search's query can be reused.
 
 On a million entries, a page by actor, record or group took about 1 ms. A count, or a search by
-field or value alone, reads every entry in its period. That took about 1.2 s for a million small
+field or value alone, reads every entry in its period, and no others. That took about 1.2 s for a million small
 entries, and 20 s for 10,000 that each changed 5,000 fields. It fails with 504 after 30 s, or with
-503 after 10 s if the store is compacting its files.
+503 after 10 s if the store is compacting its files. Finding a period takes a few lookups, and a few
+more for each time that the clock has been set back between two of the customer's posts.
 
 Each path in a declared list repeats its keys. At worst, with 256-byte keys nested four or five deep
 above 10,000 fields, a post took 2 s, during which other posts wait, and the server about 750 MB.

@@ -133,6 +133,7 @@ pub fn History.add(
   claim @latest.differs_only_at(old @latest, (customer, report.record.type, report.record.id))
 
   claim if (old self).is_valid() { @is_valid() }
+  claim if (old self).is_on_timeline() { @is_on_timeline() }
 
   Report { actor, action, correlation, record, before, after } = report
   record_key = (copy writer.customer, copy record.type, copy record.id)
@@ -182,6 +183,23 @@ fn History.append(edit self, customer: Str, take entry: Entry) -> EntryId {
   @timeline.add(customer, id, entry.at)
   @entries.insert((customer, id), entry)
   id
+}
+
+// About how many changes are read, or entries written, in one call of `extend_timeline`.
+const catch_up_batch = 50_000
+
+// Puts more of the entries that an older release saved on the timeline, and returns whether any may
+// be left. They go in the order of their keys, so nothing may be posted until that's done.
+pub fn History.extend_timeline(edit self) -> Bool {
+  var work = 0
+  for row in @entries.all().after(@timeline.last_key()) {
+    ((customer, id), entry) = (row.key(), row.value())
+    @timeline.add(customer, id, entry.at)
+    work += 1 + entry.changes.size
+    if work >= catch_up_batch { return true }
+  }
+
+  false
 }
 
 pub fn History.entry(self, reader: Reader, id: Int) -> Visible? {
@@ -402,7 +420,7 @@ pub spec fn History.has_as_latest(
 
 // What searches and gaps take for granted. `State.rules` proves that every change keeps it true.
 pub spec fn History.is_valid(self) -> Bool {
-  @is_numbered() and @is_on_timeline() and @knows_latest()
+  @is_numbered() and @timeline.is_valid() and @has_true_times() and @knows_latest()
 }
 
 // A customer's entries have the ids from 1 up, with none left out.
@@ -414,10 +432,19 @@ spec fn History.is_numbered(self) -> Bool {
   }
 }
 
-spec fn History.is_on_timeline(self) -> Bool {
+spec fn History.has_true_times(self) -> Bool {
   every customer: Text {
     every id: Int {
-      if @entries.row((customer, id)) is some(entry) { @timeline.has(customer, id, entry.at) }
+      if @timeline.time_of(customer, id) is some(at) { @entries.row((customer, id))?.at == at }
+    }
+  }
+}
+
+// This is false of an older release's data, until `extend_timeline` is done.
+pub spec fn History.is_on_timeline(self) -> Bool {
+  every customer: Text {
+    every id: Int {
+      if @entries.row((customer, id)) is not none { @timeline.time_of(customer, id) is not none }
     }
   }
 }

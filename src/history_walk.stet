@@ -23,16 +23,19 @@ pub fn History.walk(
 
   customer = reader.customer
   proof @matches_are_stored(reader, filter, route)
-  ids = @ids_to_read(customer, filter, route) else {
-    prove if @is_valid() and matches.size > 0 { @entries.row((customer, matches[0].id)) is none }
-    return true
-  }
-
   rarest = tags.required_by(filter.wanted)
     .sorted_by(tag => @entries.count_by(it => it.tag, tag.key(customer)))
-  tag = rarest.first() else return @walk_all(reader, filter, route, ids, edit collector)
-  prove tag.is_asked_for(filter.wanted)
-  @walk_tagged(reader, filter, route, ids, tag, edit collector)
+  for ids in @ids_to_read(customer, filter, route) {
+    had_room = if rarest.first() is some(tag) {
+      @walk_tagged(reader, filter, route, ids, tag, edit collector)
+    } else {
+      @walk_all(reader, filter, route, ids, edit collector)
+    }
+
+    if not had_room { return false }
+  }
+
+  true
 }
 
 // Whether `taken` is the first of the matches, and `is_all` says if there are no more.
@@ -174,10 +177,10 @@ fn History.offer(
   true
 }
 
-// Returns none if there's nothing left to read.
-fn History.ids_to_read(self, customer: Str, filter: Filter, route: Route) -> IdRange? {
+// Returns the ranges in the route's order.
+fn History.ids_to_read(self, customer: Str, filter: Filter, route: Route) -> List<IdRange> {
   // It doesn't go back over the cursor.
-  claim if result is some(ids) { route.reaches(ids.first) and route.reaches(ids.last) }
+  claim every ids in result { route.reaches(ids.first) and route.reaches(ids.last) }
 
   // It leaves out no entry that's in the period and beyond the cursor.
   claim every id: Int {
@@ -185,34 +188,31 @@ fn History.ids_to_read(self, customer: Str, filter: Filter, route: Route) -> IdR
         and @entries.row((customer, id)) is some(entry)
         and filter.allows_time(entry.at)
         and route.reaches(id) {
-      result is some(ids) and ids.has(id)
+      any ids in result { ids.has(id) }
     }
   }
 
   // It has no entry from outside the period, so none of those can slow a search.
-  claim every id: Int {
-    if @is_valid()
-        and @entries.row((customer, id)) is some(entry)
-        and result is some(ids)
-        and ids.has(id) {
-      filter.allows_time(entry.at)
+  claim every ids in result {
+    every id: Int {
+      if @is_valid() and @entries.row((customer, id)) is some(entry) and ids.has(id) {
+        filter.allows_time(entry.at)
+      }
     }
   }
 
   Conditions { from, until, .. } = filter.wanted
-  var ids = if from is none and until is none {
-    IdRange { first: 1, last: @entries.count_under(customer) }
-  } else {
-    try @timeline.ids_between(customer, from, until)
-  }
-
+  var wanted = IdRange { first: 1, last: @entries.count_under(customer) }
   match (route.order, route.past) {
     (_, none) => {}
-    (:newest, some(past)) => ids.last = min(ids.last, past - 1)
-    (:oldest, some(past)) => ids.first = max(ids.first, try past.checked_add(1))
+    (:newest, some(past)) => wanted.last = min(wanted.last, past - 1)
+    (:oldest, some(past)) => wanted.first = min(wanted.last, past) + 1
   }
 
-  if ids.first <= ids.last { ids } else { none }
+  if wanted.first > wanted.last { return [] }
+  if from is none and until is none { return [wanted] }
+  ranges = @timeline.ids_between(customer, wanted, from, until)
+  if route.order is :newest { ranges } else { ranges.reversed() }
 }
 
 // The prover doesn't know which rows an index on disk gives. So `walk_tagged` says here what it

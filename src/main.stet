@@ -6,6 +6,7 @@ import settings
 import system
 import server/config
 import server/http
+import server/rules
 import server/saved_state
 import server/saved_state_disk
 import ./api_keys
@@ -56,6 +57,12 @@ fn operator_token() -> keys.Key {
   token
 }
 
+// The first start on an older release's data reads every entry. If it's cut short, the next goes
+// on.
+fn complete_timeline() {
+  while database.change(rules.no_caller(), (state, _) => state.history.extend_timeline()) {}
+}
+
 fn main() {
   system.private_file_modes()  // so that this machine's other users can't read what it saves
   host = settings.host("HOST") else "127.0.0.1"
@@ -66,6 +73,7 @@ fn main() {
   // Check the settings first, since opening the data may upgrade it, and that can't be undone.
   http_config.validate(host)
   with saved_state.Store = saved_state_disk.open(database, store_options) {
+    saved_state_disk.run_engine(complete_timeline)
     cores.each(config.core_count(port), _ => {
       http.serve(
         host,

@@ -3,7 +3,7 @@ import json
 import server/scenarios { Reply, TestClient, as_user }
 import ./main
 
-const operator_token = "the-operators-long-token"
+pub const operator_token = "the-operators-long-token"
 
 pub fn with_server(scene: fn()) {
   scenarios.run(main.main, settings: ["OPERATOR_TOKEN={operator_token}"], scene)

@@ -32,6 +32,7 @@ pub State is saved_state.Stored {
 
     if not tx.skips_proof {
       proved require if before.history.is_valid() { history.is_valid() }
+      proved require if before.history.is_on_timeline() { history.is_on_timeline() }
       proved require history.groups.keeps_groups_of(before.history.groups)
       proved require history.explains_latest_since(before.history)
     }
@@ -66,4 +67,6 @@ pub State is saved_state.Stored {
   }
 }
 
-pub proof fn new_history_is_valid() { claim State {}.history.is_valid() }
+pub proof fn new_history_is_valid() {
+  claim State {}.history.is_valid() and State {}.history.is_on_timeline()
+}

@@ -1,5 +1,6 @@
-// Turns a period into a range of entry ids, so that a search for it needn't read every entry. The
-// clock can be set back, so entries aren't always in the order of their times.
+// Turns a period into ranges of entry ids, so that a search for it reads no other entry. The clock
+// can be set back, so entries aren't always in the order of their times. A *run* is a stretch of
+// them that is.
 import server/store
 
 // Both ends are included.
@@ -7,68 +8,94 @@ pub data IdRange { first: Int, last: Int }
 
 pub spec fn IdRange.has(self, id: Int) -> Bool { @first <= id <= @last }
 
-fn IdRange.joined(self, other: IdRange?) -> IdRange {
-  more = other else return self
-  IdRange { first: min(@first, more.first), last: max(@last, more.last) }
-}
+data Stamp { at: Moment, run_start: Int }
 
-// By customer and hour, a range that has all of that hour's entries.
-pub type Timeline { hours: store.Table<(Text, Moment), IdRange, store.OnDisk> = store.Table() }
-pub Timeline is store.Tables
+// By customer and id, as the entries are.
+pub type Timeline { stamps: store.Table<(Text, Int), Stamp, store.OnDisk> = store.Table() }
+pub Timeline is store.Tables { removed = ["hours"] }
 
 pub fn Timeline.new() -> Timeline { Timeline {} }
 
-// Whether the entry is in the range for its hour.
-pub spec fn Timeline.has(self, customer: Str, id: Int, at: Moment) -> Bool {
-  @hours.row((customer, at.round_down(1h))) is some(ids) and ids.has(id)
+pub spec fn Timeline.time_of(self, customer: Str, id: Int) -> Moment? {
+  @stamps.row((customer, id))?.at
+}
+
+// Each run has all of its entries, and their times never go back.
+pub spec fn Timeline.is_valid(self) -> Bool {
+  every customer: Text {
+    every id: Int {
+      if @stamps.row((customer, id)) is some(stamp) {
+        stamp.run_start <= id and every earlier in stamp.run_start..id {
+          @stamps.row((customer, earlier)) is some(other)
+            and other.run_start == stamp.run_start
+            and other.at <= stamp.at
+        }
+      }
+    }
+  }
 }
 
 pub fn Timeline.add(edit self, customer: Str, id: Int, at: Moment) {
-  claim @has(customer, id, at)
+  claim if (old self).is_valid() { @is_valid() }
   claim every owner: Text {
     every other: Int {
-      every time: Moment {
-        if (old self).has(owner, other, time) { @has(owner, other, time) }
-      }
+      @time_of(owner, other)
+        == if owner == customer and other == id {
+          some(at)
+        } else {
+          (old self).time_of(owner, other)
+        }
     }
   }
 
-  key = (copy customer, at.round_down(1h))
-  @hours.put(key, IdRange { first: id, last: id }.joined(@hours.get(key)))
+  run_start = if @stamps.get((customer, id - 1)) is some(last) and last.at <= at {
+    last.run_start
+  } else {
+    id
+  }
+
+  @stamps.insert((customer, id), Stamp { at, run_start })
 }
 
-// Returns a range with all of the period's entries and perhaps others, or none if it has none.
-pub fn Timeline.ids_between(self, customer: Str, from: Moment?, until: Moment?) -> IdRange? {
-  claim every id: Int {
-    every at: Moment {
-      if @has(customer, id, at)
-          and at >= (from else at)
-          and not (until is some(end) and at >= end) {
-        result is some(ids) and ids.has(id)
-      }
-    }
+// Returns the key of the last entry that it has, in the order of their keys.
+pub fn Timeline.last_key(self) -> (Text, Int)? { @stamps.all().reversed().limit(1).keys().pop() }
+
+// Returns those of the ids that are in the period, with the highest range first.
+pub fn Timeline.ids_between(
+  self,
+  customer: Str,
+  ids: IdRange,
+  from: Moment?,
+  until: Moment?,
+) -> List<IdRange> {
+  var found = List<IdRange>(), last = ids.last
+  while last >= ids.first {
+    run = IdRange { first: max(@stamp(customer, last).run_start, ids.first), last }
+    start = if from is some(time) { @first_since(customer, run, time) } else { run.first }
+    end = if until is some(time) { @first_since(customer, run, time) } else { run.last + 1 }
+    if start < end { found.push(IdRange { first: start, last: end - 1 }) }
+    last = run.first - 1
   }
 
-  var hours = @hours.all().under(customer).before(until.map(end => (copy customer, end)))
-  if from is some(start) { hours = hours.from((customer, start.round_down(1h))) }
+  found
+}
 
-  var ids: IdRange? = none
-  spec wanted = hours.plan.rows
-  prove every at: Moment {
-    if at >= (from else at) and not (until is some(end) and at >= end) {
-      wanted.get((customer, at.round_down(1h))) == @hours.row((customer, at.round_down(1h)))
-    }
+// Returns the first of a run's entries that isn't before the time, or else the id after them all.
+fn Timeline.first_since(self, customer: Str, run: IdRange, time: Moment) -> Int {
+  // Most runs are wholly on one side of it.
+  if @stamp(customer, run.last).at < time { return run.last + 1 }
+  if @stamp(customer, run.first).at >= time { return run.first }
+
+  var before = run.first, since = run.last
+  while since - before > 1 {
+    middle = before + (since - before) / 2
+    if @stamp(customer, middle).at < time { before = middle } else { since = middle }
   }
 
-  for row in take hours {
-    invariant every key: (Text, Moment) {
-      if wanted.get(key) is some(hour) and not _rest.rows_left().has(key) {
-        ids is some(all) and all.first <= hour.first and hour.last <= all.last
-      }
-    }
+  since
+}
 
-    ids = row.value().joined(ids)
-  }
-
-  ids
+fn Timeline.stamp(self, customer: Str, id: Int) -> Stamp {
+  @stamps.get((customer, id))
+    else panic("every entry is on the timeline once the server has started")
 }
