@@ -122,3 +122,25 @@ test "a retry needs a key that may post for the customer" {
     }
   })
 }
+
+test "a retry gets the first reply however its URL is spelled, and another body doesn't" {
+  with_server(() => {
+    app = holder("application").with_header("idempotency-key", "k1")
+    body = report("ann", "null", `{}`)
+    first = app.post(entries, body)
+    expect first.status() == 201
+    for _ in 0..2 {
+      for url in ["{entries}?attempt=2", entries.replace("acme", "%61cme")] {
+        retry = app.post(url, body)
+        expect retry.status() == 201 and retry.body == first.body
+        other = app.post(url, report("bo", "null", `{}`))
+        expect other.status() == 409 and other.text_at("error") == "key_reused"
+      }
+
+      power_loss()
+      start([])
+    }
+
+    expect holder("auditor").get("/customers/acme/count").int_at("count") == 1
+  })
+}
