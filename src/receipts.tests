@@ -14,12 +14,31 @@ data Post { key: IdempotencyKey?, customer: Customer, actor: Person }
 
 type Event = nothing | keys_are_replaced | power_fails | a_day_passes
 
-// A post is sent, something happens, and then it's sent again, perhaps by the other application.
-data Round { post: Post, first_by: App, meanwhile: Event, again_by: App }
+// The route takes each of these for the same URL.
+type Url = plain | with_query | with_empty_query | escaped_customer
 
-fn Post.send(self, app: TestClient) -> Reply {
+fn Url.for_customer(self, name: Str) -> Text {
+  match self {
+    :plain => "/customers/{name}/entries"
+    :with_query => "/customers/{name}/entries?attempt=2"
+    :with_empty_query => "/customers/{name}/entries?"
+    :escaped_customer => "/customers/%{Int(name[0]).hex(2)}{name[1..]}/entries"
+  }
+}
+
+// A post is sent, something happens, and then it's sent again, perhaps by the other application.
+data Round {
+  post: Post,
+  first_by: App,
+  first_to: Url,
+  meanwhile: Event,
+  again_by: App,
+  again_to: Url,
+}
+
+fn Post.send(self, app: TestClient, url: Url = :plain) -> Reply {
   client = if @key is some(key) { app.with_header("idempotency-key", key.name) } else { app }
-  client.post("/customers/{@customer.name}/entries", report(@actor.name, `{"n":1}`, `{"n":2}`))
+  client.post(url.for_customer(@customer.name), report(@actor.name, `{"n":1}`, `{"n":2}`))
 }
 
 // An application's current key, and what it has sent under each idempotency key that day.
@@ -36,9 +55,9 @@ type Model {
   recorded: List<Post> = [],
 }
 
-fn Model.post(edit self, app: App, post: Post) {
+fn Model.post(edit self, app: App, post: Post, url: Url) {
   edit sender = @holders[Int(app)]
-  reply = post.send(sender.client)
+  reply = post.send(sender.client, url)
   if post.key is some(key) and sender.sent.get_or_insert(key, post) != post {
     expect reply.status() == 409
     return
@@ -77,9 +96,9 @@ test "every new report is recorded, and no retry is" (rounds: List<Round>) {
   with_server(() => {
     var model = Model { holders: App.all.map(app => Holder(app)) }
     for round in rounds {
-      model.post(round.first_by, round.post)
+      model.post(round.first_by, round.post, round.first_to)
       model.play(round.meanwhile)
-      model.post(round.again_by, round.post)
+      model.post(round.again_by, round.post, round.again_to)
     }
 
     auditor = holder("auditor", "*")
@@ -111,6 +130,26 @@ test "a post that's sent with several keys at once is recorded once" {
     replies = simulate(only: [], () => tasks.map_index(3, i => ann_s_post.send(apps[i]).body))
     expect replies.all(reply => reply == `{"id":1,"group":1,"gap":null}`)
     expect holder("auditor").get(entries).int_at("entries.size") == 1
+  })
+}
+
+test "a post that's sent to each spelling of its URL at once is recorded once" {
+  with_server(() => {
+    app = holder("application")
+    replies = simulate(only: [], () => tasks.map(Url.all, url => ann_s_post.send(app, url).body))
+    expect replies.all(reply => reply == `{"id":1,"group":1,"gap":null}`)
+    expect holder("auditor").get(entries).int_at("entries.size") == 1
+  })
+}
+
+test "a key that reuses its idempotency key is refused, though another key has sent that post" {
+  url = each(Url.all)
+  with_server(() => {
+    (one, other) = (holder("application"), holder("application"))
+    bo_s_post = Post { ..ann_s_post, actor: :bo }
+    expect ann_s_post.send(one).status() == 201 and bo_s_post.send(other).status() == 201
+    expect bo_s_post.send(one, url).status() == 409
+    expect Post { ..ann_s_post, customer: :other }.send(one, url).status() == 409
   })
 }
 
