@@ -83,7 +83,8 @@ an administrator isn't shown every field.
   that's when it was found.
 - A retry is a post with the same customer, `Idempotency-Key` and body, byte for byte, as one that
   was recorded in the last day, from any key that may post for that customer. It gets the first
-  reply. A key that reuses its own `Idempotency-Key` for another post within a day gets 409.
+  reply, however its URL is spelled. A key that reuses its own `Idempotency-Key` for another post
+  within a day gets 409.
 - An application is told whether there was a gap, even one that's only in a sensitive field.
 - Marking or unmarking a sensitive field applies at once, to every customer and to older entries.
   So does a new declaration's effect on marks. If either happens between two pages, the later pages

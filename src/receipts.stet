@@ -1,6 +1,7 @@
-// Recognizes a retry of a post, whichever key it comes with. The server library only does so for
-// the key that sent the first one, and an application's key may be replaced between the two.
+// Recognizes a retry of a post, whichever key it comes with and however its URL is spelled. The
+// server library only does so for the same key and the same spelling.
 import sha256 { Sha256 }
+import server/saved_state { Tx }
 import server/store
 import ./access { Writer }
 import ./history { Added }
@@ -18,7 +19,8 @@ pub fn fingerprint(idempotency_key: Str, body: [u8]) -> Fingerprint {
   hash.digest_with(body)
 }
 
-data Receipt { at: Moment, added: Added }
+// `senders` has the ids of the keys that have sent the post. An older release didn't save those.
+data Receipt { at: Moment, added: Added, senders: List<Text>? = none }
 
 // By customer and fingerprint. A receipt is much smaller than its entry, and is kept as long.
 pub type Receipts { rows: store.Table<(Text, Fingerprint), Receipt, store.OnDisk> = store.Table() }
@@ -27,12 +29,26 @@ pub Receipts is store.Tables
 
 pub fn Receipts.new() -> Receipts { Receipts {} }
 
-// Returns what the first post added, if this one is a retry.
-pub fn Receipts.find(self, writer: Writer, post: Fingerprint, now: Moment) -> Added? {
+fn Receipts.find(self, writer: Writer, post: Fingerprint, now: Moment) -> Receipt? {
   receipt = try @rows.get((writer.customer, post))
-  if now - receipt.at < retry_period { receipt.added } else { none }
+  if now - receipt.at < retry_period { receipt } else { none }
 }
 
-pub fn Receipts.keep(edit self, writer: Writer, post: Fingerprint, added: Added, now: Moment) {
-  @rows.put((writer.customer, post), Receipt { at: now, added })
+// If this post is a retry, notes who sent it, and returns what the first one added.
+pub fn Receipts.retry(edit self, writer: Writer, post: Fingerprint, tx: Tx) -> Added? {
+  var receipt = try @find(writer, post, tx.now)
+  if edit receipt.senders is some(senders) { senders.push_unique(tx.user_id) }
+  @rows.put((writer.customer, post), receipt)
+  receipt.added
+}
+
+// Returns what the first post added, if this one is a retry that the same key has sent before.
+pub fn Receipts.own_retry(self, writer: Writer, post: Fingerprint, tx: Tx) -> Added? {
+  receipt = try @find(writer, post, tx.now)
+  if receipt.senders is some(senders) and not senders.has(tx.user_id) { return none }
+  receipt.added
+}
+
+pub fn Receipts.keep(edit self, writer: Writer, post: Fingerprint, added: Added, tx: Tx) {
+  @rows.put((writer.customer, post), Receipt { at: tx.now, added, senders: [tx.user_id] })
 }

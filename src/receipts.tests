@@ -142,6 +142,16 @@ test "a post that's sent to each spelling of its URL at once is recorded once" {
   })
 }
 
+test "whatever fails, a retry that's acknowledged has been recorded, and only once" {
+  with_server(() => {
+    (app, auditor) = (holder("application"), holder("auditor"))
+    replies = simulate(() => tasks.map([Url.plain, :with_query], url => ann_s_post.send(app, url)))
+    expect replies.all(reply => reply.end is not :status(409))
+    count = auditor.get("/customers/acme/count").int_at("count")
+    expect count == 1 or (count == 0 and replies.all(reply => reply.end is not :status(201)))
+  })
+}
+
 test "a key that reuses its idempotency key is refused, though another key has sent that post" {
   url = each(Url.all)
   with_server(() => {
@@ -150,6 +160,14 @@ test "a key that reuses its idempotency key is refused, though another key has s
     expect ann_s_post.send(one).status() == 201 and bo_s_post.send(other).status() == 201
     expect bo_s_post.send(one, url).status() == 409
     expect Post { ..ann_s_post, customer: :other }.send(one, url).status() == 409
+  })
+}
+
+test "a key that reuses its idempotency key for a customer that isn't its own gets 409" {
+  with_server(() => {
+    (app, others_post) = (holder("application"), Post { ..ann_s_post, customer: :other })
+    expect others_post.send(holder("application", "other")).status() == 201
+    expect ann_s_post.send(app).status() == 201 and others_post.send(app).status() == 409
   })
 }
 

@@ -2,13 +2,14 @@
 import error
 import json { Json }
 import server/http { Created, Reply, Request, Response, SignedIn }
+import server/rules
 import server/verbs { Verbs }
 import ./access
 import ./entries { Record, Report }
 import ./fields
 import ./history { Added }
 import ./names { Label, Slug }
-import ./receipts
+import ./receipts { Fingerprint }
 import ./state { database }
 
 pub fn add_routes(edit router: http.Router<Text>) {
@@ -47,13 +48,27 @@ fn post(
   fingerprint = request.header("idempotency-key").map(key => receipts.fingerprint(key, body.bytes))
   database.write(request, caller, (state, tx) => {
     writer = access.writer(state, tx, customer)
-    if fingerprint is some(sent) and state.receipts.find(writer, sent, tx.now) is some(first) {
+    if fingerprint is some(sent) and state.receipts.retry(writer, sent, tx) is some(first) {
       return reply(first)
     }
 
     added = state.history.add(writer, report, tx.now, state.history.for_proofs())
-    if fingerprint is some(sent) { state.receipts.keep(writer, sent, added, tx.now) }
+    if fingerprint is some(sent) { state.receipts.keep(writer, sent, added, tx) }
     reply(added)
+  }) catch e {
+    // The server library takes another spelling of the URL for another post.
+    if e.client_code() != rules.reused { fail e }
+    reply(own_retry(caller, customer, fingerprint else fail e) else fail e)
+  }
+}
+
+fn own_retry(caller: SignedIn<Text>, customer: Str, sent: Fingerprint) -> Added? {
+  database.change(caller, (state, tx) => {
+    writer = access.writer(state, tx, customer) catch error.Error { status: 403, .. } {
+      return none
+    }
+
+    state.receipts.own_retry(writer, sent, tx)
   })
 }
 
