@@ -54,8 +54,9 @@ pub fn History.declare(edit self, record_type: Str, take declarations: List<Decl
 
 // Returns the field of every declaration that the type has, or has had.
 fn History.ever_declared(self, record_type: Str) -> List<Pattern> {
-  in_force = @declarations.get(record_type) else []
-  (@former_lists.get(record_type) else []) + in_force.map(list => list.field)
+  var all = @declarations.read(record_type, in_force => in_force.map(list => list.field)) else []
+  all.append(@former_lists.get(record_type) else [])
+  all
 }
 
 pub data Added { entry: EntryId, group: Int, gap: EntryId? }

@@ -70,12 +70,11 @@ pub fn DeclaredLists.with_ever_declared(
 
   // The outer lists go first, since they decide which declarations fit the inner ones.
   for depth in 1..=max_depth {
-    at_depth = declared.filter(field => field.size == depth)
-    if at_depth.is_empty() { continue }
+    if not declared.any(field => field.size == depth) { continue }
     for inside in changes.chunks_by(change => change.path.first_items(depth)) {
       path = inside[0].path.first_items(depth)
       if path.size < depth or lists.by_path.has(path) { continue }
-      if may_be_list(inside, depth) and lists.any_fits(at_depth, path) {
+      if may_be_list(inside, depth) and lists.any_fits(declared, path) {
         lists.by_path[copy path] = at_another_time
       }
     }
@@ -100,7 +99,7 @@ fn is_index(name: Str) -> Bool {
 // that's noted here, any name that a declaration has in an item's place counts as "*".
 fn DeclaredLists.any_fits(self, declared: [Pattern], list: [Text]) -> Bool {
   on_path = @along(list)
-  declared.any(field => masking.leads_to(field, list, on_path))
+  declared.any(field => field.size == list.size and masking.leads_to(field, list, on_path))
 }
 
 pub spec fn DeclaredLists.extends(self, other: DeclaredLists) -> Bool {
