@@ -13,7 +13,7 @@ import ./groups { Groups }
 import ./lists { Declaration, DeclaredLists }
 import ./masking { Masked, Pattern }
 import ./tags { EntryIndexes, Tag }
-import ./timeline { IdRange, Timeline }
+import ./timeline { IdRange, Timeline, are_in }
 import ./walks { Collector, Order, Route }
 
 // How a record's last entry left it.
@@ -245,7 +245,7 @@ fn History.lists_in(
 // sensitive field that each of the others is in, named once.
 spec fn History.is_view(self, shown: Visible, reader: Reader, id: Int, entry: Entry) -> Bool {
   patterns = @sensitive.row(entry.record.type) else []
-  declared = @lists_in(entry.record.type, entry.changes, entry.lists)
+  declared = @lists_for(reader, entry)
   shown.id == id
     and shown.at == entry.at
     and shown.cause == entry.cause
@@ -269,9 +269,23 @@ spec fn History.is_view(self, shown: Visible, reader: Reader, id: Int, entry: En
     }
 }
 
+// The lists that an entry is masked by. With nothing to mask, the code doesn't look for more.
+spec fn History.lists_for(self, reader: Reader, entry: Entry) -> DeclaredLists {
+  if reader.is_auditor or (@sensitive.row(entry.record.type) else []).is_empty() {
+    entry.lists
+  } else {
+    @lists_in(entry.record.type, entry.changes, entry.lists)
+  }
+}
+
 // What `view` returns, for the claims that compare two histories.
 spec fn History.masked_form(self, reader: Reader, id: Int, entry: Entry) -> Visible {
-  left = @mask(reader, entry.record.type, entry.changes, entry.lists)
+  left = if not reader.is_auditor and @sensitive.row(entry.record.type) is some(patterns) {
+    masking.mask(entry.changes, patterns, @lists_for(reader, entry))
+  } else {
+    masking.mask(entry.changes, [], entry.lists)
+  }
+
   Visible {
     id,
     at: entry.at,
@@ -348,8 +362,8 @@ pub proof fn views_hide_secrets(one: History, other: History, reader: Reader) {
       (some(a), some(b)) => identical(a, b)
         or (b == Entry { ..a, changes: b.changes, lists: b.lists }
           and one.sensitive.row(a.record.type) is some(patterns)
-          and masking.mask(a.changes, patterns, one.lists_in(a.record.type, a.changes, a.lists))
-            == masking.mask(b.changes, patterns, one.lists_in(b.record.type, b.changes, b.lists)))
+          and masking.mask(a.changes, patterns, one.lists_for(reader, a))
+            == masking.mask(b.changes, patterns, other.lists_for(reader, b)))
       (a, b) => a is none and b is none
     }
   }

@@ -25,7 +25,27 @@ pub fn History.walk(
   proof @matches_are_stored(reader, filter, route)
   rarest = tags.required_by(filter.wanted)
     .sorted_by(tag => @entries.count_by(it => it.tag, tag.key(customer)))
-  for ids in @ids_to_read(customer, filter, route) {
+  ranges = @ids_to_read(customer, filter, route)
+  spec order = route.order
+  spec start = if order is :newest { @last_id(customer) + 1 } else { 0 }
+  spec var past = start
+  prove if @is_valid() { order.has_taken(collector.taken(), matches, past) }
+  prove if @is_valid() {
+    every shown in matches { are_in(ranges, shown.id) }
+  }
+
+  for i, ids in ranges {
+    invariant past == if i == 0 { start } else { last_in(ranges[i - 1], order) }
+    invariant if @is_valid() and index_was_right() {
+      order.has_taken(collector.taken(), matches, past)
+    }
+
+    invariant if rarest.is_empty() { index_was_right() }
+
+    proof if @is_valid() and index_was_right() {
+      order.skips_to(collector.taken(), matches, past, first_in(ids, order))
+    }
+
     had_room = if rarest.first() is some(tag) {
       @walk_tagged(reader, filter, route, ids, tag, edit collector)
     } else {
@@ -33,6 +53,12 @@ pub fn History.walk(
     }
 
     if not had_room { return false }
+
+    spec past = last_in(ids, order)
+  }
+
+  prove if @is_valid() {
+    every shown in matches { not order.has_before(past, shown.id) }
   }
 
   true
@@ -41,6 +67,21 @@ pub fn History.walk(
 // Whether `taken` is the first of the matches, and `is_all` says if there are no more.
 spec fn begins(taken: [Visible], matches: [Visible], is_all: Bool) -> Bool {
   taken.is_prefix_of(matches) and is_all == (taken.size == matches.size)
+}
+
+// Whether a walk that was given these ids took all of their matches, or else as many as would fit.
+spec fn has_walked(
+  taken: [Visible],
+  matches: [Visible],
+  ids: IdRange,
+  order: Order,
+  had_room: Bool,
+) -> Bool {
+  if had_room {
+    order.has_taken(taken, matches, last_in(ids, order))
+  } else {
+    begins(taken, matches, false)
+  }
 }
 
 fn History.walk_all(
@@ -52,16 +93,20 @@ fn History.walk_all(
   edit collector: any Collector,
 ) -> Bool {
   spec matches = route.matches(@seen_by(reader), filter)
+  spec is_next = @is_valid()
+    and ids.first <= ids.last
+    and route.reaches(ids.first)
+    and route.reaches(ids.last)
+    and route.order.has_taken((old collector).taken(), matches, id_before(ids, route.order))
 
-  proved require collector.taken().is_empty()
-  proved require route.reaches(ids.first) and route.reaches(ids.last)
   proved require if @is_valid() {
-    every shown in matches {
-      ids.has(shown.id) and @entries.row((reader.customer, shown.id)) is not none
-    }
+    every shown in matches { @entries.row((reader.customer, shown.id)) is not none }
   }
 
-  claim if @is_valid() { begins(collector.taken(), matches, result) }
+  claim if is_next {
+    has_walked(collector.taken(), matches, ids, route.order, result)
+  }
+
   claim result or not collector.has_room()
 
   (customer, order) = (reader.customer[..], route.order)
@@ -69,7 +114,8 @@ fn History.walk_all(
   rows = if order is :newest { all.reversed() } else { all }
   spec var past = id_before(ids, order)
   for row in rows {
-    invariant if @is_valid() { order.has_taken(collector.taken(), matches, past) }
+    invariant if is_next { order.has_taken(collector.taken(), matches, past) }
+    invariant if is_next { past == id_before(ids, order) or ids.has(past) }
     invariant every id: Int {
       _rest.rows_left().has((customer, id))
         == (ids.has(id) and order.has_before(past, id) and @entries.row((customer, id)) is not none)
@@ -77,14 +123,14 @@ fn History.walk_all(
 
     key = row.key()
     prove key.0 == customer and ids.has(key.1) and order.has_before(past, key.1)
-    proof if @is_valid() { order.skips_to(collector.taken(), matches, past, key.1) }
+    proof if is_next { order.skips_to(collector.taken(), matches, past, key.1) }
     if not @offer(reader, filter, route, key.1, row.value(), edit collector) { return false }
 
     spec past = key.1
   }
 
-  prove if @is_valid() {
-    every shown in matches { not order.has_before(past, shown.id) }
+  proof if is_next {
+    order.skips_to(collector.taken(), matches, past, id_after(ids, order))
   }
 
   true
@@ -100,16 +146,20 @@ fn History.walk_tagged(
   edit collector: any Collector,
 ) -> Bool {
   spec matches = route.matches(@seen_by(reader), filter)
+  spec is_next = @is_valid()
+    and ids.first <= ids.last
+    and route.reaches(ids.first)
+    and route.reaches(ids.last)
+    and route.order.has_taken((old collector).taken(), matches, id_before(ids, route.order))
 
-  proved require collector.taken().is_empty()
-  proved require route.reaches(ids.first) and route.reaches(ids.last)
   proved require if @is_valid() {
-    every shown in matches {
-      ids.has(shown.id) and @has_tag(reader.customer, shown.id, tag)
-    }
+    every shown in matches { @has_tag(reader.customer, shown.id, tag) }
   }
 
-  claim if @is_valid() and index_was_right() { begins(collector.taken(), matches, result) }
+  claim if is_next and index_was_right() {
+    has_walked(collector.taken(), matches, ids, route.order, result)
+  }
+
   claim result or not collector.has_room()
 
   (customer, order) = (reader.customer[..], route.order)
@@ -120,8 +170,9 @@ fn History.walk_tagged(
   rows = if order is :newest { tagged.reversed() } else { tagged }
   spec var past = id_before(ids, order)
   for row in rows {
-    invariant if @is_valid() and index_was_right() {
+    invariant if is_next and index_was_right() {
       order.has_taken(collector.taken(), matches, past)
+        and (past == id_before(ids, order) or ids.has(past))
     }
 
     key = row.key()
@@ -129,7 +180,7 @@ fn History.walk_tagged(
       proof_only(key.0 == customer and ids.has(key.1) and order.has_before(past, key.1))
     )
     rely_on_index(proof_only(@skips_no_tag(customer, tag, order, past, key.1)))
-    proof if @is_valid() and index_was_right() {
+    proof if is_next and index_was_right() {
       order.skips_to(collector.taken(), matches, past, key.1)
     }
 
@@ -139,8 +190,8 @@ fn History.walk_tagged(
   }
 
   rely_on_index(proof_only(@skips_no_tag(customer, tag, order, past, id_after(ids, order))))
-  prove if @is_valid() and index_was_right() {
-    every shown in matches { not order.has_before(past, shown.id) }
+  proof if is_next and index_was_right() {
+    order.skips_to(collector.taken(), matches, past, id_after(ids, order))
   }
 
   true
@@ -180,7 +231,21 @@ fn History.offer(
 // Returns the ranges in the route's order.
 fn History.ids_to_read(self, customer: Str, filter: Filter, route: Route) -> List<IdRange> {
   // It doesn't go back over the cursor.
-  claim every ids in result { route.reaches(ids.first) and route.reaches(ids.last) }
+  claim if @is_valid() {
+    every ids in result {
+      1 <= ids.first <= ids.last <= @last_id(customer)
+        and route.reaches(ids.first)
+        and route.reaches(ids.last)
+    }
+  }
+
+  claim if @is_valid() {
+    every j in 0..result.size {
+      every i in 0..j {
+        route.order.has_before(last_in(result[i], route.order), first_in(result[j], route.order))
+      }
+    }
+  }
 
   // It leaves out no entry that's in the period and beyond the cursor.
   claim every id: Int {
@@ -188,7 +253,7 @@ fn History.ids_to_read(self, customer: Str, filter: Filter, route: Route) -> Lis
         and @entries.row((customer, id)) is some(entry)
         and filter.allows_time(entry.at)
         and route.reaches(id) {
-      any ids in result { ids.has(id) }
+      are_in(result, id)
     }
   }
 
@@ -241,6 +306,14 @@ spec fn History.skips_no_tag(
 
 spec fn History.has_tag(self, customer: Str, id: Int, tag: Tag) -> Bool {
   @entries.row((customer, id)) is some(entry) and tag.is_on(entry)
+}
+
+spec fn first_in(ids: IdRange, order: Order) -> Int {
+  if order is :newest { ids.last } else { ids.first }
+}
+
+spec fn last_in(ids: IdRange, order: Order) -> Int {
+  if order is :newest { ids.first } else { ids.last }
 }
 
 spec fn id_before(ids: IdRange, order: Order) -> Int {

@@ -65,6 +65,7 @@ pub fn DeclaredLists.with_ever_declared(
   declared: [Pattern],
 ) -> DeclaredLists {
   claim result.extends(self)
+  claim every path: FieldPath { result.shows_keys_of(path) == @shows_keys_of(path) }
 
   var lists = copy self
 

@@ -21,16 +21,18 @@ import ./state { State, database }
 // Only a recorded report changes what a record's next report is compared with, and nothing alters
 // that ahead of the report. `State.rules` runs at the end of every change to the store, so this
 // covers every route.
-claim before State.rules(was, now, _) inside saved_state.Database.write {
-  every key: (Text, Text, Text) {
-    now.history.keeps_latest_of(was.history, key)
-      or any History.add(_, writer, report, _, given) returned added {
-        writer.customer == key.0
-          and given.keeps_latest_of(was.history, key)
-          and now.history.has_as_latest(key, report, added)
-      }
+claim before State.rules(was, now, _) inside saved_state.Database.write,
+  complete_timeline,
+  recording.own_retry {
+    every key: (Text, Text, Text) {
+      now.history.keeps_latest_of(was.history, key)
+        or any History.add(_, writer, report, _, given) returned added {
+          writer.customer == key.0
+            and given.keeps_latest_of(was.history, key)
+            and now.history.has_as_latest(key, report, added)
+        }
+    }
   }
-}
 
 // One application may post for every customer, with an idempotency key on each post.
 const store_options = saved_state.Options {

@@ -68,8 +68,25 @@ pub fn Timeline.ids_between(
   from: Moment?,
   until: Moment?,
 ) -> List<IdRange> {
+  claim if @is_valid() { are_apart(result, ids) }
+  claim every id: Int {
+    if @is_valid() and ids.has(id) {
+      @time_of(customer, id) is some(at) and are_in(result, id) == is_between(at, from, until)
+    }
+  }
+
   var found = List<IdRange>(), last = ids.last
   while last >= ids.first {
+    invariant if @is_valid() {
+      last <= ids.last and are_apart(found, ids) and every range in found { last < range.first }
+    }
+
+    invariant every id: Int {
+      if @is_valid() and ids.has(id) and id > last {
+        @time_of(customer, id) is some(at) and are_in(found, id) == is_between(at, from, until)
+      }
+    }
+
     run = IdRange { first: max(@stamp(customer, last).run_start, ids.first), last }
     start = if from is some(time) { @first_since(customer, run, time) } else { run.first }
     end = if until is some(time) { @first_since(customer, run, time) } else { run.last + 1 }
@@ -80,14 +97,45 @@ pub fn Timeline.ids_between(
   found
 }
 
+pub spec fn is_between(at: Moment, from: Moment?, until: Moment?) -> Bool {
+  (if from is some(start) { start <= at }) and (if until is some(end) { at < end })
+}
+
+pub spec fn are_in(ranges: [IdRange], id: Int) -> Bool {
+  any range in ranges { range.has(id) }
+}
+
+// Each has some of `ids`, and is wholly below those before it.
+pub spec fn are_apart(ranges: [IdRange], ids: IdRange) -> Bool {
+  (every range in ranges { ids.first <= range.first <= range.last <= ids.last })
+    and every j in 0..ranges.size {
+      every i in 0..j { ranges[j].last < ranges[i].first }
+    }
+}
+
 // Returns the first of a run's entries that isn't before the time, or else the id after them all.
 fn Timeline.first_since(self, customer: Str, run: IdRange, time: Moment) -> Int {
+  spec is_run = @is_valid()
+    and @stamps.row((customer, run.last)) is some(stamp)
+    and stamp.run_start <= run.first <= run.last
+
+  claim if is_run { run.first <= result <= run.last + 1 }
+  claim every id: Int {
+    if is_run and run.has(id) {
+      @time_of(customer, id) is some(at) and (at < time) == (id < result)
+    }
+  }
+
   // Most runs are wholly on one side of it.
   if @stamp(customer, run.last).at < time { return run.last + 1 }
   if @stamp(customer, run.first).at >= time { return run.first }
 
   var before = run.first, since = run.last
   while since - before > 1 {
+    invariant if is_run { run.first <= before < since <= run.last }
+    invariant @time_of(customer, before) is some(at) and at < time
+    invariant @time_of(customer, since) is some(at) and at >= time
+
     middle = before + (since - before) / 2
     if @stamp(customer, middle).at < time { before = middle } else { since = middle }
   }
