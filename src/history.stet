@@ -46,6 +46,8 @@ pub fn History.new() -> History { History {} }
 
 // Replaces a type's declarations.
 pub fn History.declare(edit self, record_type: Str, take declarations: List<Declaration>) {
+  claim @remembers_lists_of(old self)
+
   in_force = Set.of(declarations.map(list => list.field))
   former = Set.of(@ever_declared(record_type)).difference(in_force)
   @former_lists.put(record_type, former.keys())
@@ -54,9 +56,25 @@ pub fn History.declare(edit self, record_type: Str, take declarations: List<Decl
 
 // Returns the field of every declaration that the type has, or has had.
 fn History.ever_declared(self, record_type: Str) -> List<Pattern> {
+  claim every field: Pattern { result.has(field) == @has_declared(record_type, field) }
+
   var all = @declarations.read(record_type, in_force => in_force.map(list => list.field)) else []
   all.append(@former_lists.get(record_type) else [])
   all
+}
+
+spec fn History.has_declared(self, record_type: Str, field: Pattern) -> Bool {
+  (@former_lists.row(record_type) else []).has(field)
+    or (@declarations.row(record_type) else []).any(list => list.field == field)
+}
+
+// `State.rules` requires this of every change.
+pub spec fn History.remembers_lists_of(self, before: History) -> Bool {
+  every record_type: Text {
+    every field: Pattern {
+      if before.has_declared(record_type, field) { @has_declared(record_type, field) }
+    }
+  }
 }
 
 pub data Added { entry: EntryId, group: Int, gap: EntryId? }
@@ -238,6 +256,14 @@ fn History.lists_in(
   changes: [Change],
   noted: DeclaredLists,
 ) -> DeclaredLists {
+  claim result.extends(noted)
+  claim every path: FieldPath { result.shows_keys_of(path) == noted.shows_keys_of(path) }
+
+  // It has every list that a declaration names, or ever did.
+  claim every field: Pattern {
+    if @has_declared(record_type, field) { result.has_lists_named(field, changes) }
+  }
+
   noted.with_ever_declared(changes, @ever_declared(record_type))
 }
 

@@ -66,17 +66,29 @@ pub fn DeclaredLists.with_ever_declared(
 ) -> DeclaredLists {
   claim result.extends(self)
   claim every path: FieldPath { result.shows_keys_of(path) == @shows_keys_of(path) }
+  claim every field in declared { result.has_lists_named(field, changes) }
 
   var lists = copy self
 
   // The outer lists go first, since they decide which declarations fit the inner ones.
-  for depth in 1..=max_depth {
+  for depth in 1..max_depth + 1 {
+    invariant every field in declared {
+      field.size >= depth or lists.has_lists_named(field, changes)
+    }
+
     if not declared.any(field => field.size == depth) { continue }
-    for inside in changes.chunks_by(change => change.path.first_items(depth)) {
-      path = inside[0].path.first_items(depth)
-      if path.size < depth or lists.by_path.has(path) { continue }
-      if may_be_list(inside, depth) and lists.any_fits(declared, path) {
-        lists.by_path[copy path] = at_another_time
+    found = possible_lists(changes, depth)
+    spec outer = lists
+    for done, path in found {
+      invariant lists.extends(outer)
+      invariant every i in 0..done {
+        every field in declared {
+          if field.size == depth and masking.covers(field, found[i]) { lists.by_path.has(found[i]) }
+        }
+      }
+
+      if not lists.by_path.has(path) and lists.any_fits(declared, path) {
+        lists.by_path[path] = at_another_time
       }
     }
   }
@@ -84,12 +96,72 @@ pub fn DeclaredLists.with_ever_declared(
   lists
 }
 
-// Takes an entry's changes to one field and below it, in order. They only say what the field is if
-// it changed itself. Otherwise, it may be a list unless it has a name that no index has.
+// Returns the fields at this depth that the changes are in or are to, and that may be lists.
+fn possible_lists(changes: [Change], depth: Size) -> List<FieldPath> {
+  claim every path in result { path.size == depth }
+  claim every change in changes {
+    change.path.size < depth
+      or result.has(change.path[..depth])
+      or rules_out_list(change, depth, changes)
+  }
+
+  var found = List<FieldPath>()
+  runs = changes.chunks_by(change => change.path.first_items(depth))
+  prove every change in changes {
+    any run in runs { run.has(change) }
+  }
+
+  prove every run in runs {
+    every change in run {
+      changes.has(change) and change.path.first_items(depth) == run[0].path.first_items(depth)
+    }
+  }
+
+  for done, inside in runs {
+    invariant every path in found { path.size == depth }
+    invariant every i in 0..done {
+      every change in runs[i] {
+        change.path.size < depth
+          or found.has(change.path[..depth])
+          or rules_out_list(change, depth, changes)
+      }
+    }
+
+    if may_be_list(inside, depth) { found.push(copy inside[0].path[..depth]) }
+  }
+
+  found
+}
+
+// Takes an entry's changes to one field and below it. They only say what the field is if it changed
+// itself. Otherwise, it may be a list unless it has a name that no index has.
 fn may_be_list(inside: [Change], depth: Size) -> Bool {
-  Change { path, before, after } = inside[0]
-  if path.size == depth { return before is some(:list) or after is some(:list) }
-  inside.all(change => change.path.get(depth) is some(name) and is_index(name))
+  inside.any(change => change.path.size == depth and is_to_list(change))
+    or inside.all(change => change.path.get(depth) is some(name) and is_index(name))
+}
+
+fn is_to_list(change: Change) -> Bool {
+  change.before is some(:list) or change.after is some(:list)
+}
+
+// Whether it has each list that the field names, and that the changes are in or are to. That
+// includes an object that they don't tell from a list.
+pub spec fn DeclaredLists.has_lists_named(self, field: Pattern, changes: [Change]) -> Bool {
+  every change in changes {
+    if 1 <= field.size <= max_depth and masking.covers(field, change.path) {
+      @by_path.has(change.path[..field.size]) or rules_out_list(change, field.size, changes)
+    }
+  }
+}
+
+// Whether the entry shows that the field at this depth of a change's path is something else.
+spec fn rules_out_list(change: Change, depth: Int, changes: [Change]) -> Bool {
+  0 <= depth <= change.path.size
+    and not (change.path.size == depth and is_to_list(change))
+    and any other in changes {
+      change.path[..depth].is_prefix_of(other.path)
+        and not (other.path.size > depth and is_index(other.path[depth]))
+    }
 }
 
 fn is_index(name: Str) -> Bool {

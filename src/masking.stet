@@ -88,6 +88,22 @@ pub proof fn marks_always_mask(patterns: [Pattern], lists: DeclaredLists) {
   }
 }
 
+// A mark on one item of a list counts for all of them.
+pub proof fn items_are_masked_alike(
+  patterns: [Pattern],
+  mark: Pattern,
+  lists: DeclaredLists,
+  path: FieldPath,
+  depth: Size,
+) {
+  require patterns.has(mark), depth < mark.size <= path.size, lists.at(path[..depth]) is not none
+  require every i in 0..mark.size { i == depth or mark[i] == "*" or mark[i] == path[i] }
+
+  claim is_sensitive(path, patterns, lists)
+
+  prove masks_at(mark, path, mark.size, lists)
+}
+
 // Noting more lists as declared uncovers nothing.
 pub proof fn more_lists_mask_more(patterns: [Pattern], lists: DeclaredLists, more: DeclaredLists) {
   require more.extends(lists)

@@ -34,6 +34,7 @@ pub State is saved_state.Stored {
       proved require if before.history.is_valid() { history.is_valid() }
       proved require if before.history.is_on_timeline() { history.is_on_timeline() }
       proved require history.groups.keeps_groups_of(before.history.groups)
+      proved require history.remembers_lists_of(before.history)
       proved require history.explains_latest_since(before.history)
     }
 
