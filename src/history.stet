@@ -184,6 +184,8 @@ pub fn History.add(
   })
 
   @latest.put(record_key, Latest { entry, at: now, fields: after })
+  prove if (old self).is_valid() { @has_true_times() }
+  prove if (old self).is_valid() { @knows_latest() }
   Added { entry, group, gap }
 }
 

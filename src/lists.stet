@@ -118,7 +118,6 @@ fn possible_lists(changes: [Change], depth: Size) -> List<FieldPath> {
   }
 
   for done, inside in runs {
-    invariant every path in found { path.size == depth }
     invariant every i in 0..done {
       every change in runs[i] {
         change.path.size < depth

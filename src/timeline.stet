@@ -133,6 +133,8 @@ fn Timeline.first_since(self, customer: Str, run: IdRange, time: Moment) -> Int 
   var before = run.first, since = run.last
   while since - before > 1 {
     invariant if is_run { run.first <= before < since <= run.last }
+
+    // The time always lies between the two.
     invariant @time_of(customer, before) is some(at) and at < time
     invariant @time_of(customer, since) is some(at) and at >= time
 
