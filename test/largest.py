@@ -189,11 +189,15 @@ def follow_largest_lists(app, admin, auditor):
     assert call(admin, "GET", f"{ACME}/count?{largest}")["count"] == 2
     assert call(auditor, "GET", f"{ACME}/activity?{largest}")["gaps"] == 1
 
-    # With no declarations, these marks make the server look for each list in the record's entries.
+    # With no declarations, each list is masked by one that the type used to have.
     call(OPERATOR, "PUT", "/record-types/keyed/lists", {"lists": []})
     marks = ["/*" * 10 + f"/{i}" for i in range(1, 201)]
     call(OPERATOR, "PUT", "/record-types/keyed/sensitive-fields", {"fields": marks})
     assert len(fields_of(admin, "3", "keyed")) == 14
+    added = post(app, "7", many_keyed("a"), None, record_type="keyed")
+    entry = call(admin, "GET", f"{ACME}/entries/{added['id']}")
+    assert (len(entry["changes"]), len(entry["masked"])) == (14, MAX_FIELDS // 2 - 7)
+    assert call(admin, "GET", f"{ACME}/count?from={entry['at']}&value=0")["count"] == 0
 
 
 server = start()
