@@ -1,14 +1,11 @@
 # Notes
 
 ## Open questions about the spec
-The ticket that shows a record as it stands doesn't mention masking. Rules 2 and 11 outrank it, so
-an administrator isn't shown every field.
-- Should they be told which sensitive fields the record has? Taken as no. An entry doesn't say
-  whether a masked field was added or removed, since being there at all can give its value away. So
-  they can't tell a masked field from an absent one, or a wholly masked record from a deleted one.
-- If a list was masked whole only because a mark covered its keys, should its other fields stay
-  hidden in the record once it's undeclared, or keyed by something else? Taken as no, as in new
-  entries: no mark covers them, and their paths no longer have those keys.
+- Once its list has been declared, should a mark on one whole item, such as `/ips/0`, mask the list
+  whole, even where the list goes by index? Taken as yes, as it does while the list is declared. So
+  it hides a little more there than `/ips/*`, which leaves the list's `[]` and its indexes in view.
+- Does declaring `/teams/7/tags` count for other teams' tags, once `/teams` has been declared? Taken
+  as yes, for marks alone, since an entry that goes by index can't tell which team is 7.
 
 ## Rules that must always hold
 1. Paging through a search gives me each matching entry exactly once, even while new ones arrive.
@@ -53,20 +50,32 @@ an administrator isn't shown every field.
 - Half a surrogate pair is read as U+FFFD, so an edit from `"\ud83d"` to `"\ud83e"` is neither a
   change nor a gap, despite rules 3 and 4.
 - A search that takes over 30 s, or 10 s during a compaction, fails and gives no partial answer. Its
-  reader has to narrow it.
+  reader has to narrow it. That goes for a page that's filled at once too, since it reads on to see
+  whether there's another match.
 - A list that isn't declared is compared index by index, so removing its first item changes all the
   later ones. In one that's compared by key, order is no change for rules 3 and 4.
 - A key is a text or a number of 1 to 256 bytes, counted before a pointer's escapes and as the
   number is shown. `7` and `"7"` are the same name, and a name has to be unique in its list. With a
   `key`, an item has to be an object. If any item fails that in either version, that list alone goes
   by index in both, and its order counts again. A gap and the report after it are compared apart.
+- A search by key misses an entry in which the list went by index, as it does if just one item has
+  no key. Nobody is warned of that, nor of a `key` such as `"/email"` that no item has.
 - The declarations in force when a report arrives govern its entry and its gap. The record's last
   result counts as it was posted, in its order, and older entries keep their paths.
 - A declaration has no effect where neither version has a list. Where a list becomes an object, or
   the reverse, an item is compared with the member that has its key's name.
 - Once a list has been declared for a type, any name that a mark has in an item's place counts as
   `*`, whether or not the list has such an item. README.md gives that rule's limits.
-- A record is shown under the declarations in force when I ask, and has no `masked`.
+- A record is shown under the declarations in force when I ask, and has no `masked`. An
+  administrator can't tell a masked field from an absent one, since being there at all can give its
+  value away. So a wholly masked record looks deleted, and `/members/*` makes an undeclared list
+  look empty.
+- If a list was masked whole only because a mark covered its keys, its other fields are shown in the
+  record and in new entries once it's undeclared, or keyed by something else.
+- A record can be stale with no sign of it. After a 413 it's the last version that fitted, and after
+  two posts that overtake each other, it's the older one.
+- A search by a path from a record can miss the entry that set the field, if the list's declaration
+  has changed since.
 - A type may have 200 declarations, each with a `field` of up to 10 names, in a body of 64 KiB. A
   `key` that's null counts as left out.
 - An object or a list that appears or disappears is a change of its own, shown as `{}` or `[]`,
@@ -107,6 +116,8 @@ an administrator isn't shown every field.
 - A post may have 4 MiB. Each version of a record may have 10,000 fields, counting objects, lists
   and itself, 100 levels, and 1 MiB of paths and values. Those go by the record as posted, so no
   post is refused because of a declaration. A type may have 200 sensitive fields.
+- The 4 MiB goes by the post as it's spelled, so `\u` escapes can get 413 for a record that's within
+  the other limits.
 - A record that outgrows those limits gets 413, even for a post that deletes it, and the trail shows
   nothing until it's posted within them again.
 - Entries are kept for good. There's no quota, since only the company's applications can post.

@@ -23,7 +23,8 @@ The operator issues keys, and says which fields are sensitive. In bash:
     APP=$(key '{"role": "application", "customer": "*", "label": "billing"}')
     ADMIN=$(key '{"role": "administrator", "customer": "acme", "label": "Dana"}')
     AUDITOR=$(key '{"role": "auditor", "customer": "acme", "label": "Eli"}')
-    call $OPERATOR_TOKEN /record-types/settings/sensitive-fields -X PUT --json '{"fields": ["/pin"]}'
+    call $OPERATOR_TOKEN /record-types/settings/sensitive-fields -X PUT --json '{"fields":
+    ["/pin"]}'
 
 An application reports two changes. The second doesn't start where the first ended:
 
@@ -88,16 +89,20 @@ all of them, in all of that type's entries and records. That includes entries fr
 declaration, and lasts after it's removed. So `/members/a@x/pin` also masks `/members/1/pin`. In a
 list that was never declared, a mark covers only what it names.
 - Paths stay as they were recorded, and `masked` has them so.
-- A mark that names a whole item, as `/ips/0` does, masks the whole list. So does `/*/password`, for
-  every such list at the top of a record, since `password` is in an item's place.
+- A mark that names a whole item, as `/ips/0` does, masks the whole list, so an administrator's
+  record leaves it out. So does `/*/password`, for every such list at the top of a record, since
+  `password` is in an item's place.
 - If `/teams` has been declared, declaring one item's list, such as `/teams/7/tags`, counts for the
   marks on every item's.
-- If an object takes the list's place, a mark covers just the member that it names. But an entry
-  that only changes members with names such as `0` or `12` can't tell them from indexes, so it's
-  masked as for a list. So is the entry in which the list becomes an object, or the reverse.
+- If an object takes the list's place, a mark covers just the member that it names. So an
+  application that starts to post the members by email uncovers what `/members/0/pin` hid. But an
+  entry that only changes members with names such as `0` or `12` can't tell them from indexes, so
+  it's masked as for a list. So is the entry in which the list becomes an object, or the reverse.
 - A declaration can't be forgotten, even a mistaken one. To show more, change the marks. The
   exception is one that was removed under a release from before this rule. It only counts in the
   entries that were recorded while it was in force.
+- An administrator's search takes longer for each list that a type with marks has ever had declared.
+  With 200, a count of small entries took five times as long.
 
 **Posting.** `before` and `after` are the whole record, or null if it didn't or doesn't exist. Add a
 `correlation` id to group the changes that one request or job made. Send an `Idempotency-Key`
@@ -135,10 +140,11 @@ matched when you began, and with `oldest` you also get what arrives meanwhile. `
 `activity` ignore all three, so that a search's query can be reused.
 
 On a million entries, a page by actor, record or group took about 1 ms. A count, or a search by
-field or value alone, reads every entry in its period, and no others. That took about 1.2 s for a million small
-entries, and 20 s for 10,000 that each changed 5,000 fields. It fails with 504 after 30 s, or with
-503 after 10 s if the store is compacting its files. Finding a period takes a few lookups, and a few
-more for each time that the clock has been set back between two of the customer's posts.
+field or value alone, reads every entry in its period, and no others. That took about 1.2 s for a
+million small entries, and 20 s for 10,000 that each changed 5,000 fields. It fails with 504 after
+30 s, or with 503 after 10 s if the store is compacting its files. Finding a period takes a few
+lookups, and a few more for each time that the clock has been set back between two of the customer's
+posts.
 
 Each path in a declared list repeats its keys. At worst, with 256-byte keys nested four or five deep
 above 10,000 fields, a post took 2 s, during which other posts wait, and the server about 750 MB.
@@ -155,8 +161,8 @@ a gap or a record has, and their values, is proved outside declared lists, and o
   right before the report's entry, has exactly those differences and no actor, and gives the id and
   time of the record's previous report. A report adds no other entry.
 - **Every route.** None alters or removes an entry, or removes a group, or forgets which entry was a
-  record's last. A new entry goes at the end. Only the operator changes keys, sensitive fields and
-  declarations.
+  record's last, or that a list was declared. A new entry goes at the end. Only the operator changes
+  keys, sensitive fields and declarations.
 - **Last known fields.** Only a recorded report changes what a record's next report is compared
   with. After the record's first report, each field that takes a new value there is listed, with
   that value, in one of the record's new entries.
@@ -164,15 +170,20 @@ a gap or a record has, and their values, is proved outside declared lists, and o
   changed. If the entry notes a list as declared, and a mark covers its keys, they see no path
   inside that list. An auditor's view has every change. Two edits that differ only inside sensitive
   fields, and change the same ones, look the same to an administrator. That last is only tested for
-  a type with declarations.
+  a type that has ever had declarations.
+- **Marks on items.** If a declaration's `field` names a list, or ever did, a mark on one item masks
+  the same place in every item. That holds in all of the type's entries and records, unless the
+  entry shows that the field isn't a list.
 - **Records.** A record is found just when it was reported for that customer, and has the id and
   time of its latest report. No path comes twice, and each field that's shown has its last reported
   value. An auditor gets every field, as does an administrator if the type has no marks. An
-  administrator sees no field at or below a mark, nor any that would be masked in an entry that
-  created the record now. Looking saves nothing, which the compiler checks.
+  administrator sees no field at or below a mark, and gets exactly those that they'd see in an entry
+  that created the record now. Looking saves nothing, and reads one row from the disk.
 - **Searches.** A page has the next entries that meet the filter, in order. Following the cursors to
   the end gives every entry that matched at the start, and none twice, however many arrive
   meanwhile. A count is the number of matches, and the counts by actor give each just their own.
+  The ranges of ids that a search reads have all of its period's entries beyond the cursor, and no
+  others, even if the clock was set back.
 - **No leak through a search.** A page, where it ends, its cursor and a count depend only on what
   the reader may see of the entries. So they tell no more about a masked field than those do.
 - **Pages of groups.** A page has the next groups below its cursor, each once, and skips none.
@@ -187,7 +198,7 @@ a gap or a record has, and their values, is proved outside declared lists, and o
   reads an index on disk, which the prover can't follow. What's proved of searches then takes it for
   granted that reading the index gives the tagged entries in the range, in order. That's only
   tested.
-- The proof of paging is for a search during which the sensitive fields stay the same.
+- The proof of paging is for a search during which the marks and declarations stay the same.
 - What's said of searches, and of a record's last or previous entry, assumes that the stored history
   is consistent (`History.is_valid`). It's proved that a new one is and that every route keeps it
   so, but that isn't checked as the files are opened.
@@ -203,10 +214,11 @@ keys, sensitive fields and declarations.
 - Matching a declared list's items by key, and so which changes and gaps it has, and noting in an
   entry which lists were declared and show keys. Entries, gaps and masks are compared with a plain
   model, while the declarations change.
-- A record's fields inside declared lists, its `keyed`, which unmarked fields an administrator gets,
-  and which items stay masked once a declaration is removed (not all do: see NOTES.md). They're
-  compared with the same model. That a record is never older than an acknowledged post is tested
-  under races, crashes and disk faults.
+- That marks spread over no list that was never declared, which names could be indexes, and that
+  declaring one item's list counts for the other items'. Those and a record's fields inside declared
+  lists are compared with the same model. That a record is never older than an acknowledged post is
+  tested under races, crashes and disk faults.
+- That the first start on an older release's data notes the time of every entry.
 - The index, and searches, counts and groups from end to end. They're compared with a plain model,
   by every condition, while entries arrive and the clock moves. Paging through entries and through
   groups is also raced against posts.
@@ -219,5 +231,6 @@ keys, sensitive fields and declarations.
   customers and roles, and with a revoked key.
 - Reading JSON into fields, reading JSON Pointers, writing replies, and which group an action joins.
 - An acknowledged entry survives crashes and disk faults, and a retry isn't recorded twice,
-  whichever key sends it.
-- The largest records, through the built server (test/largest.py).
+  whichever key sends it and however its URL is spelled.
+- The largest records, through the built server (test/largest.py), and that a record and a short
+  period take under 0.2 s among many large entries (test/long_history.py).

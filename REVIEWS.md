@@ -1,4 +1,6 @@
 # Reviews
+Bugs 1 to 4 have since been fixed, as have the three points on marks that a declaration didn't
+reach. README.md and NOTES.md give the other points as limits.
 
 ## 2027-01-07, at 43be23e
 Two bugs, both in an administrator's `GET /customers/:customer/record`.
