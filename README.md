@@ -23,8 +23,7 @@ The operator issues keys, and says which fields are sensitive. In bash:
     APP=$(key '{"role": "application", "customer": "*", "label": "billing"}')
     ADMIN=$(key '{"role": "administrator", "customer": "acme", "label": "Dana"}')
     AUDITOR=$(key '{"role": "auditor", "customer": "acme", "label": "Eli"}')
-    call $OPERATOR_TOKEN /record-types/settings/sensitive-fields -X PUT --json '{"fields":
-    ["/pin"]}'
+    call $OPERATOR_TOKEN /record-types/settings/sensitive-fields -X PUT --json '{"fields": ["/pin"]}'
 
 An application reports two changes. The second doesn't start where the first ended:
 
