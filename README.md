@@ -16,7 +16,8 @@ If the data is from a release that indexed entries by the hour, the first start 
 before it listens, which took about 20 s for 20,000 that each changed 5,000 fields. If that's cut
 short, the next start goes on with it. Take a backup first, since going back needs one.
 
-The operator issues keys, and says which fields are sensitive. In bash:
+The operator issues keys, and says which fields are sensitive. None is until then. The operator's
+own token can't read or post entries. In bash:
 
     call() { curl -s -H "Authorization: Bearer $1" "127.0.0.1:8080$2" "${@:3}"; echo; }
     key() { call $OPERATOR_TOKEN /keys --json "$1" | sed 's/.*"token":"\([^"]*\)".*/\1/'; }
@@ -86,17 +87,8 @@ order matters,** such as firewall rules: reordering it would be neither a change
 **Marks on items.** Once a list has been declared for a type, a mark on one of its items counts for
 all of them, in all of that type's entries and records. That includes entries from before the
 declaration, and lasts after it's removed. So `/members/a@x/pin` also masks `/members/1/pin`. In a
-list that was never declared, a mark covers only what it names.
+list that was never declared, a mark covers only what it names. NOTES.md has the special cases.
 - Paths stay as they were recorded, and `masked` has them so.
-- A mark that names a whole item, as `/ips/0` does, masks the whole list, so an administrator's
-  record leaves it out. So does `/*/password`, for every such list at the top of a record, since
-  `password` is in an item's place.
-- If `/teams` has been declared, declaring one item's list, such as `/teams/7/tags`, counts for the
-  marks on every item's.
-- If an object takes the list's place, a mark covers just the member that it names. So an
-  application that starts to post the members by email uncovers what `/members/0/pin` hid. But an
-  entry that only changes members with names such as `0` or `12` can't tell them from indexes, so
-  it's masked as for a list. So is the entry in which the list becomes an object, or the reverse.
 - A declaration can't be forgotten, even a mistaken one. To show more, change the marks. The
   exception is one that was removed under a release from before this rule. It only counts in the
   entries that were recorded while it was in force.
@@ -148,6 +140,9 @@ posts.
 Each path in a declared list repeats its keys. At worst, with 256-byte keys nested four or five deep
 above 10,000 fields, a post took 2 s, during which other posts wait, and the server about 750 MB.
 One such entry can be nearly 190 MB of JSON. Its record was 94 MB, and took under a second to show.
+Twelve requests for it at once took 2.5 s and 1.1 GB. `activity` took 4 s for a million actors.
+
+The server refuses to start on a journal or a table that has been cut short.
 
 ## How the rules are checked
 **Proved,** given that the store works as documented, and for calls that return. Which fields an entry,
@@ -233,3 +228,4 @@ keys, sensitive fields and declarations.
   whichever key sends it and however its URL is spelled.
 - The largest records, through the built server (test/largest.py), and that a record and a short
   period take under 0.2 s among many large entries (test/long_history.py).
+- A retry after a day and a clock that's set back, which have only been tried on a simulated clock.
