@@ -18,8 +18,7 @@ fn set_up_customer(name: Str) -> Customer {
     expect app.post("/customers/{name}/entries", body).status() == 201
   }
 
-  correlated =
-    report("{name}'s clerk", `{}`, `{}`).replace(`"action"`, `"correlation": "c", "action"`)
+  correlated = report("{name}'s clerk", `{}`, `{}`, correlation: "c")
   expect app.post("/customers/{name}/entries", correlated).status() == 201
 
   spare = issue_key("auditor", name)

@@ -1,11 +1,11 @@
 import random
 import server/scenarios { Reply }
 import ./fields { fields_of }
-import ./pointers
+import ./pointers { parsed }
 import ./scenes { declare, entries, holder, main_record, mark_sensitive, report, with_server }
 
 pub fn declared(field: Str, key: Str? = none) -> Declaration {
-  Declaration { field: pointers.parse(field) else panic("it's a pointer"), key }
+  Declaration { field: parsed(field), key }
 }
 
 fn changed(before: Str, after: Str, declarations: [Declaration]) -> List<Text> {

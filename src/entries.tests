@@ -3,15 +3,11 @@ import json
 import tasks
 import server/scenarios { Reply, TestClient, anonymous, kill, move_clock, power_loss, start, wait }
 import ./scenes {
-  declare, entries, holder, main_record, mark_sensitive, members_and_ips, operator, report,
+  declare, entries, holder, main_record, mark_sensitive, members_and_ips, operator, post, report,
   with_server,
 }
 
 with scenarios
-
-fn post(app: TestClient, before: Str, after: Str) -> Reply {
-  app.post(entries, report("ann", before, after))
-}
 
 // Takes each field's pointer and its value in JSON.
 fn listing(fields: [(Str, Str)]) -> Text {
@@ -59,10 +55,7 @@ fn follow_settings(app: TestClient, reader: TestClient) {
 }
 
 fn post_team(app: TestClient, before: Str, after: Str) -> Reply {
-  app.post(
-    entries,
-    report("ann", before, after).replace("settings", "team").replace("main", "a/b é"),
-  )
+  post(app, before, after, record_type: "team", record_id: "a/b é")
 }
 
 // Takes each member's name in its path, and its email.
@@ -91,20 +84,21 @@ fn follow_team(app: TestClient, reader: TestClient) {
   _ = post_team(app, "null", team)
   expect_team(reader, 7, [("0", "b@x"), ("1", "a@x")], is_keyed: false)
 
-  declared = `{"lists":[{"field":"/members","key":"email"}]}`
-  expect operator().put("/record-types/team/lists", declared).status() == 200
+  declare(`{"field":"/members","key":"email"}`, record_type: "team")
   expect_team(reader, 7, [("a@x", "a@x"), ("b@x", "b@x")], is_keyed: true)
 
-  expect post_team(app, team, team.replace("b@x", "a@x")).json_at("gap") == "null"
+  repeated = `{"members":[{"email":"a@x"},{"email":"a@x"}]}`
+  expect post_team(app, team, repeated).json_at("gap") == "null"
   expect_team(reader, 8, [("0", "a@x"), ("1", "a@x")], is_keyed: false)
 }
 
 fn expect_refusals(app: TestClient, reader: TestClient) {
   (beta_admin, never_reported) =
-    (holder("administrator", "beta"), main_record.replace("main", "other"))
+    (holder("administrator", "beta"), "/customers/acme/record?record_type=settings&record_id=other")
   expect reader.get(never_reported).status() == 404
-  expect reader.get(main_record.replace("settings", "team")).status() == 404
-  expect beta_admin.get(main_record.replace("acme", "beta")).status() == 404
+  expect reader.get("/customers/acme/record?record_type=team&record_id=main").status() == 404
+  expect beta_admin.get("/customers/beta/record?record_type=settings&record_id=main").status()
+    == 404
 
   for (query, name) in [
     ("record_type=settings", "record_id"),
@@ -205,7 +199,7 @@ fn seats(count: Int) -> Text { "\{\"seats\":{count}}" }
 
 // Posts a number of seats, and returns the reply and the record as it's shown next.
 fn post_and_look(app: TestClient, admin: TestClient, count: Int) -> (Reply, Reply) {
-  added = post(app, object, seats(count))
+  added = app.post(entries, report("ann", object, seats(count)))
   (added, admin.get(main_record))
 }
 
@@ -315,11 +309,9 @@ test "a declaration counts for all of its type's records, and for no other type'
   with_server(() => {
     (app, admin) = (holder("application"), holder("administrator"))
     mark_sensitive(["/ips/1"])
-    body = report("ann", "null", `{"ips":["p","q"]}`)
-    expect operator().put("/record-types/team/lists", `{"lists":[{"field":"/ips"}]}`).status()
-      == 200
-    _ = app.post(entries, body.replace("settings", "team"))
-    _ = app.post(entries, body)
+    declare(`{"field":"/ips"}`, record_type: "team")
+    _ = post(app, "null", `{"ips":["p","q"]}`, record_type: "team")
+    _ = post(app, "null", `{"ips":["p","q"]}`)
     expect_settings(admin, 2, [("", object), ("/ips", "[]"), ("/ips/0", `"p"`)])
 
     // Nothing is posted under this one.

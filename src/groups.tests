@@ -1,13 +1,11 @@
 import tasks
 import server/scenarios { TestClient, move_clock }
-import ./scenes { entries, holder, report, with_server }
+import ./scenes { entries, holder, page_through, report, with_server }
 
 with scenarios
 
 fn group_of(app: TestClient, actor: Str, correlation: Str? = none) -> Int {
-  var body = report(actor, `{}`, `{}`)
-  if correlation is some(id) { body.insert(1, "\"correlation\": \"{id}\", ") }
-  app.post(entries, body).int_at("group")
+  app.post(entries, report(actor, `{}`, `{}`, correlation: correlation)).int_at("group")
 }
 
 test "a pause of just over five minutes ends an actor's group" {
@@ -49,26 +47,13 @@ test "a correlation id groups actions across actors and time, and is apart from 
   })
 }
 
-// Follows the cursors to the last page, and calls `between_pages` on the way.
-fn page_through(client: TestClient, limit: Int, between_pages: fn()) -> List<Int> {
-  var ids = List<Int>(), cursor = ""
-  loop {
-    page = client.get("/customers/acme/groups?limit={limit}{cursor}")
-    for i in 0..page.int_at("groups.size") { ids.push(page.int_at("groups.{i}.id")) }
-    expect Set.of(ids).size == ids.size  // A cursor that's ignored would otherwise loop forever.
-    if page.json_at("next") == "null" { return ids }
-    cursor = "&cursor={page.int_at("next")}"
-    between_pages()
-  }
-}
-
 test "paging gives each group once, while new ones start and old ones grow" {
   with_server(() => {
     (app, admin) = (holder("application"), holder("administrator"))
     for actor in ["ann", "bo", "ann", "cy", "di", "ed", "fay"] { _ = group_of(app, actor) }
 
     var started = 0
-    ids = page_through(admin, each(1, 2, 4), () => {
+    ids = page_through(admin, "groups", "limit={each(1, 2, 4)}", () => {
       started += 1
       expect group_of(app, "ann", "job {started}") > 7
       expect group_of(app, "ann") == 1 and group_of(app, "fay") == 7
@@ -87,7 +72,7 @@ test "no group is skipped or repeated when posts race with the pages" {
       only: [],
       () => tasks.all(
         () => tasks.map_index(3, i => group_of(app, "newcomer {i}")),
-        () => page_through(admin, 1, () => {}),
+        () => page_through(admin, "groups", "limit=1", () => {}),
       ),
     )
 

@@ -2,8 +2,8 @@
 import tasks
 import server/scenarios { Reply, TestClient, power_loss, start }
 import ./scenes {
-  declare, entries, holder, main_record, mark_sensitive, members_and_ips, operator, report,
-  with_server,
+  declare, entries, found_by, post, holder, main_record, mark_sensitive, members_and_ips, operator,
+  report, with_server,
 }
 
 with scenarios
@@ -14,16 +14,7 @@ const b2 = `{"email":"b@x","role":"admin"}`
 const c = `{"email":"c@x","role":"member"}`
 
 fn post_members(app: TestClient, before: [Str], after: [Str]) -> Reply {
-  app.post(
-    entries,
-    report("ann", "\{\"members\":[{before.join(",")}]}", "\{\"members\":[{after.join(",")}]}"),
-  )
-}
-
-fn count(client: TestClient, query: Str) -> Int {
-  total = client.get("/customers/acme/count?{query}").int_at("count")
-  expect client.get("{entries}?{query}").int_at("entries.size") == total
-  total
+  post(app, "\{\"members\":[{before.join(",")}]}", "\{\"members\":[{after.join(",")}]}")
 }
 
 fn fields_in(entry: Reply) -> List<Text> {
@@ -55,9 +46,10 @@ test "an entry has the members that were touched, and isn't found by the others"
     remove_a_and_promote_b()
     admin = holder("administrator")
     expect_whole_entry(admin)
-    expect count(admin, "field=/members/b@x") == 1
-    expect count(admin, "field=/members/*/role&value=admin") == 1
-    expect count(admin, "value=c@x") == 0 and count(admin, "field=/members/c@x") == 0
+    expect found_by(admin, "field=/members/b@x") == [1]
+    expect found_by(admin, "field=/members/*/role&value=admin") == [1]
+    expect found_by(admin, "value=c@x").is_empty()
+      and found_by(admin, "field=/members/c@x").is_empty()
   })
 }
 
@@ -65,13 +57,13 @@ test "an item may be its own key, and declared lists may nest" {
   with_server(() => {
     (app, admin) = (holder("application"), holder("administrator"))
     declare(members_and_ips)
-    _ = app.post(entries, report("ann", `{"ips":["10.0.0.0/8","h"]}`, `{"ips":["h",5.0]}`))
+    _ = post(app, `{"ips":["10.0.0.0/8","h"]}`, `{"ips":["h",5.0]}`)
     expect admin.get("{entries}/1").json_at("changes")
       == `[{"field":"/ips/10.0.0.0~18","before":"10.0.0.0/8"},{"field":"/ips/5","after":5}]`
 
     declare(`{"field":"/teams","key":"id"},{"field":"/teams/*/tags"}`)
     teams = `{"teams":[{"id":7,"tags":["x","y"]}]}`
-    _ = app.post(entries, report("ann", teams, teams.replace(`"x",`, "")).replace("main", "spare"))
+    _ = post(app, teams, `{"teams":[{"id":7,"tags":["y"]}]}`, record_id: "spare")
     nested = admin.get("{entries}/2")
     expect nested.json_at("changes") == `[{"field":"/teams/7/tags/x","before":"x"}]`
     expect nested.json_at("keyed") == `["/teams","/teams/7/tags"]`
@@ -108,9 +100,8 @@ test "a list with a repeated key goes by index in that comparison, and is masked
   with_server(() => {
     (app, admin) = (holder("application"), holder("administrator"))
     declare(members_and_ips)
-    expect app.post(entries, report("ann", `{"ips":["p","q"]}`, `{"ips":["q","q"]}`)).status()
-      == 201
-    expect app.post(entries, report("ann", `{"ips":["q"]}`, `{"ips":["r","q"]}`)).int_at("gap") == 2
+    _ = post(app, `{"ips":["p","q"]}`, `{"ips":["q","q"]}`)
+    expect post(app, `{"ips":["q"]}`, `{"ips":["r","q"]}`).int_at("gap") == 2
     (first, gap, last) =
       (admin.get("{entries}/1"), admin.get("{entries}/2"), admin.get("{entries}/3"))
     expect first.json_at("changes") == `[{"field":"/ips/0","before":"p","after":"q"}]`
@@ -147,8 +138,8 @@ test "a mark on the keys masks the whole list, though it's no longer declared" {
     expect_whole_entry(auditor)
 
     guesses = ["field=/members/a@x", "field=/members/nobody", "value=admin"]
-    expect guesses.map(guess => count(admin, guess)) == [1, 1, 0]
-    expect guesses.map(guess => count(auditor, guess)) == [1, 0, 1]
+    expect guesses.map(guess => found_by(admin, guess).size) == [1, 1, 0]
+    expect guesses.map(guess => found_by(auditor, guess).size) == [1, 0, 1]
   })
 }
 
@@ -156,7 +147,7 @@ test "`keyed` is in the order of its pointers, and has no list for an object's n
   with_server(() => {
     declare(`{"field":"/*"},{"field":"/a/b"}`)
     after = `{"a":{"b":[1]},"a-":[1],"empty":[],"was":{"x":1}}`
-    _ = holder("application").post(entries, report("ann", `{"was":[]}`, after))
+    _ = post(holder("application"), `{"was":[]}`, after)
     expect holder("auditor").get("{entries}/1").json_at("keyed") == `["/a-","/a/b"]`
   })
 }
@@ -170,7 +161,8 @@ test "a post that races with a declaration has the same one for its entry and it
       () => tasks.all(() => declare(members_and_ips), () => post_members(app, [b], [c])),
     )
     expect admin.get("{entries}/2").contains("keyed") == admin.get("{entries}/3").contains("keyed")
-    expect count(admin, "field=/members/0") + count(admin, "field=/members/b@x") == 3
+    expect found_by(admin, "field=/members/0").size + found_by(admin, "field=/members/b@x").size
+      == 3
   })
 }
 
@@ -191,7 +183,7 @@ test "a mark by key covers entries from before the declaration, and lasts after 
     declare(`{"field":"/members","key":"email"}`)
     if not is_marked_first { mark_sensitive(["/members/a@x/pin"]) }
     expect_only_masked(admin.get("{entries}/1"), "/members/0/pin")
-    expect count(admin, "value=7") == 0 and count(auditor, "value=7") == 1
+    expect found_by(admin, "value=7").is_empty() and found_by(auditor, "value=7") == [1]
 
     declare("")
     power_loss()
@@ -203,17 +195,16 @@ test "a mark by key covers entries from before the declaration, and lasts after 
     expect_only_masked(admin.get("{entries}/2"), "/members/1/pin")
 
     mark_sensitive([])
-    expect count(admin, "value=7") == 1 and count(admin, "value=8") == 1
+    expect found_by(admin, "value=7") == [1] and found_by(admin, "value=8") == [2]
   })
 }
 
 test "in a list that was only declared for another type, a mark covers just what it names" {
   with_server(() => {
-    expect operator().put("/record-types/team/lists", `{"lists":[{"field":"/login"}]}`).status()
-      == 200
+    declare(`{"field":"/login"}`, record_type: "team")
     mark_sensitive(["/login/1", "/*/password"])
     after = `{"login":["u","s"],"smtp":{"host":"h","password":"p"}}`
-    _ = holder("application").post(entries, report("ann", "null", after))
+    _ = post(holder("application"), "null", after)
     expect paths_in(holder("administrator").get(main_record))
       == ["", "/login", "/login/0", "/smtp", "/smtp/host"]
   })
@@ -268,14 +259,14 @@ test "once its list has been declared, what a mark on one item hides is in no re
           if step is :post_reversed { teams.reverse() }
           after = "\{\"teams\":[{teams.join(",")}]}"
           before = if step is :post_after_gap { after } else { record }
-          expect app.post(entries, report("ann", before, after)).status() == 201
+          _ = post(app, before, after)
           record = after
         }
       }
 
       if was_declared {
         expect [entries, main_record].all(path => not admin.get(path).contains(mark.hides))
-        expect count(admin, "contains={mark.hides}") == 0
+        expect found_by(admin, "contains={mark.hides}").is_empty()
       }
     }
   })

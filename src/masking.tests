@@ -3,7 +3,7 @@ import ./comparing { declared }
 import ./entries { Cause, Gap, Record, Visible }
 import ./fields { fields_of }
 import ./lists { Declaration }
-import ./pointers
+import ./pointers { parsed }
 import ./replies
 
 fn masked_between(
@@ -12,9 +12,8 @@ fn masked_between(
   patterns: [Str],
   declarations: [Declaration] = [],
 ) -> Masked {
-  parsed = patterns.map(pattern => pointers.parse(pattern) else panic("it's a pointer"))
   compared = comparing.compare(fields_of(before), fields_of(after), declarations)
-  mask(compared.changes, parsed, compared.lists)
+  mask(compared.changes, patterns.map(pattern => parsed(pattern)), compared.lists)
 }
 
 test "a sensitive field looks the same whatever it held, or even if it wasn't there" {
@@ -120,8 +119,8 @@ test "a list whose keys are masked doesn't show that it appeared, even if it's e
 // Lists what's masked in an entry that was recorded while `list` wasn't declared.
 fn masked_at_another_time(before: Str, after: Str, mark: Str, list: Str) -> List<Text> {
   changes = fields.differences(fields_of(before), fields_of(after))
-  lists = DeclaredLists {}.with_ever_declared(changes, [declared(list).field])
-  mask(changes, [declared(mark).field], lists).masked.map(pointers.format)
+  lists = DeclaredLists {}.with_ever_declared(changes, [parsed(list)])
+  mask(changes, [parsed(mark)], lists).masked.map(pointers.format)
 }
 
 fn pins(names: [Str], pin: Int) -> Text {

@@ -1,26 +1,10 @@
 import tasks
 import server/scenarios { Reply, TestClient, kill, move_clock, start }
-import ./scenes { entries, holder, mark_sensitive, report, with_server }
+import ./scenes {
+  entries, found_by, ids_on, page_through, post, holder, mark_sensitive, report, with_server,
+}
 
 with scenarios
-
-fn ids_on(page: Reply) -> List<Int> {
-  List.filled_by(page.int_at("entries.size"), i => page.int_at("entries.{i}.id"))
-}
-
-// Follows the cursors to the last page, and calls `between_pages` on the way.
-fn page_through(client: TestClient, query: Str, between_pages: fn()) -> List<Int> {
-  var page = client.get("{entries}?{query}")
-  var ids = ids_on(page)
-  while page.json_at("next") != "null" {
-    between_pages()
-    page = client.get("{entries}?{query}&cursor={page.int_at("next")}")
-    ids.append(ids_on(page))
-    expect Set.of(ids).size == ids.size  // A cursor that's ignored would otherwise loop forever.
-  }
-
-  ids
-}
 
 fn touch(app: TestClient, actor: Str) -> Int {
   app.post(entries, report(actor, `{}`, `{}`)).int_at("id")
@@ -31,7 +15,7 @@ test "paging gives each match once, while entries arrive, the clock goes back an
     (app, admin) = (holder("application"), holder("administrator"))
     for actor in ["ann", "bo", "ann", "ann", "bo", "ann", "ann"] { _ = touch(app, actor) }
 
-    newest_first = page_through(admin, "actor=ann&limit=2", () => {
+    newest_first = page_through(admin, "entries", "actor=ann&limit=2", () => {
       move_clock(-1h)
       _ = touch(app, "ann")
     })
@@ -39,7 +23,7 @@ test "paging gives each match once, while entries arrive, the clock goes back an
     expect newest_first == [7, 6, 4, 3, 1]
 
     // In this order, the entries that arrive are reached too.
-    oldest_first = page_through(admin, "actor=ann&limit=4&order=oldest", () => {
+    oldest_first = page_through(admin, "entries", "actor=ann&limit=4&order=oldest", () => {
       _ = touch(app, "ann")
       kill()
       start([])
@@ -58,8 +42,8 @@ test "no entry is skipped or repeated when posts race with the pages" {
       only: [],
       () => tasks.all(
         () => tasks.map_index(4, _ => touch(app, "bo")),
-        () => page_through(admin, "limit=1&order=oldest", () => {}),
-        () => page_through(admin, "limit=1", () => {}),
+        () => page_through(admin, "entries", "limit=1&order=oldest", () => {}),
+        () => page_through(admin, "entries", "limit=1", () => {}),
       ),
     )
 
@@ -91,7 +75,7 @@ test "large entries end a page early, but only if the reader may see them" {
     }
 
     expect ids_on(auditor.get(entries)) == [3, 2]
-    expect page_through(auditor, "", () => {}) == [3, 2, 1]
+    expect page_through(auditor, "entries", "", () => {}) == [3, 2, 1]
     expect ids_on(admin.get(entries)) == [3, 2, 1]
   })
 }
@@ -208,21 +192,11 @@ test "a search applies each parameter or refuses it by name, unless it's paging 
   })
 }
 
-fn post_to(app: TestClient, record: Str, before: Str, after: Str) {
-  expect app.post(entries, report("ann", before, after).replace("main", record)).status() == 201
-}
-
-fn found_by(client: TestClient, query: Str) -> List<Int> {
-  ids = ids_on(client.get("{entries}?order=oldest&{query}"))
-  expect client.get("/customers/acme/count?{query}").int_at("count") == ids.size
-  ids
-}
-
 test "a number is found as it was posted, unless it's masked" {
   with_server(() => {
     (app, admin, auditor) = (holder("application"), holder("administrator"), holder("auditor"))
     for i, price in ["19.90", `"19.90"`, `"19.9"`, "12345678901234567890124"] {
-      post_to(app, "{i}", "null", "\{\"price\":{price}}")
+      _ = post(app, "null", "\{\"price\":{price}}", record_id: "{i}")
     }
 
     expect found_by(admin, "value=19.90") == [1, 2]
@@ -246,8 +220,8 @@ fn with_cards(label: Str, number: Str) -> Text {
 test "a star in a search's field stands for any one name or index" {
   with_server(() => {
     (app, admin, auditor) = (holder("application"), holder("administrator"), holder("auditor"))
-    post_to(app, "one", with_cards("a", "42"), with_cards("a", "43"))
-    post_to(app, "other", with_cards("a", "42"), with_cards("43", "42"))
+    _ = post(app, with_cards("a", "42"), with_cards("a", "43"), record_id: "one")
+    _ = post(app, with_cards("a", "42"), with_cards("43", "42"), record_id: "other")
 
     numbers = "field=/cards/*/number"
     expect found_by(admin, numbers) == [1] and found_by(admin, "{numbers}&value=43") == [1]

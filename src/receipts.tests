@@ -187,7 +187,7 @@ test "a retry gets the first reply however its URL is spelled, and another body 
     first = app.post(entries, body)
     expect first.status() == 201
     for _ in 0..2 {
-      for url in ["{entries}?attempt=2", entries.replace("acme", "%61cme")] {
+      for url in ["/customers/acme/entries?attempt=2", "/customers/%61cme/entries"] {
         retry = app.post(url, body)
         expect retry.status() == 201 and retry.body == first.body
         other = app.post(url, report("bo", "null", `{}`))

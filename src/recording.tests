@@ -133,14 +133,14 @@ test "a record that was deleted or brought back unreported leaves a gap" {
 test "each record of each customer has a chain of its own" {
   with_server(() => {
     app = holder("application", "*")
-    body = report("ann", `{"a":1}`, `{"a":2}`)
-    for (path, posted) in [
-      (entries, copy body),
-      ("/customers/other/entries", copy body),
-      (entries, body.replace("main", "spare")),
-      (entries, body.replace("settings", "user")),
+    for (customer, record_type, record_id) in [
+      ("acme", "settings", "main"),
+      ("other", "settings", "main"),
+      ("acme", "settings", "spare"),
+      ("acme", "user", "main"),
     ] {
-      expect app.post(path, posted).json_at("gap") == "null"
+      body = report("ann", `{"a":1}`, `{"a":2}`, record_type, record_id)
+      expect app.post("/customers/{customer}/entries", body).json_at("gap") == "null"
     }
   })
 }

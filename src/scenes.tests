@@ -28,12 +28,61 @@ pub const entries = "/customers/acme/entries"
 
 pub const main_record = "/customers/acme/record?record_type=settings&record_id=main"
 
-// The body that reports a change to the record settings/main.
-pub fn report(actor: Str, before: Str, after: Str) -> Text {
+// The body that reports a change to a record. `before` and `after` go in as they are, so they may
+// be malformed.
+pub fn report(
+  actor: Str,
+  before: Str,
+  after: Str,
+  record_type: Str = "settings",
+  record_id: Str = "main",
+  correlation: Str? = none,
+) -> Text {
+  record = json.object().put("type", record_type).put("id", record_id).finish()
+  correlated = correlation.map(id => "\"correlation\": {json.quote(id)}, ") else ""
   """
-    \{"actor": "{actor}", "action": "update", "record": \{"type": "settings", "id": "main"},
+    \{"actor": {json.quote(actor)}, "action": "update", {correlated}"record": {record},
     "before": {before}, "after": {after}}
     """
+}
+
+// Reports a change by ann, which has to be accepted.
+pub fn post(
+  app: TestClient,
+  before: Str,
+  after: Str,
+  record_type: Str = "settings",
+  record_id: Str = "main",
+) -> Reply {
+  reply = app.post(entries, report("ann", before, after, record_type, record_id))
+  expect reply.status() == 201
+  reply
+}
+
+// `route` is "entries" or "groups", which is also what its pages call their list.
+pub fn ids_on(page: Reply, route: Str = "entries") -> List<Int> {
+  List.filled_by(page.int_at("{route}.size"), i => page.int_at("{route}.{i}.id"))
+}
+
+// Follows the cursors to the last page, and calls `between_pages` on the way.
+pub fn page_through(client: TestClient, route: Str, query: Str, between_pages: fn()) -> List<Int> {
+  var ids = List<Int>(), cursor = ""
+  loop {
+    page = client.get("/customers/acme/{route}?{query}{cursor}")
+    ids.append(ids_on(page, route))
+    expect Set.of(ids).size == ids.size  // A cursor that's ignored would otherwise loop forever.
+    if page.json_at("next") == "null" { return ids }
+    cursor = "&cursor={page.int_at("next")}"
+    between_pages()
+  }
+}
+
+// Returns the ids that a search finds, oldest first. The other order and the count have to agree.
+pub fn found_by(client: TestClient, query: Str) -> List<Int> {
+  ids = ids_on(client.get("{entries}?order=oldest&{query}"))
+  expect ids_on(client.get("{entries}?{query}")) == ids.reversed()
+  expect client.get("/customers/acme/count?{query}").int_at("count") == ids.size
+  ids
 }
 
 pub const sensitive_settings = "/record-types/settings/sensitive-fields"
@@ -48,6 +97,7 @@ pub const settings_lists = "/record-types/settings/lists"
 pub const members_and_ips = `{"field":"/members","key":"email"},{"field":"/ips"}`
 
 // Takes the declarations in JSON, with commas between them.
-pub fn declare(lists: Str) {
-  expect operator().put(settings_lists, "\{\"lists\":[{lists}]}").status() == 200
+pub fn declare(lists: Str, record_type: Str = "settings") {
+  expect operator().put("/record-types/{record_type}/lists", "\{\"lists\":[{lists}]}").status()
+    == 200
 }

@@ -3,7 +3,7 @@
 // fields and two that are sensitive, and one of each is nested.
 import json
 import server/scenarios { TestClient, checkpoint, move_clock }
-import ./scenes { entries, holder, mark_sensitive, with_server }
+import ./scenes { entries, holder, mark_sensitive, page_through, with_server }
 
 // Some names begin with others, and some are shared by tags of different kinds.
 type Person = ann | anna
@@ -251,15 +251,9 @@ fn Model.check_pages(
 ) {
   for order in ["newest", "oldest"] {
     at_first = @log.filter(is_wanted).map(entry => entry.id)
-    var ids = List<Int>(), cursor = ""
-    loop {
-      page = client.get("{entries}?order={order}&limit=2&{query}{cursor}")
-      for i in 0..page.int_at("entries.size") { ids.push(page.int_at("entries.{i}.id")) }
-      expect Set.of(ids).size == ids.size  // A cursor that's ignored would otherwise loop forever.
-      if page.json_at("next") == "null" { break }
-      cursor = "&cursor={page.int_at("next")}"
+    ids = page_through(client, "entries", "order={order}&limit=2&{query}", () => {
       if late.pop() is some(event) { @play(app, event) }
-    }
+    })
 
     at_last = @log.filter(is_wanted).map(entry => entry.id)
     expect ids == if order == "newest" { at_first.reversed() } else { at_last }
