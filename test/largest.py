@@ -1,43 +1,9 @@
 #!/usr/bin/env python3
 """Sends the largest records through each route of the built server, with a kill partway."""
-import json
-import os
-import subprocess
-import urllib.error
-import urllib.request
+from harness import ACME, OPERATOR, call, issue, start_server
 
-OPERATOR = "the-operators-long-token"
-ACME = "/customers/acme"
 MAX_FIELDS = 10_000
 MAX_BYTES = 1 << 20
-
-
-def start():
-    environment = dict(os.environ, OPERATOR_TOKEN=OPERATOR)
-    server = subprocess.Popen([os.environ["PROGRAM"]], env=environment, stdout=subprocess.PIPE)
-    assert server.stdout.readline(), "the server didn't start"
-    return server
-
-
-def call(token, method, path, body=None, status=200):
-    request = urllib.request.Request(
-        os.environ["URL"] + path,
-        method=method,
-        data=None if body is None else json.dumps(body).encode(),
-        headers={"authorization": "Bearer " + token, "content-type": "application/json"},
-    )
-    try:
-        reply = urllib.request.urlopen(request, timeout=60)
-    except urllib.error.HTTPError as refusal:
-        reply = refusal
-    text = reply.read()
-    assert reply.status == status, (method, path, reply.status, text[:300])
-    return json.loads(text)
-
-
-def issue(role):
-    key = {"role": role, "customer": "acme", "label": role}
-    return call(OPERATOR, "POST", "/keys", key, 201)["token"]
 
 
 def post(app, record, before, after, status=201, record_type="large"):
@@ -200,13 +166,13 @@ def follow_largest_lists(app, admin, auditor):
     assert call(admin, "GET", f"{ACME}/count?from={entry['at']}&value=0")["count"] == 0
 
 
-server = start()
+server = start_server()
 try:
     app, admin, auditor = issue("application"), issue("administrator"), issue("auditor")
     post_largest(app)
     server.kill()
     server.wait()
-    server = start()
+    server = start_server()
     read_back(app, admin, auditor)
     follow_largest_lists(app, admin, auditor)
     server.terminate()

@@ -1,25 +1,11 @@
 #!/usr/bin/env python3
 """Checks that the built server answers small questions at once, among many large entries."""
 import datetime
-import json
-import os
-import subprocess
 import time
-import urllib.request
 
-OPERATOR = "the-operators-long-token"
-ACME = "/customers/acme"
+from harness import ACME, OPERATOR, call, issue, start_server
+
 AT_ONCE = 0.2  # seconds, where reading the large entries takes over 1
-
-
-def call(token, method, path, body=None):
-    request = urllib.request.Request(
-        os.environ["URL"] + path,
-        method=method,
-        data=None if body is None else json.dumps(body).encode(),
-        headers={"authorization": "Bearer " + token, "content-type": "application/json"},
-    )
-    return json.load(urllib.request.urlopen(request, timeout=60))
 
 
 def at_once(token, path):
@@ -33,15 +19,10 @@ def at_once(token, path):
     return answer
 
 
-def issue(role):
-    key = {"role": role, "customer": "acme", "label": role}
-    return call(OPERATOR, "POST", "/keys", key)["token"]
-
-
 def post(app, actor, record_type, before, after):
     record = {"type": record_type, "id": "main"}
     report = {"actor": actor, "action": "update", "record": record}
-    call(app, "POST", ACME + "/entries", report | {"before": before, "after": after})
+    call(app, "POST", ACME + "/entries", report | {"before": before, "after": after}, 201)
 
 
 def post_history(app):
@@ -85,10 +66,8 @@ def show_record(admin):
         assert len(at_once(admin, "/record?record_type=settings&record_id=main")["fields"]) == shown
 
 
-environment = dict(os.environ, OPERATOR_TOKEN=OPERATOR)
-server = subprocess.Popen([os.environ["PROGRAM"]], env=environment, stdout=subprocess.PIPE)
+server = start_server()
 try:
-    assert server.stdout.readline(), "the server didn't start"
     post_history(issue("application"))
     search_short_periods(issue("auditor"))
     show_record(issue("administrator"))
