@@ -25,33 +25,41 @@ fn expect_settings(reader: TestClient, entry: Int, fields: [(Str, Str)]) {
       + "\"entry\":{entry},\"at\":{at},\"fields\":{listing(fields)}}"
 }
 
-fn follow_settings(app: TestClient, reader: TestClient) {
-  _ = post(app, "null", `{"mail":{"to":"a"},"seats":5.0,"note":null}`)
-  wait(1m)
-  expect_settings(reader, 1, [
-    ("", object),
-    ("/mail", object),
-    ("/mail/to", `"a"`),
-    ("/note", "null"),
-    ("/seats", "5"),
-  ])
+// Looking at a record mustn't add to this.
+fn entry_count(reader: TestClient) -> Int { reader.get("/customers/acme/count").int_at("count") }
 
-  (pro, pro_fields) =
-    (`{"plan":"pro","seats":7}`, [("", object), ("/plan", `"pro"`), ("/seats", "7")])
-  expect post(app, `{"plan":"pro","seats":6}`, pro).int_at("gap") == 2
-  expect_settings(reader, 3, pro_fields)
-  kill()
-  start([])
-  expect_settings(reader, 3, pro_fields)
+test "a record is shown as its latest report left it" {
+  role = each("administrator", "auditor")
+  with_server(() => {
+    (app, reader) = (holder("application"), holder(role))
+    _ = post(app, "null", `{"mail":{"to":"a"},"seats":5.0,"note":null}`)
+    wait(1m)
+    expect_settings(reader, 1, [
+      ("", object),
+      ("/mail", object),
+      ("/mail/to", `"a"`),
+      ("/note", "null"),
+      ("/seats", "5"),
+    ])
 
-  wait(1m)
-  expect post(app, pro, pro).json_at("gap") == "null"
-  expect_settings(reader, 4, pro_fields)
+    (pro, pro_fields) =
+      (`{"plan":"pro","seats":7}`, [("", object), ("/plan", `"pro"`), ("/seats", "7")])
+    expect post(app, `{"plan":"pro","seats":6}`, pro).int_at("gap") == 2
+    expect_settings(reader, 3, pro_fields)
+    kill()
+    start([])
+    expect_settings(reader, 3, pro_fields)
 
-  _ = post(app, pro, object)
-  expect_settings(reader, 5, [("", object)])
-  _ = post(app, object, "null")
-  expect_settings(reader, 6, [])
+    wait(1m)
+    expect post(app, pro, pro).json_at("gap") == "null"
+    expect_settings(reader, 4, pro_fields)
+
+    _ = post(app, pro, object)
+    expect_settings(reader, 5, [("", object)])
+    _ = post(app, object, "null")
+    expect_settings(reader, 6, [])
+    expect entry_count(reader) == 6
+  })
 }
 
 fn post_team(app: TestClient, before: Str, after: Str) -> Reply {
@@ -79,60 +87,65 @@ fn expect_team(reader: TestClient, entry: Int, members: [(Str, Str)], is_keyed: 
   }
 }
 
-fn follow_team(app: TestClient, reader: TestClient) {
-  team = `{"members":[{"email":"b@x"},{"email":"a@x"}]}`
-  _ = post_team(app, "null", team)
-  expect_team(reader, 7, [("0", "b@x"), ("1", "a@x")], is_keyed: false)
-
-  declare(`{"field":"/members","key":"email"}`, record_type: "team")
-  expect_team(reader, 7, [("a@x", "a@x"), ("b@x", "b@x")], is_keyed: true)
-
-  repeated = `{"members":[{"email":"a@x"},{"email":"a@x"}]}`
-  expect post_team(app, team, repeated).json_at("gap") == "null"
-  expect_team(reader, 8, [("0", "a@x"), ("1", "a@x")], is_keyed: false)
-}
-
-fn expect_refusals(app: TestClient, reader: TestClient) {
-  (beta_admin, never_reported) =
-    (holder("administrator", "beta"), "/customers/acme/record?record_type=settings&record_id=other")
-  expect reader.get(never_reported).status() == 404
-  expect reader.get("/customers/acme/record?record_type=team&record_id=main").status() == 404
-  expect beta_admin.get("/customers/beta/record?record_type=settings&record_id=main").status()
-    == 404
-
-  for (query, name) in [
-    ("record_type=settings", "record_id"),
-    ("record_type=settings&record_id=", "record_id"),
-    ("record_type=settings&record_id=main&limit=5", "limit"),
-    ("record_type=settings&record_id=main&cursor=", "cursor"),
-    ("record_id=main", "record_type"),
-    ("record_type=&record_id=main", "record_type"),
-  ] {
-    refusal = reader.get("/customers/acme/record?{query}")
-    expect refusal.status() == 400 and refusal.text_at("field") == name
-  }
-
-  for (client, status) in [
-    (anonymous(), 401),
-    (copy app, 403),
-    (operator(), 403),
-    (beta_admin, 403),
-  ] {
-    for path in [main_record, never_reported[..]] {
-      refusal = client.get(path)
-      expect refusal.status() == status and refusal.body == client.get(entries).body
-    }
-  }
-}
-
-test "a record is shown as its latest report left it, under today's declarations" {
+test "a record is shown under today's declarations" {
   role = each("administrator", "auditor")
   with_server(() => {
     (app, reader) = (holder("application"), holder(role))
-    follow_settings(app, reader)
-    follow_team(app, reader)
-    expect_refusals(app, reader)
-    expect reader.get("/customers/acme/count").int_at("count") == 8
+    team = `{"members":[{"email":"b@x"},{"email":"a@x"}]}`
+    _ = post_team(app, "null", team)
+    expect_team(reader, 1, [("0", "b@x"), ("1", "a@x")], is_keyed: false)
+
+    declare(`{"field":"/members","key":"email"}`, record_type: "team")
+    expect_team(reader, 1, [("a@x", "a@x"), ("b@x", "b@x")], is_keyed: true)
+
+    repeated = `{"members":[{"email":"a@x"},{"email":"a@x"}]}`
+    expect post_team(app, team, repeated).json_at("gap") == "null"
+    expect_team(reader, 2, [("0", "a@x"), ("1", "a@x")], is_keyed: false)
+    expect entry_count(reader) == 2
+  })
+}
+
+test "a record is refused if it was never reported, or the query or the caller is wrong" {
+  role = each("administrator", "auditor")
+  with_server(() => {
+    (app, reader) = (holder("application"), holder(role))
+    _ = post(app, "null", object)
+    _ = post_team(app, "null", object)
+
+    (beta_admin, never_reported) = (
+      holder("administrator", "beta"),
+      "/customers/acme/record?record_type=settings&record_id=other",
+    )
+    expect reader.get(never_reported).status() == 404
+    expect reader.get("/customers/acme/record?record_type=team&record_id=main").status() == 404
+    expect beta_admin.get("/customers/beta/record?record_type=settings&record_id=main").status()
+      == 404
+
+    for (query, name) in [
+      ("record_type=settings", "record_id"),
+      ("record_type=settings&record_id=", "record_id"),
+      ("record_type=settings&record_id=main&limit=5", "limit"),
+      ("record_type=settings&record_id=main&cursor=", "cursor"),
+      ("record_id=main", "record_type"),
+      ("record_type=&record_id=main", "record_type"),
+    ] {
+      refusal = reader.get("/customers/acme/record?{query}")
+      expect refusal.status() == 400 and refusal.text_at("field") == name
+    }
+
+    for (client, status) in [
+      (anonymous(), 401),
+      (copy app, 403),
+      (operator(), 403),
+      (beta_admin, 403),
+    ] {
+      for path in [main_record, never_reported[..]] {
+        refusal = client.get(path)
+        expect refusal.status() == status and refusal.body == client.get(entries).body
+      }
+    }
+
+    expect entry_count(reader) == 2
   })
 }
 
