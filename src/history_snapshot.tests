@@ -3,27 +3,11 @@ import json
 import tasks
 import server/scenarios { Reply, TestClient, anonymous, kill, move_clock, power_loss, start, wait }
 import ./scenes {
-  declare, entries, holder, main_record, mark_sensitive, members_and_ips, operator, post, report,
-  with_server,
+  declare, entries, expect_settings, listing, object, holder, main_record, mark_sensitive,
+  members_and_ips, operator, post, report, with_server,
 }
 
 with scenarios
-
-// Takes each field's pointer and its value in JSON.
-fn listing(fields: [(Str, Str)]) -> Text {
-  "[{fields.map(((field, value)) => "\{\"field\":\"{field}\",\"value\":{value}}").join(",")}]"
-}
-
-const object = `{}`
-
-fn expect_settings(reader: TestClient, entry: Int, fields: [(Str, Str)]) {
-  at = reader.get("{entries}/{entry}").json_at("at")
-  shown = reader.get(main_record)
-  expect shown.status() == 200
-  expect shown.body
-    == `{"record":{"type":"settings","id":"main"},`
-      + "\"entry\":{entry},\"at\":{at},\"fields\":{listing(fields)}}"
-}
 
 // Looking at a record mustn't add to this.
 fn entry_count(reader: TestClient) -> Int { reader.get("/customers/acme/count").int_at("count") }
@@ -195,19 +179,6 @@ test "an administrator can't tell whether a sensitive field is there, or how man
   })
 }
 
-test "declaring a list puts no masked key in a record's paths" {
-  with_server(() => {
-    (app, admin, auditor) = (holder("application"), holder("administrator"), holder("auditor"))
-    _ = post(app, "null", `{"members":[{"email":"b@x"},{"email":"a@x"}]}`)
-    mark_sensitive(["/members/1/email"])
-    expect admin.get(main_record).contains("b@x") and not admin.get(main_record).contains("a@x")
-
-    declare(members_and_ips)
-    expect_settings(admin, 1, [("", object)])
-    expect auditor.get(main_record).json_at("keyed") == `["/members"]`
-  })
-}
-
 fn seats(count: Int) -> Text { "\{\"seats\":{count}}" }
 
 // Posts a number of seats, and returns the reply and the record as it's shown next.
@@ -264,92 +235,5 @@ test "looking at a record neither causes nor hides a gap" {
     expect post(app, record, record).body == `{"id":2,"group":1,"gap":null}`
     expect admin.get(main_record).int_at("entry") == 2
     expect post(app, `{"ips":["q","p"]}`, object).body == `{"id":4,"group":1,"gap":3}`
-  })
-}
-
-test "removing a declaration uncovers none of the items that a mark on one of them masked" {
-  mark = each("/members/0/email", "/members/a@x/email", "/*/nobody/email")
-  with_server(() => {
-    (app, admin) = (holder("application"), holder("administrator"))
-    declare(members_and_ips)
-    mark_sensitive([mark, "/login/1"])
-    record = `{"login":["ann","pw"],"members":[{"email":"b@x"},{"email":"a@x"}]}`
-    _ = post(app, "null", record)
-    expect admin.get("{entries}/1").json_at("masked") == `["/login/1","/members"]`
-
-    // The latest entry says nothing of the list, and /login was never declared.
-    declare("")
-    _ = post(app, record, record)
-    expect_settings(admin, 2, [
-      ("", object),
-      ("/login", "[]"),
-      ("/login/0", `"ann"`),
-      ("/members", "[]"),
-      ("/members/0", object),
-      ("/members/1", object),
-    ])
-  })
-}
-
-test "a list stays masked though the one around it no longer goes by key" {
-  with_server(() => {
-    (app, admin) = (holder("application"), holder("administrator"))
-    declare(`{"field":"/teams","key":"id"},{"field":"/teams/7/codes"}`)
-    mark_sensitive(["/teams/7/codes/4111"])
-    _ = post(app, "null", `{"teams":[{"id":7,"codes":[4111,5500]}]}`)
-    declare("")
-    expect_settings(admin, 1, [
-      ("", object),
-      ("/teams", "[]"),
-      ("/teams/0", object),
-      ("/teams/0/id", "7"),
-    ])
-  })
-}
-
-test "lists that are a list's items all stay masked" {
-  with_server(() => {
-    (app, admin) = (holder("application"), holder("administrator"))
-    declare(`{"field":"/grid"},{"field":"/grid/*"}`)
-    mark_sensitive(["/grid/0/p"])
-    _ = post(app, "null", `{"grid":[["p"],["q"]]}`)
-    declare("")
-    expect_settings(admin, 1, [("", object), ("/grid", "[]")])
-  })
-}
-
-test "a declaration counts for all of its type's records, and for no other type's" {
-  with_server(() => {
-    (app, admin) = (holder("application"), holder("administrator"))
-    mark_sensitive(["/ips/1"])
-    declare(`{"field":"/ips"}`, record_type: "team")
-    _ = post(app, "null", `{"ips":["p","q"]}`, record_type: "team")
-    _ = post(app, "null", `{"ips":["p","q"]}`)
-    expect_settings(admin, 2, [("", object), ("/ips", "[]"), ("/ips/0", `"p"`)])
-
-    // Nothing is posted under this one.
-    declare(members_and_ips)
-    declare("")
-    expect_settings(admin, 2, [("", object)])
-  })
-}
-
-test "a declared list in a masked field has no effect on another of the same name" {
-  security = each(`{"contacts":["z"]}`, `{"other":["z"]}`)
-  with_server(() => {
-    (app, admin) = (holder("application"), holder("administrator"))
-    declare(`{"field":"/security/contacts"}`)
-    mark_sensitive(["/security", "/billing/contacts/0"])
-    _ = post(app, "null", `{"billing":{"contacts":["owner@x","ap@x"]},"security":` + security + "}")
-    fields = [
-      ("", object),
-      ("/billing", object),
-      ("/billing/contacts", "[]"),
-      ("/billing/contacts/1", `"ap@x"`),
-    ]
-
-    expect_settings(admin, 1, fields)
-    declare("")
-    expect_settings(admin, 1, fields)
   })
 }

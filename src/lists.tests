@@ -1,4 +1,4 @@
-// Declared lists, from the post to the reply.
+// Declared lists, from the post to the reply. item_marks.tests has what they do to marks.
 import tasks
 import server/scenarios { Reply, TestClient, power_loss, start }
 import ./scenes {
@@ -13,7 +13,7 @@ const b = `{"email":"b@x","role":"member"}`
 const b2 = `{"email":"b@x","role":"admin"}`
 const c = `{"email":"c@x","role":"member"}`
 
-fn post_members(app: TestClient, before: [Str], after: [Str]) -> Reply {
+pub fn post_members(app: TestClient, before: [Str], after: [Str]) -> Reply {
   post(app, "\{\"members\":[{before.join(",")}]}", "\{\"members\":[{after.join(",")}]}")
 }
 
@@ -21,22 +21,24 @@ fn fields_in(entry: Reply) -> List<Text> {
   List.filled_by(entry.int_at("changes.size"), i => entry.text_at("changes.{i}.field"))
 }
 
-const a_left = `{"field":"/members/a@x","before":{}},{"field":"/members/a@x/email","before":"a@x"}`
+pub const a_left =
+  `{"field":"/members/a@x","before":{}},{"field":"/members/a@x/email","before":"a@x"}`
+
 const a_s_role = `{"field":"/members/a@x/role","before":"admin"}`
 const b_s_role = `{"field":"/members/b@x/role","before":"member","after":"admin"}`
 
-fn remove_a_and_promote_b() {
+pub fn remove_a_and_promote_b() {
   declare(members_and_ips)
   expect post_members(holder("application"), [a, b, c], [c, b2]).int_at("id") == 1
 }
 
-fn expect_whole_entry(client: TestClient) {
+pub fn expect_whole_entry(client: TestClient) {
   entry = client.get("{entries}/1")
   expect entry.json_at("changes") == "[{a_left},{a_s_role},{b_s_role}]"
   expect entry.json_at("keyed") == `["/members"]` and entry.json_at("masked") == "[]"
 }
 
-fn expect_only_masked(entry: Reply, list: Str) {
+pub fn expect_only_masked(entry: Reply, list: Str) {
   expect entry.json_at("changes") == "[]" and entry.json_at("masked") == "[\"{list}\"]"
   expect not entry.contains("keyed")
 }
@@ -115,34 +117,6 @@ test "a list with a repeated key goes by index in that comparison, and is masked
   })
 }
 
-test "a mark on one member's role masks every member's, and leaves their keys in view" {
-  with_server(() => {
-    remove_a_and_promote_b()
-    mark_sensitive(["/members/0/role"])
-    entry = holder("administrator").get("{entries}/1")
-    expect entry.json_at("changes") == "[{a_left}]"
-    expect entry.json_at("masked") == `["/members/a@x/role","/members/b@x/role"]`
-    expect entry.json_at("keyed") == `["/members"]`
-  })
-}
-
-test "a mark on the keys masks the whole list, though it's no longer declared" {
-  with_server(() => {
-    (admin, auditor) = (holder("administrator"), holder("auditor"))
-    remove_a_and_promote_b()
-    declare("")
-    power_loss()
-    start([])
-    mark_sensitive(["/members/*/email"])
-    expect_only_masked(admin.get("{entries}/1"), "/members")
-    expect_whole_entry(auditor)
-
-    guesses = ["field=/members/a@x", "field=/members/nobody", "value=admin"]
-    expect guesses.map(guess => found_by(admin, guess).size) == [1, 1, 0]
-    expect guesses.map(guess => found_by(auditor, guess).size) == [1, 0, 1]
-  })
-}
-
 test "`keyed` is in the order of its pointers, and has no list for an object's names" {
   with_server(() => {
     declare(`{"field":"/*"},{"field":"/a/b"}`)
@@ -163,111 +137,5 @@ test "a post that races with a declaration has the same one for its entry and it
     expect admin.get("{entries}/2").contains("keyed") == admin.get("{entries}/3").contains("keyed")
     expect found_by(admin, "field=/members/0").size + found_by(admin, "field=/members/b@x").size
       == 3
-  })
-}
-
-fn paths_in(record: Reply) -> List<Text> {
-  List.filled_by(record.int_at("fields.size"), i => record.text_at("fields.{i}.field"))
-}
-
-fn with_pin(email: Str, pin: Int) -> Text { "\{\"email\":\"{email}\",\"pin\":{pin}}" }
-
-test "a mark by key covers entries from before the declaration, and lasts after it's removed" {
-  is_marked_first = each(true, false)
-  with_server(() => {
-    (app, admin, auditor) = (holder("application"), holder("administrator"), holder("auditor"))
-    (a1, a7, b_two, b_eight) =
-      (with_pin("a@x", 1), with_pin("a@x", 7), with_pin("b@x", 2), with_pin("b@x", 8))
-    _ = post_members(app, [a1, b_two], [a7, b_two])
-    if is_marked_first { mark_sensitive(["/members/a@x/pin"]) }
-    declare(`{"field":"/members","key":"email"}`)
-    if not is_marked_first { mark_sensitive(["/members/a@x/pin"]) }
-    expect_only_masked(admin.get("{entries}/1"), "/members/0/pin")
-    expect found_by(admin, "value=7").is_empty() and found_by(auditor, "value=7") == [1]
-
-    declare("")
-    power_loss()
-    start([])
-    expect_only_masked(admin.get("{entries}/1"), "/members/0/pin")
-    expect paths_in(admin.get(main_record))
-      == ["", "/members", "/members/0", "/members/0/email", "/members/1", "/members/1/email"]
-    expect post_members(app, [a7, b_two], [a7, b_eight]).json_at("gap") == "null"
-    expect_only_masked(admin.get("{entries}/2"), "/members/1/pin")
-
-    mark_sensitive([])
-    expect found_by(admin, "value=7") == [1] and found_by(admin, "value=8") == [2]
-  })
-}
-
-test "in a list that was only declared for another type, a mark covers just what it names" {
-  with_server(() => {
-    declare(`{"field":"/login"}`, record_type: "team")
-    mark_sensitive(["/login/1", "/*/password"])
-    after = `{"login":["u","s"],"smtp":{"host":"h","password":"p"}}`
-    _ = post(holder("application"), "null", after)
-    expect paths_in(holder("administrator").get(main_record))
-      == ["", "/login", "/login/0", "/smtp", "/smtp/host"]
-  })
-}
-
-// Each of these marks is on one item, of a list that `declare_all` declares.
-table ItemMark | pointer: Str                | hides: Str {
-  by_key       | "/teams/red/pin"            | "secret-pin"
-  by_index     | "/teams/1/pin"              | "secret-pin"
-  whole_item   | "/teams/red"                | "secret"
-  inner_item   | "/teams/red/codes/4111"     | "secret-code"
-  below_a_star | "/*/0/users/nobody/contact" | "secret-contact"
-}
-
-const teams_by_id = `{"field":"/teams","key":"id"}`
-
-fn declare_all() {
-  declare(teams_by_id + `,{"field":"/teams/red/codes"},{"field":"/teams/*/users","key":"name"}`)
-}
-
-fn team(id: Str, version: Int) -> Text {
-  """
-    \{"id": "{id}", "pin": "secret-pin{version}", "codes": ["secret-code{version}"],
-    "users": [\{"name": "u", "contact": "secret-contact{version}"}]}
-    """
-}
-
-type Step = declare_all | declare_outer | undeclare | post | post_reversed | post_after_gap
-type Steps = List<Step> where it.size <= 8
-
-// This doesn't go by the rule, but by what the operator meant to hide.
-test "once its list has been declared, what a mark on one item hides is in no reply" (
-  mark: ItemMark,
-  earlier: Steps,
-  later: Steps,
-) {
-  set_time_limit(5m)
-  with_server(() => {
-    (app, admin) = (holder("application"), holder("administrator"))
-    mark_sensitive([mark.pointer])
-    var record = "null", was_declared = false
-    for i, step in earlier + [:declare_all] + later {
-      match step {
-        :declare_all => {
-          declare_all()
-          was_declared = true
-        }
-        :declare_outer => declare(teams_by_id)
-        :undeclare => declare("")
-        :post | :post_reversed | :post_after_gap => {
-          var teams = [team("red", i), team("blue", i)]
-          if step is :post_reversed { teams.reverse() }
-          after = "\{\"teams\":[{teams.join(",")}]}"
-          before = if step is :post_after_gap { after } else { record }
-          _ = post(app, before, after)
-          record = after
-        }
-      }
-
-      if was_declared {
-        expect [entries, main_record].all(path => not admin.get(path).contains(mark.hides))
-        expect found_by(admin, "contains={mark.hides}").is_empty()
-      }
-    }
   })
 }

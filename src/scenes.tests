@@ -85,6 +85,23 @@ pub fn found_by(client: TestClient, query: Str) -> List<Int> {
   ids
 }
 
+// Takes each field's pointer and its value in JSON.
+pub fn listing(fields: [(Str, Str)]) -> Text {
+  "[{fields.map(((field, value)) => "\{\"field\":\"{field}\",\"value\":{value}}").join(",")}]"
+}
+
+pub const object = `{}`
+
+// Checks the whole of what a reader is shown of settings/main.
+pub fn expect_settings(reader: TestClient, entry: Int, fields: [(Str, Str)]) {
+  at = reader.get("{entries}/{entry}").json_at("at")
+  shown = reader.get(main_record)
+  expect shown.status() == 200
+  expect shown.body
+    == `{"record":{"type":"settings","id":"main"},`
+      + "\"entry\":{entry},\"at\":{at},\"fields\":{listing(fields)}}"
+}
+
 pub const sensitive_settings = "/record-types/settings/sensitive-fields"
 
 pub fn mark_sensitive(fields: List<Text>) {
