@@ -4,7 +4,8 @@ import server/request_search
 import server/scenarios { TestClient }
 import server/two_worlds
 import ./scenes {
-  bearer, declare, entries, holder, issue_key, mark_sensitive, operator, report, with_server,
+  bearer, declare, entries, expect_settings, main_record, object, post, holder, issue_key,
+  mark_sensitive, operator, report, with_server,
 }
 
 with scenarios
@@ -166,5 +167,28 @@ test "an administrator gets the same replies whatever a list's masked keys are, 
     for route in ["entries?limit=1&", "count?"] {
       worlds.also_get(guesses.map(guess => "/customers/acme/{route}{guess}"))
     }
+  })
+}
+
+test "an administrator gets the same record and entry whatever secrets are still in the record" {
+  set_time_limit(5m)
+  two_worlds.run(with_server, worlds => {
+    (app, admin, auditor) = (holder("application"), holder("administrator"), holder("auditor"))
+    declare(`{"field":"/ips"}`)
+    declare(`{"field":"/cards","key":"number"}`)
+    mark_sensitive(["/cards/*/number", "/ips/0", "/pin"])
+    one = `{"cards":[{"number":4111}],"ips":["p"],"pin":1,"seats":2}`
+    other = `{"cards":[{"number":5500},{"number":7}],"ips":[{"q":1}],"pin":{"a":[1]},"seats":2}`
+    _ = worlds.secretly_either(
+      owner: auditor,
+      outsiders: [admin],
+      () => post(app, "null", one),
+      () => post(app, "null", other),
+    )
+
+    expect_settings(admin, 1, [("", object), ("/seats", "2")])
+    expect admin.get("{entries}/1").json_at("masked") == `["/cards","/ips","/pin"]`
+    expect admin.delete("/keys/{issue_key("auditor", "acme").text_at("id")}").status() == 403
+    worlds.also_get([main_record, "{entries}/1"])
   })
 }

@@ -9,8 +9,8 @@ import ./lists {
 import ./masking { Masked, mask, masked_between }
 import ./pointers { parsed }
 import ./scenes {
-  declare, entries, expect_settings, found_by, holder, main_record, mark_sensitive, members_and_ips,
-  object, post, with_server,
+  declare, entries, expect_settings, found_by, ids_on, holder, main_record, mark_sensitive,
+  members_and_ips, object, post, with_server,
 }
 
 // A team that's in two lists, of which one isn't declared, gets another lead and loses a tag.
@@ -260,6 +260,40 @@ test "a declared list in a masked field has no effect on another of the same nam
     expect_settings(admin, 1, fields)
     declare("")
     expect_settings(admin, 1, fields)
+  })
+}
+
+test "a declaration between two pages masks the later one" with scenarios {
+  with_server(() => {
+    (app, admin, auditor) = (holder("application"), holder("administrator"), holder("auditor"))
+    mark_sensitive(["/members/a@x/pin"])
+    for (before, after) in [(1, 7), (7, 1), (1, 7)] {
+      _ = post_members(app, [with_pin("a@x", before)], [with_pin("a@x", after)])
+    }
+
+    search = "{entries}?value=7&order=oldest&limit=1"
+    first = admin.get(search)
+    expect ids_on(first) == [1] and first.int_at("next") == 1
+
+    declare(`{"field":"/members","key":"email"}`)
+    expect admin.get("{search}&cursor=1").body == `{"entries":[],"next":null}`
+    audited = auditor.get("{search}&cursor=1")
+    expect ids_on(audited) == [2] and audited.int_at("next") == 2
+  })
+}
+
+test "a mark below a star masks a list whole once it has been declared" with scenarios {
+  with_server(() => {
+    (app, admin) = (holder("application"), holder("administrator"))
+    mark_sensitive(["/*/password"])
+    _ = post(app, "null", `{"ips":["p"],"smtp":{"host":"h","password":"x"}}`)
+    expect paths_in(admin.get(main_record)) == ["", "/ips", "/ips/0", "/smtp", "/smtp/host"]
+
+    for in_force in [`{"field":"/ips"}`, ""] {
+      declare(in_force)
+      expect paths_in(admin.get(main_record)) == ["", "/smtp", "/smtp/host"]
+      expect admin.get("{entries}/1").json_at("masked") == `["/ips","/smtp/password"]`
+    }
   })
 }
 

@@ -117,6 +117,19 @@ test "a list with a repeated key goes by index in that comparison, and is masked
   })
 }
 
+test "one item with no key hides the others' changes from a search by key" {
+  with_server(() => {
+    (app, admin) = (holder("application"), holder("administrator"))
+    declare(`{"field":"/members","key":"email"}`)
+    (user, keyless) = (`{"email":"b@x","role":"user"}`, `{"email":null}`)
+    _ = post_members(app, [user, keyless], [b2, keyless])
+    entry = admin.get("{entries}/1")
+    expect fields_in(entry) == ["/members/0/role"] and not entry.contains("keyed")
+    expect found_by(admin, "field=/members/b@x").is_empty()
+    expect found_by(admin, "field=/members/*/role") == [1]
+  })
+}
+
 test "`keyed` is in the order of its pointers, and has no list for an object's names" {
   with_server(() => {
     declare(`{"field":"/*"},{"field":"/a/b"}`)

@@ -1,7 +1,13 @@
 // Rule 6: each report is recorded once, however and by whichever key it's sent again.
 import tasks
-import server/scenarios { Reply, TestClient, move_clock, power_loss, start }
-import ./scenes { bearer, entries, holder, issue_key, operator, report, with_server }
+import server/rules
+import server/saved_state_disk
+import server/scenarios { Reply, TestClient, kill, move_clock, power_loss, start }
+import ./main
+import ./scenes {
+  bearer, entries, holder, issue_key, operator, operator_token, report, with_server,
+}
+import ./state { database }
 
 with scenarios
 
@@ -198,6 +204,49 @@ test "a retry gets the first reply however its URL is spelled, and another body 
       start([])
     }
 
+    expect holder("auditor").get("/customers/acme/count").int_at("count") == 1
+  })
+}
+
+// Leaves the receipts as the release that didn't save their senders did.
+fn forget_senders() {
+  with saved_state.Store = saved_state_disk.open(database) {
+    database.change(rules.no_caller(), (state, _) => {
+      receipts = state.receipts.rows.all().to_list()
+      expect receipts.size == 1
+      for (key, receipt) in receipts {
+        state.receipts.rows.put(key, Receipt { ..receipt, senders: none })
+      }
+    })
+
+    database.close()
+  }
+}
+
+fn main_on_old_receipts() -> u8 {
+  if Env.get("FORGETS_SENDERS") == "yes" {
+    forget_senders() catch _ { return 1 }
+  }
+
+  main.main()
+}
+
+test "a retry is recognized by an older release's receipt, which has no senders" {
+  scenarios.run(main_on_old_receipts, settings: ["OPERATOR_TOKEN={operator_token}"], () => {
+    app = holder("application").with_header("idempotency-key", "k1")
+    other_app = holder("application").with_header("idempotency-key", "k1")
+    body = report("ann", "null", `{}`)
+    first = app.post(entries, body)
+    kill()
+    start(["FORGETS_SENDERS=yes"])
+
+    for retry in [app.post("{entries}?attempt=2", body), other_app.post(entries, body)] {
+      expect retry.status() == 201 and retry.body == first.body
+    }
+
+    // The other key's retry hasn't become the only sender.
+    expect app.post("{entries}?attempt=3", body).body == first.body
+    expect app.post(entries, report("bo", "null", `{}`)).status() == 409
     expect holder("auditor").get("/customers/acme/count").int_at("count") == 1
   })
 }

@@ -1,6 +1,8 @@
 import tasks
 import server/scenarios { TestClient, power_loss, start, wait }
-import ./scenes { bearer, entries, holder, issue_key, operator, report, with_server }
+import ./scenes {
+  bearer, entries, expect_settings, object, holder, issue_key, operator, report, with_server,
+}
 
 with scenarios
 
@@ -154,5 +156,32 @@ test "when two reports start from the same state, the one that arrives second fo
     })
 
     expect replies.sorted() == [`{"id":2,"group":2,"gap":null}`, `{"id":4,"group":4,"gap":3}`]
+  })
+}
+
+test "posts that overtake each other cause gaps, and leave the record as the older one has it" {
+  with_server(() => {
+    (app, auditor) = (holder("application"), holder("auditor"))
+    expect scenes.post(app, `{"n":1}`, `{"n":2}`).body == `{"id":1,"group":1,"gap":null}`
+    expect scenes.post(app, `{"n":3}`, `{"n":4}`).body == `{"id":3,"group":1,"gap":2}`
+    expect scenes.post(app, `{"n":2}`, `{"n":3}`).body == `{"id":5,"group":1,"gap":4}`
+    expect_settings(auditor, 5, [("", object), ("/n", "3")])
+
+    expect scenes.post(app, `{"n":4}`, `{"n":5}`).body == `{"id":7,"group":1,"gap":6}`
+    expect auditor.get("/customers/acme/activity").body
+      == `{"actors":[{"actor":"ann","entries":4}],"gaps":3}`
+  })
+}
+
+test "an edit from one half of a surrogate pair to another is neither a change nor a gap" {
+  with_server(() => {
+    (app, admin) = (holder("application"), holder("administrator"))
+    for id in 1..=2 {
+      added = scenes.post(app, `{"t":"\ud83d"}`, `{"t":"\ud83e"}`)
+      expect added.int_at("id") == id and added.json_at("gap") == "null"
+    }
+
+    expect admin.get("{entries}/1").json_at("changes") == "[]"
+    expect_settings(admin, 2, [("", object), ("/t", "\"\u{fffd}\"")])
   })
 }
