@@ -2,7 +2,6 @@
 import json
 import ./fields { Change, FieldPath, Fields, child }
 import ./lists { Declaration, DeclaredList, DeclaredLists, is_below_any, max_depth }
-import ./masking
 
 pub data Comparison { changes: List<Change>, lists: DeclaredLists }
 

@@ -4,8 +4,8 @@ import unicode
 import server/http
 import ./entries { Cause, Kind, Visible }
 import ./fields { Change, FieldPath, Value }
-import ./masking { Pattern }
 import ./names { Label, Slug }
+import ./patterns { Pattern }
 import ./pointers
 
 // An entry has to meet every condition that's given.
@@ -82,11 +82,11 @@ fn Filter.matches_changes(self, entry: Visible) -> Bool {
 
   // Anything inside a masked field may have changed, so a search for it finds the entry.
   entry.changes.any(change => @matches_field(change))
-    or entry.masked.any(masked => masking.matches(field.first_items(masked.size), masked))
+    or entry.masked.any(masked => patterns.matches(field.first_items(masked.size), masked))
 }
 
 fn Filter.matches_field(self, change: Change) -> Bool {
-  masking.matches(@field else return true, change.path)
+  patterns.matches(@field else return true, change.path)
 }
 
 fn Filter.matches_either_value(self, change: Change) -> Bool {

@@ -11,7 +11,8 @@ import ./fields { Change, FieldPath, Fields }
 import ./filters { Conditions, Filter }
 import ./groups { Groups }
 import ./lists { Declaration, DeclaredLists }
-import ./masking { Masked, Pattern }
+import ./masking { Masked }
+import ./patterns { Pattern }
 import ./tags { EntryIndexes, Tag }
 import ./timeline { IdRange, Timeline, are_in }
 import ./walks { Collector, Order, Route }
@@ -272,27 +273,27 @@ fn History.lists_in(
 // An auditor sees every change. Anyone else sees those that aren't sensitive, and the outermost
 // sensitive field that each of the others is in, named once.
 spec fn History.is_view(self, shown: Visible, reader: Reader, id: Int, entry: Entry) -> Bool {
-  patterns = @sensitive.row(entry.record.type) else []
+  marks = @sensitive.row(entry.record.type) else []
   declared = @lists_for(reader, entry)
   shown.id == id
     and shown.at == entry.at
     and shown.cause == entry.cause
     and shown.record == entry.record
     and shown.changes == entry.changes.filter(change => {
-      reader.is_auditor or not masking.is_sensitive(change.path, patterns, declared)
+      reader.is_auditor or not masking.is_sensitive(change.path, marks, declared)
     })
     and shown.keyed.strictly_sorted((a, b) => a < b)
     and (every list: fields.FieldPath {
       shown.keyed.has(list)
         == (entry.lists.shows_keys_of(list)
-          and (reader.is_auditor or not masking.is_sensitive(list, patterns, declared)))
+          and (reader.is_auditor or not masking.is_sensitive(list, marks, declared)))
     })
     and shown.masked.strictly_sorted((a, b) => a < b)
     and every field: fields.FieldPath {
       shown.masked.has(field)
         == (not reader.is_auditor
           and entry.changes.any(
-            change => masking.sensitive_field(change.path, patterns, declared) == field
+            change => masking.sensitive_field(change.path, marks, declared) == field
           ))
     }
 }
@@ -308,8 +309,8 @@ spec fn History.lists_for(self, reader: Reader, entry: Entry) -> DeclaredLists {
 
 // What `view` returns, for the claims that compare two histories.
 spec fn History.masked_form(self, reader: Reader, id: Int, entry: Entry) -> Visible {
-  left = if not reader.is_auditor and @sensitive.row(entry.record.type) is some(patterns) {
-    masking.mask(entry.changes, patterns, @lists_for(reader, entry))
+  left = if not reader.is_auditor and @sensitive.row(entry.record.type) is some(marks) {
+    masking.mask(entry.changes, marks, @lists_for(reader, entry))
   } else {
     masking.mask(entry.changes, [], entry.lists)
   }
@@ -389,9 +390,9 @@ pub proof fn views_hide_secrets(one: History, other: History, reader: Reader) {
     match (one.entries.row((reader.customer, id)), other.entries.row((reader.customer, id))) {
       (some(a), some(b)) => identical(a, b)
         or (b == Entry { ..a, changes: b.changes, lists: b.lists }
-          and one.sensitive.row(a.record.type) is some(patterns)
-          and masking.mask(a.changes, patterns, one.lists_for(reader, a))
-            == masking.mask(b.changes, patterns, other.lists_for(reader, b)))
+          and one.sensitive.row(a.record.type) is some(marks)
+          and masking.mask(a.changes, marks, one.lists_for(reader, a))
+            == masking.mask(b.changes, marks, other.lists_for(reader, b)))
       (a, b) => a is none and b is none
     }
   }

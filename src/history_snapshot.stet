@@ -53,7 +53,7 @@ pub fn History.snapshot(self, reader: Reader, record: Record) -> Snapshot? {
   // An administrator sees nothing at or below a mark, nor anything else that an entry would mask.
   claim if result is some(shown) and not reader.is_auditor {
     every field in shown.fields {
-      every mark in sensitive { not masking.covers(mark, field.path) }
+      every mark in sensitive { not patterns.covers(mark, field.path) }
     }
   }
 

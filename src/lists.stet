@@ -1,6 +1,7 @@
 // The lists whose items are followed by key, and not by position.
 import ./fields { Change, FieldPath }
-import ./masking { Pattern }
+import ./masking
+import ./patterns { Pattern }
 
 // The most names that a declared list's path can have.
 pub const max_depth = 10
@@ -9,13 +10,13 @@ pub const max_depth = 10
 pub data Declaration { field: Pattern, key: Text? }
 
 pub fn Declaration.fits(self, list: FieldPath) -> Bool {
-  @field.size == list.size and masking.matches(@field, list)
+  @field.size == list.size and patterns.matches(@field, list)
 }
 
 // Whether a path is below one that a declaration names. No other field can be renamed by a key.
 pub spec fn is_below_any(path: [Text], declarations: [Declaration]) -> Bool {
   any declared in declarations {
-    declared.field.size < path.size and masking.covers(declared.field, path)
+    declared.field.size < path.size and patterns.covers(declared.field, path)
   }
 }
 
@@ -83,7 +84,9 @@ pub fn DeclaredLists.with_ever_declared(
       invariant lists.extends(outer)
       invariant every i in 0..done {
         every field in declared {
-          if field.size == depth and masking.covers(field, found[i]) { lists.by_path.has(found[i]) }
+          if field.size == depth and patterns.covers(field, found[i]) {
+            lists.by_path.has(found[i])
+          }
         }
       }
 
@@ -147,7 +150,7 @@ fn is_to_list(change: Change) -> Bool {
 // includes an object that they don't tell from a list.
 pub spec fn DeclaredLists.has_lists_named(self, field: Pattern, changes: [Change]) -> Bool {
   every change in changes {
-    if 1 <= field.size <= max_depth and masking.covers(field, change.path) {
+    if 1 <= field.size <= max_depth and patterns.covers(field, change.path) {
       @by_path.has(change.path[..field.size]) or rules_out_list(change, field.size, changes)
     }
   }

@@ -1,23 +1,23 @@
 // Hides the sensitive parts of an entry.
+part masking_proofs
+
 import ./fields { Change, FieldPath, Fields }
 import ./lists { DeclaredList, DeclaredLists }
-
-// Names a field and all that's below it, in a mark or a search. A "*" stands for any one name.
-pub type Pattern = List<Text>
+import ./patterns { Pattern, covers }
 
 // What's left of some changes. Of a sensitive field, that's only the fact that it changed. The
 // names below it, their number and whether it was added or removed could all give its value away.
 // `keyed` has the lists whose keys are in the paths that are left.
 pub data Masked { changes: List<Change>, masked: List<FieldPath>, keyed: List<FieldPath> }
 
-pub fn mask(changes: [Change], patterns: [Pattern], lists: DeclaredLists) -> Masked {
+pub fn mask(changes: [Change], marks: [Pattern], lists: DeclaredLists) -> Masked {
   // Just the changes that aren't sensitive are shown.
-  claim result.changes == changes.filter(change => not is_sensitive(change.path, patterns, lists))
+  claim result.changes == changes.filter(change => not is_sensitive(change.path, marks, lists))
 
   // Each of the others is named by its sensitive field.
   claim every field: FieldPath {
     result.masked.has(field)
-      == changes.any(change => sensitive_field(change.path, patterns, lists) == field)
+      == changes.any(change => sensitive_field(change.path, marks, lists) == field)
   }
 
   // They're named once each and in order, so the list shows no more than which they are.
@@ -25,186 +25,45 @@ pub fn mask(changes: [Change], patterns: [Pattern], lists: DeclaredLists) -> Mas
 
   // A list that's sensitive doesn't show whether it went by key.
   claim every list: FieldPath {
-    result.keyed.has(list)
-      == (lists.shows_keys_of(list) and not is_sensitive(list, patterns, lists))
+    result.keyed.has(list) == (lists.shows_keys_of(list) and not is_sensitive(list, marks, lists))
   }
 
   claim result.keyed.strictly_sorted((a, b) => a < b)
 
   keyed = lists.by_path.keys().filter(list => {
-    lists.shows_keys_of(list) and sensitive_field(list, patterns, lists) is none
+    lists.shows_keys_of(list) and sensitive_field(list, marks, lists) is none
   })
 
   Masked {
-    changes: changes.filter(change => sensitive_field(change.path, patterns, lists) is none),
+    changes: changes.filter(change => sensitive_field(change.path, marks, lists) is none),
     masked: fields.in_order(
-      changes.filter_map(change => sensitive_field(change.path, patterns, lists))
+      changes.filter_map(change => sensitive_field(change.path, marks, lists))
     ),
     keyed: fields.in_order(keyed),
   }
 }
 
-// If a mark is on the key of any item of a declared list, nothing that's left is inside that list.
-pub proof fn keys_are_hidden(
-  changes: [Change],
-  patterns: [Pattern],
-  lists: DeclaredLists,
-  list: FieldPath,
-  key: FieldPath,
-) {
-  require lists.is_key_field(key, list)
-  require any pattern in patterns { covers(pattern, key) }
-
-  spec left = mask(changes, patterns, lists)
-  claim every change in left.changes { not list.is_prefix_of(change.path) }
-  claim every field in left.masked { field == list or not list.is_prefix_of(field) }
-  claim every other in left.keyed { not list.is_prefix_of(other) }
-
-  prove every path: FieldPath {
-    every pattern in patterns {
-      if covers(pattern, key) and list.is_prefix_of(path) {
-        masks_at(pattern, path, min(pattern.size, list.size), lists)
-      }
-    }
-  }
-
-  prove every path: FieldPath {
-    if list.is_prefix_of(path) { is_sensitive(path, patterns, lists) }
-  }
-}
-
-// Whatever is at or below a mark is sensitive, whichever lists are declared.
-pub proof fn marks_always_mask(patterns: [Pattern], lists: DeclaredLists) {
-  claim every path: FieldPath {
-    every pattern in patterns {
-      if covers(pattern, path) { is_sensitive(path, patterns, lists) }
-    }
-  }
-
-  prove every path: FieldPath {
-    every pattern in patterns {
-      if covers(pattern, path) { masks_at(pattern, path, pattern.size, lists) }
-    }
-  }
-}
-
-// A mark on one item of a list counts for all of them.
-pub proof fn items_are_masked_alike(
-  patterns: [Pattern],
-  mark: Pattern,
-  lists: DeclaredLists,
-  path: FieldPath,
-  depth: Size,
-) {
-  require patterns.has(mark), depth < mark.size <= path.size, lists.at(path[..depth]) is not none
-  require every i in 0..mark.size { i == depth or mark[i] == "*" or mark[i] == path[i] }
-
-  claim is_sensitive(path, patterns, lists)
-
-  prove masks_at(mark, path, mark.size, lists)
-}
-
-// Noting more lists as declared uncovers nothing.
-pub proof fn more_lists_mask_more(patterns: [Pattern], lists: DeclaredLists, more: DeclaredLists) {
-  require more.extends(lists)
-
-  claim every path: FieldPath {
-    if is_sensitive(path, patterns, lists) { is_sensitive(path, patterns, more) }
-  }
-}
-
-// Take two edits that differ only in sensitive fields, and that change the same ones. Whatever
-// those fields hold, and whatever is inside them, what's left of the two is the same.
-pub proof fn secrets_are_hidden(
-  before: Fields,
-  after: Fields,
-  other_before: Fields,
-  other_after: Fields,
-  patterns: [Pattern],
-  lists: DeclaredLists,
-) {
-  spec one = fields.differences(before, after)
-  spec other = fields.differences(other_before, other_after)
-
-  require every path: FieldPath {
-    is_sensitive(path, patterns, lists)
-      or (before.get(path) == other_before.get(path) and after.get(path) == other_after.get(path))
-  }
-
-  require every field: FieldPath {
-    one.any(change => sensitive_field(change.path, patterns, lists) == field)
-      == other.any(change => sensitive_field(change.path, patterns, lists) == field)
-  }
-
-  claim mask(one, patterns, lists) == mask(other, patterns, lists)
-
-  (left, other_left) = (mask(one, patterns, lists), mask(other, patterns, lists))
-  prove other_left.changes.strictly_sorted((a, b) => a.path < b.path)
-  prove every change in left.changes { other.has(change) }
-  prove every change in other_left.changes { one.has(change) }
-  same_members_sorted(left.changes, other_left.changes, (a, b) => a.path < b.path)
-  same_members_sorted(left.masked, other_left.masked, (a, b) => a < b)
-}
-
-// Swapping the values of sensitive fields for any others makes no difference to what's left.
-pub proof fn values_are_hidden(
-  a: [Change],
-  b: [Change],
-  patterns: [Pattern],
-  lists: DeclaredLists,
-) {
-  require a.size == b.size
-  require every i in 0..a.size {
-    a[i].path == b[i].path and (a[i] == b[i] or is_sensitive(a[i].path, patterns, lists))
-  }
-
-  claim mask(a, patterns, lists) == mask(b, patterns, lists)
-}
-
-// Nor does one more change inside a field that's masked already, so they can't be counted.
-pub proof fn contents_are_hidden(
-  start: List<Change>,
-  extra: Change,
-  end: List<Change>,
-  patterns: [Pattern],
-  lists: DeclaredLists,
-) {
-  spec field = sensitive_field(extra.path, patterns, lists)
-
-  require start.size + end.size < 1 << 48
-  require field is not none
-  require (start + end).any(other => sensitive_field(other.path, patterns, lists) == field)
-
-  claim mask(start + [extra] + end, patterns, lists) == mask(start + end, patterns, lists)
-
-  same_members_sorted(
-    mask(start + [extra] + end, patterns, lists).masked,
-    mask(start + end, patterns, lists).masked,
-    (a, b) => a < b,
-  )
-}
-
 // Returns the outermost sensitive field that this path is in, if there is one.
-pub fn sensitive_field(path: FieldPath, patterns: [Pattern], lists: DeclaredLists) -> FieldPath? {
-  claim (result is not none) == is_sensitive(path, patterns, lists)
+pub fn sensitive_field(path: FieldPath, marks: [Pattern], lists: DeclaredLists) -> FieldPath? {
+  claim (result is not none) == is_sensitive(path, marks, lists)
 
   // It gives away none of the names that are below a sensitive field.
   claim if result is some(field) {
-    is_sensitive(field, patterns, lists)
+    is_sensitive(field, marks, lists)
       and field.size <= path.size
       and field == path[..field.size]
-      and every pattern in patterns {
-        every depth in 0..field.size { not masks_at(pattern, path, depth, lists) }
+      and every mark in marks {
+        every depth in 0..field.size { not masks_at(mark, path, depth, lists) }
       }
   }
 
-  if patterns.is_empty() { return none }
+  if marks.is_empty() { return none }
   on_path = lists.along(path)
   var outermost: Size? = none
-  for pattern in patterns {
+  for mark in marks {
     // Most entries have no declared list, and searches are quicker for skipping those rules.
-    if on_path.is_empty() and not matches(pattern, path) { continue }
-    if masked_depth(pattern, path, on_path, lists) is some(depth) {
+    if on_path.is_empty() and not patterns.matches(mark, path) { continue }
+    if masked_depth(mark, path, on_path, lists) is some(depth) {
       outermost = min(outermost else depth, depth)
     }
   }
@@ -241,7 +100,7 @@ fn masked_depth(
   if leads_to(mark[..depth], path, on_path) { depth } else { none }
 }
 
-// Like `matches`, but in the lists that are on the path, any name counts as "*".
+// Like `patterns.matches`, but in the lists that are on the path, any name counts as "*".
 pub fn leads_to(pattern: [Text], path: [Text], on_path: [DeclaredList?]) -> Bool {
   if pattern.size > path.size { return false }
   for i, name in pattern {
@@ -251,21 +110,9 @@ pub fn leads_to(pattern: [Text], path: [Text], on_path: [DeclaredList?]) -> Bool
   true
 }
 
-// Whether the path is that of a field which the pattern names, or is below one.
-pub fn matches(pattern: [Text], path: FieldPath) -> Bool {
-  claim result == covers(pattern, path)
-
-  if pattern.size > path.size { return false }
-  for i, name in pattern {
-    if name != "*" and name != path[i] { return false }
-  }
-
-  true
-}
-
-pub spec fn is_sensitive(path: FieldPath, patterns: [Pattern], lists: DeclaredLists) -> Bool {
-  any pattern in patterns {
-    any depth in 0..=path.size { masks_at(pattern, path, depth, lists) }
+pub spec fn is_sensitive(path: FieldPath, marks: [Pattern], lists: DeclaredLists) -> Bool {
+  any mark in marks {
+    any depth in 0..=path.size { masks_at(mark, path, depth, lists) }
   }
 }
 
@@ -287,9 +134,4 @@ spec fn masks_whole(rest: [Text], list: DeclaredList, lists: DeclaredLists) -> B
     or (rest.size == 2
       and lists.key_names.get(list.declaration) is some(key)
       and (rest[1] == "*" or rest[1] == key))
-}
-
-pub spec fn covers(pattern: [Text], path: [Text]) -> Bool {
-  pattern.size <= path.size
-    and every i in 0..pattern.size { pattern[i] == "*" or pattern[i] == path[i] }
 }

@@ -9,11 +9,11 @@ import ./replies
 pub fn masked_between(
   before: Str,
   after: Str,
-  patterns: [Str],
+  marks: [Str],
   declarations: [Declaration] = [],
 ) -> Masked {
   compared = comparing.compare(fields_of(before), fields_of(after), declarations)
-  mask(compared.changes, patterns.map(pattern => parsed(pattern)), compared.lists)
+  mask(compared.changes, marks.map(mark => parsed(mark)), compared.lists)
 }
 
 test "a sensitive field looks the same whatever it held, or even if it wasn't there" {
@@ -34,8 +34,8 @@ test "a star stands for any one name or index" {
 }
 
 test "the outermost sensitive field is the one that's named" {
-  patterns = each(["/a/b", "/a"], ["/a", "/a/b"])
-  expect masked_between(`{"a":{"b":1}}`, `{"a":{"b":2}}`, patterns).masked == [["a"]]
+  marks = each(["/a/b", "/a"], ["/a", "/a/b"])
+  expect masked_between(`{"a":{"b":1}}`, `{"a":{"b":2}}`, marks).masked == [["a"]]
 
   whole = masked_between(`{"a":1}`, `{"b":1}`, [""])
   expect whole.changes.is_empty() and whole.masked.map(pointers.format) == [""]
@@ -51,8 +51,8 @@ test "a mark that would now be refused still masks its own field, if it's alread
 }
 
 // The proofs begin with a record's fields and end with what's masked. This goes from JSON to JSON.
-fn reply_about(before: Str, after: Str, pattern: Str) -> Text {
-  Masked { changes, masked, keyed } = masked_between(before, after, [pattern])
+fn reply_about(before: Str, after: Str, mark: Str) -> Text {
+  Masked { changes, masked, keyed } = masked_between(before, after, [mark])
   (at, record) = (Moment.epoch(), Record { type: "settings", id: "main" })
   cause: Cause = :gap(Gap { previous: 1, since: at })
   json.encode(replies.entry(Visible { id: 2, at, record, cause, changes, masked, keyed }))
@@ -61,7 +61,7 @@ fn reply_about(before: Str, after: Str, pattern: Str) -> Text {
 test "a reply is the same whatever JSON a sensitive field holds" (a: json.Sample, b: json.Sample) {
   (before, after) = (a.tree().json(), b.tree().json())
   is_changed = json.normalize(before) != json.normalize(after)
-  for (pattern, start, end) in [
+  for (mark, start, end) in [
     ("/pin", `{"pin":`, "}"),
     ("/a~1b/~0", `{"a/b":{"~":`, "}}"),
     ("/login/1", `{"login":["ann",`, "]}"),
@@ -69,9 +69,9 @@ test "a reply is the same whatever JSON a sensitive field holds" (a: json.Sample
     ("/cards/*/number", `{"cards":[{},{"number":`, "}]}"),
     ("/*/*/*", `{"grid":[[`, "]]}"),
   ] {
-    expect reply_about(start + before + end, start + after + end, pattern)
-      == reply_about("{start}0{end}", "{start}{if is_changed { 1 } else { 0 }}{end}", pattern)
-    expect reply_about("null", start + after + end, pattern)
-      == reply_about("null", "{start}0{end}", pattern)
+    expect reply_about(start + before + end, start + after + end, mark)
+      == reply_about("{start}0{end}", "{start}{if is_changed { 1 } else { 0 }}{end}", mark)
+    expect reply_about("null", start + after + end, mark)
+      == reply_about("null", "{start}0{end}", mark)
   }
 }

@@ -3,8 +3,8 @@ import error
 import json { Json }
 import server/http { Request, Response, Staff }
 import server/verbs { Verbs }
-import ./masking { Pattern }
 import ./names { Slug }
+import ./patterns { Pattern }
 import ./pointers
 import ./state { database }
 
@@ -19,8 +19,8 @@ type Pointers = List<Text> where it.size <= 200, "must have at most 200 fields"
 data SensitiveFields is Json { fields: Pointers }
 data SensitiveFieldsReply is Json { fields: List<Text> }
 
-fn reply(patterns: [Pattern]) -> SensitiveFieldsReply {
-  SensitiveFieldsReply { fields: patterns.map(pointers.format) }
+fn reply(marks: [Pattern]) -> SensitiveFieldsReply {
+  SensitiveFieldsReply { fields: marks.map(pointers.format) }
 }
 
 fn show(_: Staff<Text>, request: Request, record_type: Slug) -> SensitiveFieldsReply {
@@ -37,14 +37,14 @@ fn replace_all(
     return refusal_of("fields", mark)
   }
 
-  patterns = new.fields.map(field => {
+  marks = new.fields.map(field => {
     error.check_field("fields", pointers.parse(field), "must be JSON Pointers, such as /a/b")
   })
 
   database.write(request, operator, (state, tx) => {
     tx.allow_when_full()
-    state.history.sensitive.put(record_type, patterns)
-    http.json_of(200, reply(patterns))
+    state.history.sensitive.put(record_type, marks)
+    http.json_of(200, reply(marks))
   })
 }
 
