@@ -1,5 +1,6 @@
 import ./entries { Action, Gap, Record }
 import ./fields { fields_of }
+import ./item_marks { EverDeclared }
 import ./lists { DeclaredLists }
 import ./masking
 
@@ -9,8 +10,11 @@ fn at(seconds: u8) -> Moment { Moment.from_seconds(seconds) }
 fn ann_s_change() -> Visible {
   before = fields_of(`{"plan":"Free","mail":{"to":"","limit":5},"card":{"number":"4111"}}`)
   after = fields_of(`{"plan":"Équipe","mail":{"to":"a@b","limit":6},"card":{"number":"5500"}}`)
-  masking.Masked { changes, masked, keyed } =
-    masking.mask(fields.differences(before, after), [["card"]], DeclaredLists {})
+  masking.Masked { changes, masked, keyed } = masking.mask(
+    fields.differences(before, after),
+    [["card"]],
+    EverDeclared { in_force: DeclaredLists {} },
+  )
   Visible {
     id: 1,
     at: at(10),

@@ -10,6 +10,7 @@ import ./entries { Action, Entry, EntryId, Field, Gap, Record, Report, Snapshot,
 import ./fields { Change, FieldPath, Fields }
 import ./filters { Conditions, Filter }
 import ./groups { Groups }
+import ./item_marks { EverDeclared }
 import ./lists { Declaration, DeclaredLists }
 import ./masking { Masked }
 import ./patterns { Pattern }
@@ -249,7 +250,10 @@ fn History.mask(
   noted: DeclaredLists,
 ) -> Masked {
   marks = if reader.is_auditor { [] } else { @sensitive.get(record_type) else [] }
-  if marks.is_empty() { return masking.mask(changes, marks, noted) }
+  if marks.is_empty() {
+    return masking.mask(changes, marks, EverDeclared { in_force: noted })
+  }
+
   masking.mask(changes, marks, @lists_in(record_type, changes, noted))
 }
 
@@ -258,16 +262,15 @@ fn History.lists_in(
   record_type: Str,
   changes: [Change],
   noted: DeclaredLists,
-) -> DeclaredLists {
-  claim result.extends(noted)
-  claim every path: FieldPath { result.shows_keys_of(path) == noted.shows_keys_of(path) }
+) -> EverDeclared {
+  claim identical(result.in_force, noted)
 
   // It has every list that a declaration names, or ever did.
   claim every field: Pattern {
     if @has_declared(record_type, field) { result.has_lists_named(field, changes) }
   }
 
-  noted.with_ever_declared(changes, @ever_declared(record_type))
+  EverDeclared.find(noted, changes, @ever_declared(record_type))
 }
 
 // An auditor sees every change. Anyone else sees those that aren't sensitive, and the outermost
@@ -299,9 +302,9 @@ spec fn History.is_view(self, shown: Visible, reader: Reader, id: Int, entry: En
 }
 
 // The lists that an entry is masked by. With nothing to mask, the code doesn't look for more.
-spec fn History.lists_for(self, reader: Reader, entry: Entry) -> DeclaredLists {
+spec fn History.lists_for(self, reader: Reader, entry: Entry) -> EverDeclared {
   if reader.is_auditor or (@sensitive.row(entry.record.type) else []).is_empty() {
-    entry.lists
+    EverDeclared { in_force: entry.lists }
   } else {
     @lists_in(entry.record.type, entry.changes, entry.lists)
   }
@@ -312,7 +315,7 @@ spec fn History.masked_form(self, reader: Reader, id: Int, entry: Entry) -> Visi
   left = if not reader.is_auditor and @sensitive.row(entry.record.type) is some(marks) {
     masking.mask(entry.changes, marks, @lists_for(reader, entry))
   } else {
-    masking.mask(entry.changes, [], entry.lists)
+    masking.mask(entry.changes, [], EverDeclared { in_force: entry.lists })
   }
 
   Visible {

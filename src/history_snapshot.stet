@@ -58,7 +58,8 @@ pub fn History.snapshot(self, reader: Reader, record: Record) -> Snapshot? {
   }
 
   claim if result is some(shown) and known is some(last) and not reader.is_auditor {
-    noted = compare(Map(), last.fields, declared).lists
+    in_force = compare(Map(), last.fields, declared).lists
+    noted = EverDeclared { in_force }
     (every field in shown.fields { not masking.is_sensitive(field.path, sensitive, noted) })
       and every list in shown.keyed { not masking.is_sensitive(list, sensitive, noted) }
   }
@@ -84,7 +85,7 @@ pub fn History.snapshot(self, reader: Reader, record: Record) -> Snapshot? {
   created = compare(Map(), last.fields, @declarations.get(record.type) else [])
   spec all_lists = @lists_in(record.type, created.changes, created.lists)
   proof masking.marks_always_mask(sensitive, all_lists)
-  proof masking.more_lists_mask_more(sensitive, created.lists, all_lists)
+  proof masking.more_lists_mask_more(sensitive, EverDeclared { in_force: created.lists }, all_lists)
 
   // The masked fields aren't named, since whether one is there at all could give its value away.
   left = @mask(reader, record.type, created.changes, created.lists)

@@ -56,7 +56,8 @@ test "a list whose keys are masked doesn't show that it appeared, even if it's e
 // Lists what's masked in an entry that was recorded while `list` wasn't declared.
 fn masked_at_another_time(before: Str, after: Str, mark: Str, list: Str) -> List<Text> {
   changes = fields.differences(fields_of(before), fields_of(after))
-  lists = DeclaredLists {}.with_ever_declared(changes, [parsed(list)])
+  in_force = DeclaredLists {}
+  lists = EverDeclared.find(in_force, changes, [parsed(list)])
   mask(changes, [parsed(mark)], lists).masked.map(pointers.format)
 }
 

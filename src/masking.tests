@@ -13,7 +13,7 @@ pub fn masked_between(
   declarations: [Declaration] = [],
 ) -> Masked {
   compared = comparing.compare(fields_of(before), fields_of(after), declarations)
-  mask(compared.changes, marks.map(mark => parsed(mark)), compared.lists)
+  mask(compared.changes, marks.map(mark => parsed(mark)), EverDeclared { in_force: compared.lists })
 }
 
 test "a sensitive field looks the same whatever it held, or even if it wasn't there" {

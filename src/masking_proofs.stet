@@ -5,11 +5,11 @@ part of masking
 pub proof fn keys_are_hidden(
   changes: [Change],
   marks: [Pattern],
-  lists: DeclaredLists,
+  lists: EverDeclared,
   list: FieldPath,
   key: FieldPath,
 ) {
-  require lists.is_key_field(key, list)
+  require is_key_field(key, list, lists)
   require any mark in marks { covers(mark, key) }
 
   spec left = mask(changes, marks, lists)
@@ -30,8 +30,18 @@ pub proof fn keys_are_hidden(
   }
 }
 
+// Whether a field holds the key of an item of this list, which was declared at the time.
+spec fn is_key_field(field: FieldPath, list: FieldPath, lists: EverDeclared) -> Bool {
+  lists.at(list) is some(:in_force(noted))
+    and list.is_prefix_of(field)
+    and match lists.in_force.key_names.get(noted.declaration) {
+      some(name) => field.size == list.size + 2 and field[list.size + 1] == name
+      none => field.size == list.size + 1
+    }
+}
+
 // Whatever is at or below a mark is sensitive, whichever lists are declared.
-pub proof fn marks_always_mask(marks: [Pattern], lists: DeclaredLists) {
+pub proof fn marks_always_mask(marks: [Pattern], lists: EverDeclared) {
   claim every path: FieldPath {
     every mark in marks {
       if covers(mark, path) { is_sensitive(path, marks, lists) }
@@ -49,7 +59,7 @@ pub proof fn marks_always_mask(marks: [Pattern], lists: DeclaredLists) {
 pub proof fn items_are_masked_alike(
   marks: [Pattern],
   mark: Pattern,
-  lists: DeclaredLists,
+  lists: EverDeclared,
   path: FieldPath,
   depth: Size,
 ) {
@@ -61,8 +71,8 @@ pub proof fn items_are_masked_alike(
   prove masks_at(mark, path, mark.size, lists)
 }
 
-// Noting more lists as declared uncovers nothing.
-pub proof fn more_lists_mask_more(marks: [Pattern], lists: DeclaredLists, more: DeclaredLists) {
+// Declaring more lists, at another time, uncovers nothing.
+pub proof fn more_lists_mask_more(marks: [Pattern], lists: EverDeclared, more: EverDeclared) {
   require more.extends(lists)
 
   claim every path: FieldPath {
@@ -78,7 +88,7 @@ pub proof fn secrets_are_hidden(
   other_before: Fields,
   other_after: Fields,
   marks: [Pattern],
-  lists: DeclaredLists,
+  lists: EverDeclared,
 ) {
   spec one = fields.differences(before, after)
   spec other = fields.differences(other_before, other_after)
@@ -104,7 +114,7 @@ pub proof fn secrets_are_hidden(
 }
 
 // Swapping the values of sensitive fields for any others makes no difference to what's left.
-pub proof fn values_are_hidden(a: [Change], b: [Change], marks: [Pattern], lists: DeclaredLists) {
+pub proof fn values_are_hidden(a: [Change], b: [Change], marks: [Pattern], lists: EverDeclared) {
   require a.size == b.size
   require every i in 0..a.size {
     a[i].path == b[i].path and (a[i] == b[i] or is_sensitive(a[i].path, marks, lists))
@@ -119,7 +129,7 @@ pub proof fn contents_are_hidden(
   extra: Change,
   end: List<Change>,
   marks: [Pattern],
-  lists: DeclaredLists,
+  lists: EverDeclared,
 ) {
   spec field = sensitive_field(extra.path, marks, lists)
 
