@@ -34,7 +34,7 @@ pub type History {
   pub readonly groups: Groups = Groups(),
 
   // By record type. These are applied as entries are read, so they cover the older ones too.
-  pub sensitive: store.Table<Text, List<Pattern>> = store.Table(),
+  pub marks: store.Table<Text, List<Pattern>> = store.Table(),
 
   // By record type. These are applied as reports arrive, so older entries keep their paths.
   pub readonly declarations: store.Table<Text, List<Declaration>> = store.Table(),
@@ -44,8 +44,12 @@ pub type History {
   pub readonly former_lists: store.Table<Text, List<Pattern>> = store.Table(),
 }
 
-pub History is store.Tables
+pub History is store.Tables { marks as "sensitive" }
 
 pub fn History.new() -> History { History {} }
 
 spec fn History.last_id(self, customer: Str) -> Int { @entries.count_in(:under(customer)) }
+
+fn History.latest_of(self, customer: Str, record: Record) -> Latest? {
+  @latest.get((customer, record.type, record.id))
+}

@@ -6,13 +6,13 @@ pub fn History.declare(edit self, record_type: Str, take declarations: List<Decl
   claim @remembers_lists_of(old self)
 
   in_force = Set.of(declarations.map(list => list.field))
-  former = Set.of(@ever_declared(record_type)).difference(in_force)
+  former = Set.of(@declared_fields(record_type)).difference(in_force)
   @former_lists.put(record_type, former.keys())
   @declarations.put(record_type, declarations)
 }
 
 // Returns the field of every declaration that the type has, or has had.
-fn History.ever_declared(self, record_type: Str) -> List<Pattern> {
+fn History.declared_fields(self, record_type: Str) -> List<Pattern> {
   claim every field: Pattern { result.has(field) == @has_declared(record_type, field) }
 
   var all = @declarations.read(record_type, in_force => in_force.map(list => list.field)) else []

@@ -7,8 +7,8 @@ test "a list that was declared is remembered, and only once" {
   history.declarations.put("settings", [declared("/a", "id")])
   for field in ["/b", "/b", "/a", "/b"] {
     history.declare("settings", [declared(field)])
-    expect history.ever_declared("settings").sorted() == [["a"], ["b"]]
+    expect history.declared_fields("settings").sorted() == [["a"], ["b"]]
   }
 
-  expect history.ever_declared("team").is_empty()
+  expect history.declared_fields("team").is_empty()
 }

@@ -17,7 +17,7 @@ pub fn History.only_extends(self, before: History) -> Bool {
 // them ahead of a report.
 pub spec fn History.explains_latest_since(self, before: History) -> Bool {
   every key: (Text, Text, Text) {
-    every path: fields.FieldPath {
+    every path: FieldPath {
       if before.latest.row(key) is some(known)
           and @latest.row(key) is some(last)
           and not lists.is_below_any(path, before.declarations.row(key.1) else [])

@@ -24,7 +24,7 @@ test "a new entry goes at the end" {
 }
 
 test "only the operator says what's sensitive" {
-  expect not is_allowed(history => history.sensitive.put("settings", []))
+  expect not is_allowed(history => history.marks.put("settings", []))
 }
 
 test "only the operator declares lists" {

@@ -5,20 +5,19 @@ pub data Added { entry: EntryId, group: Int, gap: EntryId? }
 
 // Records a report. If it starts from something other than the record's last known state, that
 // difference is recorded first, as a gap.
-pub fn History.add(
-  edit self,
-  writer: Writer,
-  report: Report,
-  now: Moment,
-  given: ProofOnly<History>,
-) -> Added {
-  spec customer = writer.customer
-  spec known = (old @latest).row((customer, report.record.type, report.record.id))
-  spec last_id = (old self).last_id(customer)
-  spec declared = (old @declarations).row(report.record.type) else []
+pub fn History.record_report(edit self, writer: Writer, report: Report, now: Moment) -> Added {
+  known = @latest_of(writer.customer, report.record)
+  @add(writer, report, known, now)
+}
 
-  // This shows the rule in main.stet what the report was compared with.
-  proved require every key: (Text, Text, Text) { @keeps_latest_of(given, key) }
+// `known` is a parameter so that `only_reports_moved_latest` can say what a report was compared
+// with. A claim about calls only sees `self` as the call left it.
+fn History.add(edit self, writer: Writer, report: Report, known: Latest?, now: Moment) -> Added {
+  spec customer = writer.customer
+  spec last_id = (old self).last_id(customer)
+  spec in_force = (old @declarations).row(report.record.type) else []
+
+  proved require identical(known, @latest.row((customer, report.record.type, report.record.id)))
 
   // The actor is charged with just the changes that were reported, whatever came before.
   claim @entries.row((customer, result.entry)) is some(entry)
@@ -29,14 +28,14 @@ pub fn History.add(
     and action.correlation == report.correlation
     and action.group == result.group
     and entry.record == report.record
-    and holds(entry, compare(report.before, report.after, declared))
+    and holds(entry, compare(report.before, report.after, in_force))
 
   // There's a gap just when the report doesn't start where the last one ended, and comparing the
   // two finds a change. So no declaration can cause one for a report that starts exactly there.
   claim (result.gap is not none)
     == (known is some(last)
       and last.fields != report.before
-      and not compare(last.fields, report.before, declared).changes.is_empty())
+      and not compare(last.fields, report.before, in_force).changes.is_empty())
 
   // The gap holds every unexplained change, names nobody, and points to the last report.
   claim if result.gap is some(id) {
@@ -45,7 +44,7 @@ pub fn History.add(
       and gap.at == now
       and gap.cause == :gap(Gap { previous: last.entry, since: last.at })
       and gap.record == report.record
-      and holds(gap, compare(last.fields, report.before, declared))
+      and holds(gap, compare(last.fields, report.before, in_force))
   }
 
   // They go at the end, with the gap first.
@@ -64,7 +63,7 @@ pub fn History.add(
   }
 
   // Nor does a report change what's masked or declared.
-  claim identical(@sensitive, old @sensitive)
+  claim identical(@marks, old @marks)
   claim identical(@declarations, old @declarations)
   claim identical(@former_lists, old @former_lists)
 
@@ -83,7 +82,7 @@ pub fn History.add(
   declarations = @declarations.get(record.type) else []
 
   var gap: EntryId? = none
-  if @latest.get(record_key) is some(last) and last.fields != before {
+  if known is some(last) and last.fields != before {
     // There are no changes if only the order of a list's items differs, and it goes by key.
     unreported = compare(last.fields, before, declarations)
     if not unreported.changes.is_empty() {
@@ -113,8 +112,6 @@ pub fn History.add(
   Added { entry, group, gap }
 }
 
-pub fn History.for_proofs(self) -> ProofOnly<History> { proof_only(self) }
-
 spec fn holds(entry: Entry, compared: Comparison) -> Bool {
   entry.changes == compared.changes and identical(entry.lists, compared.lists)
 }
@@ -128,12 +125,28 @@ fn History.append(edit self, customer: Str, take entry: Entry) -> EntryId {
   id
 }
 
-// By the rule in main.stet, every change leaves one of these two true of each record.
-pub spec fn History.keeps_latest_of(self, before: History, key: (Text, Text, Text)) -> Bool {
+// Whether each record's last known state is as it was, or else is the result of a report that was
+// compared with just that. main.stet claims this of every change to the store.
+pub spec fn History.only_reports_moved_latest(self, before: History) -> Bool {
+  every key: (Text, Text, Text) {
+    @keeps_latest_of(before, key)
+      or any History.add(_, writer, report, known, _) returned added {
+        writer.customer == key.0
+          and before.has_latest(key, known)
+          and @ends_with_report(key, report, added)
+      }
+  }
+}
+
+spec fn History.keeps_latest_of(self, before: History, key: (Text, Text, Text)) -> Bool {
   identical(@latest.row(key), before.latest.row(key))
 }
 
-pub spec fn History.has_as_latest(
+spec fn History.has_latest(self, key: (Text, Text, Text), known: Latest?) -> Bool {
+  identical(@latest.row(key), known)
+}
+
+spec fn History.ends_with_report(
   self,
   key: (Text, Text, Text),
   report: Report,

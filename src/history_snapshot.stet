@@ -4,8 +4,8 @@ part of history
 // Returns none if the record was never reported for the reader's customer.
 pub fn History.snapshot(self, reader: Reader, record: Record) -> Snapshot? {
   spec known = @latest.row((reader.customer, record.type, record.id))
-  spec declared = @declarations.row(record.type) else []
-  spec sensitive = @sensitive.row(record.type) else []
+  spec declarations = @declarations.row(record.type) else []
+  spec marks = @marks.row(record.type) else []
 
   claim (result is none) == (known is none)
   claim if result is some(shown) {
@@ -36,15 +36,15 @@ pub fn History.snapshot(self, reader: Reader, record: Record) -> Snapshot? {
   claim if result is some(shown) { shown.fields.strictly_sorted((a, b) => a.path < b.path) }
   claim if result is some(shown) and known is some(last) {
     every field in shown.fields {
-      lists.is_below_any(field.path, declared) or last.fields.get(field.path) == field.value
+      lists.is_below_any(field.path, declarations) or last.fields.get(field.path) == field.value
     }
   }
 
   claim if result is some(shown)
       and known is some(last)
-      and (reader.is_auditor or sensitive.is_empty()) {
+      and (reader.is_auditor or marks.is_empty()) {
     every path: FieldPath {
-      if last.fields.has(path) and not lists.is_below_any(path, declared) {
+      if last.fields.has(path) and not lists.is_below_any(path, declarations) {
         any field in shown.fields { field.path == path }
       }
     }
@@ -53,20 +53,20 @@ pub fn History.snapshot(self, reader: Reader, record: Record) -> Snapshot? {
   // An administrator sees nothing at or below a mark, nor anything else that an entry would mask.
   claim if result is some(shown) and not reader.is_auditor {
     every field in shown.fields {
-      every mark in sensitive { not patterns.covers(mark, field.path) }
+      every mark in marks { not patterns.covers(mark, field.path) }
     }
   }
 
   claim if result is some(shown) and known is some(last) and not reader.is_auditor {
-    in_force = compare(Map(), last.fields, declared).lists
+    in_force = compare(Map(), last.fields, declarations).lists
     noted = EverDeclared { in_force }
-    (every field in shown.fields { not masking.is_sensitive(field.path, sensitive, noted) })
-      and every list in shown.keyed { not masking.is_sensitive(list, sensitive, noted) }
+    (every field in shown.fields { not masking.is_sensitive(field.path, marks, noted) })
+      and every list in shown.keyed { not masking.is_sensitive(list, marks, noted) }
   }
 
   // It has exactly what the reader would see of an entry that created the record now.
   claim if result is some(shown) and known is some(last) {
-    created = compare(Map(), last.fields, declared)
+    created = compare(Map(), last.fields, declarations)
     seen = @mask(reader, record.type, created.changes, created.lists)
     shown.keyed == seen.keyed
       and shown.fields.size == seen.changes.size
@@ -83,9 +83,9 @@ pub fn History.snapshot(self, reader: Reader, record: Record) -> Snapshot? {
 
   // An entry that created the record now would have just these paths and values.
   created = compare(Map(), last.fields, @declarations.get(record.type) else [])
-  spec all_lists = @lists_in(record.type, created.changes, created.lists)
-  proof masking.marks_always_mask(sensitive, all_lists)
-  proof masking.more_lists_mask_more(sensitive, EverDeclared { in_force: created.lists }, all_lists)
+  spec all_lists = @ever_declared_in(record.type, created.changes, created.lists)
+  proof masking.marks_always_mask(marks, all_lists)
+  proof masking.more_lists_mask_more(marks, EverDeclared { in_force: created.lists }, all_lists)
 
   // The masked fields aren't named, since whether one is there at all could give its value away.
   left = @mask(reader, record.type, created.changes, created.lists)
@@ -99,8 +99,4 @@ pub fn History.snapshot(self, reader: Reader, record: Record) -> Snapshot? {
     }),
     keyed: left.keyed,
   }
-}
-
-fn History.latest_of(self, customer: Str, record: Record) -> Latest? {
-  @latest.get((customer, record.type, record.id))
 }

@@ -2,7 +2,7 @@
 part of history
 
 pub spec fn History.masks_like(self, other: History) -> Bool {
-  identical(@sensitive, other.sensitive)
+  identical(@marks, other.marks)
     and identical(@declarations, other.declarations)
     and identical(@former_lists, other.former_lists)
 }
@@ -32,9 +32,9 @@ pub proof fn views_hide_secrets(one: History, other: History, reader: Reader) {
     match (one.entries.row((reader.customer, id)), other.entries.row((reader.customer, id))) {
       (some(a), some(b)) => identical(a, b)
         or (b == Entry { ..a, changes: b.changes, lists: b.lists }
-          and one.sensitive.row(a.record.type) is some(marks)
-          and masking.mask(a.changes, marks, one.lists_for(reader, a))
-            == masking.mask(b.changes, marks, other.lists_for(reader, b)))
+          and one.marks.row(a.record.type) is some(marks)
+          and masking.mask(a.changes, marks, one.lists_to_mask_by(reader, a))
+            == masking.mask(b.changes, marks, other.lists_to_mask_by(reader, b)))
       (a, b) => a is none and b is none
     }
   }

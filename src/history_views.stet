@@ -25,15 +25,16 @@ fn History.mask(
   changes: [Change],
   noted: DeclaredLists,
 ) -> Masked {
-  marks = if reader.is_auditor { [] } else { @sensitive.get(record_type) else [] }
+  marks = if reader.is_auditor { [] } else { @marks.get(record_type) else [] }
   if marks.is_empty() {
     return masking.mask(changes, marks, EverDeclared { in_force: noted })
   }
 
-  masking.mask(changes, marks, @lists_in(record_type, changes, noted))
+  masking.mask(changes, marks, @ever_declared_in(record_type, changes, noted))
 }
 
-fn History.lists_in(
+// Finds the lists that these changes are in, or are to, and that the type has ever had declared.
+fn History.ever_declared_in(
   self,
   record_type: Str,
   changes: [Change],
@@ -46,50 +47,51 @@ fn History.lists_in(
     if @has_declared(record_type, field) { result.has_lists_named(field, changes) }
   }
 
-  EverDeclared.find(noted, changes, @ever_declared(record_type))
+  EverDeclared.find(noted, changes, @declared_fields(record_type))
 }
 
 // An auditor sees every change. Anyone else sees those that aren't sensitive, and the outermost
 // sensitive field that each of the others is in, named once.
 spec fn History.is_view(self, shown: Visible, reader: Reader, id: Int, entry: Entry) -> Bool {
-  marks = @sensitive.row(entry.record.type) else []
-  declared = @lists_for(reader, entry)
+  marks = @marks.row(entry.record.type) else []
+  lists = @lists_to_mask_by(reader, entry)
   shown.id == id
     and shown.at == entry.at
     and shown.cause == entry.cause
     and shown.record == entry.record
     and shown.changes == entry.changes.filter(change => {
-      reader.is_auditor or not masking.is_sensitive(change.path, marks, declared)
+      reader.is_auditor or not masking.is_sensitive(change.path, marks, lists)
     })
     and shown.keyed.strictly_sorted((a, b) => a < b)
-    and (every list: fields.FieldPath {
+    and (every list: FieldPath {
       shown.keyed.has(list)
         == (entry.lists.shows_keys_of(list)
-          and (reader.is_auditor or not masking.is_sensitive(list, marks, declared)))
+          and (reader.is_auditor or not masking.is_sensitive(list, marks, lists)))
     })
     and shown.masked.strictly_sorted((a, b) => a < b)
-    and every field: fields.FieldPath {
+    and every field: FieldPath {
       shown.masked.has(field)
         == (not reader.is_auditor
           and entry.changes.any(
-            change => masking.sensitive_field(change.path, marks, declared) == field
+            change => masking.sensitive_field(change.path, marks, lists) == field
           ))
     }
 }
 
-// The lists that an entry is masked by. With nothing to mask, the code doesn't look for more.
-spec fn History.lists_for(self, reader: Reader, entry: Entry) -> EverDeclared {
-  if reader.is_auditor or (@sensitive.row(entry.record.type) else []).is_empty() {
+// Those that `ever_declared_in` finds, unless nothing is masked for the reader. Then there's no
+// need to look beyond the entry's own.
+spec fn History.lists_to_mask_by(self, reader: Reader, entry: Entry) -> EverDeclared {
+  if reader.is_auditor or (@marks.row(entry.record.type) else []).is_empty() {
     EverDeclared { in_force: entry.lists }
   } else {
-    @lists_in(entry.record.type, entry.changes, entry.lists)
+    @ever_declared_in(entry.record.type, entry.changes, entry.lists)
   }
 }
 
 // What `view` returns, for the claims that compare two histories.
 spec fn History.masked_form(self, reader: Reader, id: Int, entry: Entry) -> Visible {
-  left = if not reader.is_auditor and @sensitive.row(entry.record.type) is some(marks) {
-    masking.mask(entry.changes, marks, @lists_for(reader, entry))
+  left = if not reader.is_auditor and @marks.row(entry.record.type) is some(marks) {
+    masking.mask(entry.changes, marks, @lists_to_mask_by(reader, entry))
   } else {
     masking.mask(entry.changes, [], EverDeclared { in_force: entry.lists })
   }

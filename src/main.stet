@@ -23,16 +23,7 @@ import ./state { State, database }
 // covers every route.
 claim before State.rules(was, now, _) inside saved_state.Database.write,
   complete_timeline,
-  recording.own_retry {
-    every key: (Text, Text, Text) {
-      now.history.keeps_latest_of(was.history, key)
-        or any History.add(_, writer, report, _, given) returned added {
-          writer.customer == key.0
-            and given.keeps_latest_of(was.history, key)
-            and now.history.has_as_latest(key, report, added)
-        }
-    }
-  }
+  recording.own_retry { now.history.only_reports_moved_latest(was.history) }
 
 // One application may post for every customer, with an idempotency key on each post.
 const store_options = saved_state.Options {

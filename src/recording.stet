@@ -52,7 +52,7 @@ fn post(
       return reply(first)
     }
 
-    added = state.history.add(writer, report, tx.now, state.history.for_proofs())
+    added = state.history.record_report(writer, report, tx.now)
     if fingerprint is some(sent) { state.receipts.keep(writer, sent, added, tx) }
     reply(added)
   }) catch e {

@@ -24,7 +24,7 @@ fn reply(marks: [Pattern]) -> SensitiveFieldsReply {
 }
 
 fn show(_: Staff<Text>, request: Request, record_type: Slug) -> SensitiveFieldsReply {
-  database.read(request, state => reply(state.history.sensitive.get(record_type) else []))
+  database.read(request, state => reply(state.history.marks.get(record_type) else []))
 }
 
 fn replace_all(
@@ -43,7 +43,7 @@ fn replace_all(
 
   database.write(request, operator, (state, tx) => {
     tx.allow_when_full()
-    state.history.sensitive.put(record_type, marks)
+    state.history.marks.put(record_type, marks)
     http.json_of(200, reply(marks))
   })
 }

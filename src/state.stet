@@ -46,11 +46,11 @@ pub State is saved_state.Stored {
 
     proved require kept_keys
 
-    kept_sensitive = tx.keeps_rule(
+    kept_marks = tx.keeps_rule(
       "only the operator says what's sensitive",
-      history.sensitive.all_changes(before.history.sensitive, (_, _, _) => by_operator),
+      history.marks.all_changes(before.history.marks, (_, _, _) => by_operator),
     )
-    proved require kept_sensitive
+    proved require kept_marks
 
     kept_declarations = tx.keeps_rule(
       "only the operator declares lists",
