@@ -16,14 +16,14 @@ import ./reading
 import ./receipts
 import ./recording
 import ./sensitive
-import ./state { State, database }
+import ./state { State, change, database }
 
 // Only a recorded report changes what a record's next report is compared with, and nothing alters
 // that ahead of the report. `State.rules` runs at the end of every change to the store, so this
 // covers every route.
-claim before State.rules(was, now, _) inside saved_state.Database.write,
-  complete_timeline,
-  recording.own_retry { now.history.only_reports_moved_latest(was.history) }
+claim before State.rules(was, now, _) inside saved_state.Database.write, change {
+  now.history.only_reports_moved_latest(was.history)
+}
 
 // One application may post for every customer, with an idempotency key on each post.
 const store_options = saved_state.Options {
@@ -53,7 +53,7 @@ fn operator_token() -> keys.Key {
 // The first start on an older release's data reads every entry. If it's cut short, the next goes
 // on.
 fn complete_timeline() {
-  while database.change(rules.no_caller(), (state, _) => state.history.extend_timeline()) {}
+  while change(rules.no_caller(), (state, _) => state.history.extend_timeline()) {}
 }
 
 fn main() {

@@ -1,5 +1,5 @@
-// Recognizes a retry of a post, whichever key it comes with and however its URL is spelled. The
-// server library only does so for the same key and the same spelling.
+// Recognizes a retry of a post, whichever API key it comes with and however its URL is spelled. The
+// server library only does so for the same API key and the same spelling.
 import sha256 { Sha256 }
 import server/saved_state { Tx }
 import server/store
@@ -19,8 +19,18 @@ pub fn fingerprint(idempotency_key: Str, body: [u8]) -> Fingerprint {
   hash.digest_with(body)
 }
 
-// `senders` has the ids of the keys that have sent the post. An older release didn't save those.
-data Receipt { at: Moment, added: Added, senders: List<Text>? = none }
+// `senders` has the ids of the API keys that have sent the post, or none if it's from a release
+// that didn't save those.
+pub data Receipt { at: Moment, added: Added, senders: List<Text>? = none }
+
+pub fn Receipt.may_have_come_from(self, key_id: Str) -> Bool {
+  match @senders {
+    some(senders) => senders.has(key_id)
+
+    // Any API key may have sent it, and refusing a true retry would make a recorded post look lost.
+    none => true
+  }
+}
 
 // By customer and fingerprint. A receipt is much smaller than its entry, and is kept as long.
 pub type Receipts { rows: store.Table<(Text, Fingerprint), Receipt, store.OnDisk> = store.Table() }
@@ -29,26 +39,24 @@ pub Receipts is store.Tables
 
 pub fn Receipts.new() -> Receipts { Receipts {} }
 
-fn Receipts.find(self, writer: Writer, post: Fingerprint, now: Moment) -> Receipt? {
+// Returns the first post's receipt, if this one is a retry.
+pub fn Receipts.find(self, writer: Writer, post: Fingerprint, now: Moment) -> Receipt? {
   receipt = try @rows.get((writer.customer, post))
   if now - receipt.at < retry_period { receipt } else { none }
 }
 
-// If this post is a retry, notes who sent it, and returns what the first one added.
-pub fn Receipts.retry(edit self, writer: Writer, post: Fingerprint, tx: Tx) -> Added? {
-  var receipt = try @find(writer, post, tx.now)
-  if edit receipt.senders is some(senders) { senders.push_unique(tx.user_id) }
-  @rows.put((writer.customer, post), receipt)
-  receipt.added
-}
-
-// Returns what the first post added, if this one is a retry that the same key has sent before.
-pub fn Receipts.own_retry(self, writer: Writer, post: Fingerprint, tx: Tx) -> Added? {
-  receipt = try @find(writer, post, tx.now)
-  if receipt.senders is some(senders) and not senders.has(tx.user_id) { return none }
-  receipt.added
-}
-
 pub fn Receipts.keep(edit self, writer: Writer, post: Fingerprint, added: Added, tx: Tx) {
   @rows.put((writer.customer, post), Receipt { at: tx.now, added, senders: [tx.user_id] })
+}
+
+// Saves a receipt again, with the API key that has just retried its post among its senders.
+pub fn Receipts.add_sender(
+  edit self,
+  writer: Writer,
+  post: Fingerprint,
+  take receipt: Receipt,
+  tx: Tx,
+) {
+  if edit receipt.senders is some(senders) { senders.push_unique(tx.user_id) }
+  @rows.put((writer.customer, post), receipt)
 }

@@ -10,7 +10,7 @@ import ./fields
 import ./history { Added }
 import ./names { Label, Slug }
 import ./receipts { Fingerprint }
-import ./state { database }
+import ./state { change, database }
 
 pub fn add_routes(edit router: http.Router<Text>) {
   // Every path in a declared list repeats its keys, so a gap and its entry can take nearly 100 MB
@@ -37,6 +37,11 @@ data Posted is Json {
 data PostReply { id: Int, group: Int, gap: Int? }
 PostReply is Json { writes_null = true }
 
+// The server library remembers each API key's idempotency keys, so a retry can come three ways:
+// - From the same API key to the same URL. The library repeats its reply, and runs no change.
+// - From another API key. The library sees a new request, and the change finds the receipt.
+// - From the same API key to another spelling of the URL. The library refuses it as another request
+//   under a used idempotency key, and `find_refused_retry` finds the receipt.
 fn post(
   caller: SignedIn<Text>,
   request: Request,
@@ -48,27 +53,33 @@ fn post(
   fingerprint = request.header("idempotency-key").map(key => receipts.fingerprint(key, body.bytes))
   database.write(request, caller, (state, tx) => {
     writer = access.writer(state, tx, customer)
-    if fingerprint is some(sent) and state.receipts.retry(writer, sent, tx) is some(first) {
-      return reply(first)
+    if fingerprint is some(sent) and state.receipts.find(writer, sent, tx.now) is some(first) {
+      state.receipts.add_sender(writer, sent, first, tx)
+      return reply(first.added)
     }
 
     added = state.history.record_report(writer, report, tx.now)
     if fingerprint is some(sent) { state.receipts.keep(writer, sent, added, tx) }
     reply(added)
   }) catch e {
-    // The server library takes another spelling of the URL for another post.
     if e.client_code() != rules.reused { fail e }
-    reply(own_retry(caller, customer, fingerprint else fail e) else fail e)
+    reply(find_refused_retry(caller, customer, fingerprint else fail e) else fail e)
   }
 }
 
-fn own_retry(caller: SignedIn<Text>, customer: Str, sent: Fingerprint) -> Added? {
-  database.change(caller, (state, tx) => {
+// Returns what the first post added, or none if the caller really has reused an idempotency key.
+// This saves nothing. It's a change so that, like the post, it comes after those that are still
+// being saved, goes by the store's clock, and checks that the API key hasn't been revoked.
+fn find_refused_retry(caller: SignedIn<Text>, customer: Str, sent: Fingerprint) -> Added? {
+  change(caller, (state, tx) => {
+    // A caller who may not post for this customer used the idempotency key for another. So the
+    // library's 409 is right, and a 403 mustn't replace it.
     writer = access.writer(state, tx, customer) catch error.Error { status: 403, .. } {
       return none
     }
 
-    state.receipts.own_retry(writer, sent, tx)
+    receipt = try state.receipts.find(writer, sent, tx.now)
+    if receipt.may_have_come_from(tx.user_id) { receipt.added } else { none }
   })
 }
 

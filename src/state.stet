@@ -16,6 +16,12 @@ pub State is store.Tables
 
 pub const database = saved_state.Database<State>.new()
 
+// Makes any change but a route's own `database.write`. The claim in main.stet has to name where
+// each change begins, and its proof can't start from the library's `change`.
+pub fn change<T: Copy + Owned>(by: any saved_state.Author, make: saved_state.Edit<State, T>) -> T {
+  database.change(by, make)
+}
+
 pub State is saved_state.Stored {
   fn rules(before: State, after: State, edit tx: Tx) {
     // A new table won't compile until it's listed here.
