@@ -3,11 +3,12 @@ import error
 import json { Json }
 import server/http { Request, Response, Staff }
 import server/verbs { Verbs }
-import ./lists { Declaration }
+import ./lists { Declaration, max_depth }
 import ./names { Slug }
+import ./patterns { Pattern }
 import ./pointers
-import ./sensitive
 import ./state { database }
+import ./typos
 
 pub fn add_routes(edit router: http.Router<Text>) {
   router.read("GET /record-types/:record_type/lists", show)
@@ -44,11 +45,14 @@ fn replace_all(
   record_type: Slug,
   new: Declared,
 ) -> Response {
-  if new.lists.first_where(list => sensitive.is_mistyped(list.field)) is some(mistyped) {
-    return sensitive.refusal_of("lists", mistyped.field)
-  }
+  parsed = new.lists.map(list => pointers.parse(list.field))
+  if typos.refusal("lists", parsed) is some(refusal) { return refusal }
 
-  declarations = new.lists.map(list => list.declaration())
+  declarations = List.filled_by(parsed.size, i => Declaration {
+    field: checked_field(parsed[i]),
+    key: new.lists[i].key,
+  })
+
   database.write(request, operator, (state, tx) => {
     tx.allow_when_full()
     state.history.declare(record_type, declarations)
@@ -56,12 +60,14 @@ fn replace_all(
   })
 }
 
-fn NewList.declaration(self) -> Declaration {
-  field =
-    error.check_field("lists", pointers.parse(@field), "must have JSON Pointers, such as /a/b")
-  if field.size > lists.max_depth {
-    fail error.with_field(error.bad_request("must have at most 10 names in a field"), "lists")
+fn checked_field(parsed: Pattern?) -> Pattern {
+  field = error.check_field("lists", parsed, "must have JSON Pointers, such as /a/b")
+  if field.size > max_depth {
+    fail error.with_field(
+      error.bad_request("must have at most {max_depth} names in a field"),
+      "lists",
+    )
   }
 
-  Declaration { field, key: @key }
+  field
 }

@@ -62,3 +62,21 @@ test "a faulty declaration is refused, and the type's stay as they were" {
     }
   })
 }
+
+// Returns the message that refuses declarations of these fields.
+fn refusal_of(fields: [Str]) -> Text {
+  declarations = fields.map(field => json.object().put("field", field).finish())
+  refusal = operator().put(settings_lists, "\{\"lists\":[{declarations.join(",")}]}")
+  expect refusal.status() == 400 and refusal.text_at("field") == "lists"
+  refusal.text_at("message")
+}
+
+test "a refusal is for the first mistyped field, or else the first with another fault" {
+  with_server(() => {
+    too_deep = "/a".repeat(11)
+    expect refusal_of(["a", too_deep, "/a~1b~01*", "/b/"])
+      == `lists: "/a~1b~01*" has an empty name, or a * beside other characters`
+    expect refusal_of(["a*", too_deep]) == "lists: must have JSON Pointers, such as /a/b"
+    expect refusal_of([too_deep, "a*"]) == "lists: must have at most 10 names in a field"
+  })
+}

@@ -17,6 +17,12 @@ pub fn parse(pointer: Str) -> FieldPath? {
 
 test "a path reads back from its pointer" (path: FieldPath) { expect parse(format(path)) == path }
 
+// So a refusal can quote a pointer that has been parsed.
+test "a pointer has only one spelling" (names: List<Text>) {
+  pointer = names.map(name => "/{name}").join("") + each("", "/~0~1", "/~01", "/~10")
+  if parse(pointer) is some(path) { expect format(path) == pointer }
+}
+
 expect parse("/mail//a~1b~01") == some(["mail", "", "a/b~1"])
 expect parse(each("mail", "/a~", "/a~2", "/~~0")) is none
 expect format([]) == ""

@@ -7,6 +7,7 @@ import ./names { Slug }
 import ./patterns { Pattern }
 import ./pointers
 import ./state { database }
+import ./typos
 
 pub fn add_routes(edit router: http.Router<Text>) {
   router.read("GET /record-types/:record_type/sensitive-fields", show)
@@ -33,30 +34,14 @@ fn replace_all(
   record_type: Slug,
   new: SensitiveFields,
 ) -> Response {
-  if new.fields.first_where(field => is_mistyped(field)) is some(mark) {
-    return refusal_of("fields", mark)
-  }
+  parsed = new.fields.map(field => pointers.parse(field))
+  if typos.refusal("fields", parsed) is some(refusal) { return refusal }
 
-  marks = new.fields.map(field => {
-    error.check_field("fields", pointers.parse(field), "must be JSON Pointers, such as /a/b")
-  })
-
+  marks =
+    parsed.map(mark => error.check_field("fields", mark, "must be JSON Pointers, such as /a/b"))
   database.write(request, operator, (state, tx) => {
     tx.allow_when_full()
     state.history.marks.put(record_type, marks)
     http.json_of(200, reply(marks))
   })
-}
-
-// A mark such as /pin/ or /pin* is a valid pointer, but doesn't mask the /pin that was meant.
-pub fn is_mistyped(mark: Str) -> Bool {
-  pattern = pointers.parse(mark) else return false
-  pattern.any(name => name.is_empty() or (name.contains("*") and name != "*"))
-}
-
-// This has the form of any other refusal. It isn't an Error, whose message can't quote an input.
-pub fn refusal_of(member: Str, mark: Str) -> Response {
-  message = "{member}: \"{mark}\" has an empty name, or a * beside other characters"
-  body = json.object().put("error", "bad_request").put("message", message).put("field", member)
-  http.json(400, body.finish())
 }
