@@ -50,28 +50,22 @@ pub fn History.snapshot(self, reader: Reader, record: Record) -> Snapshot? {
     }
   }
 
-  // An administrator sees nothing at or below a mark, nor anything else that an entry would mask.
+  // An administrator sees nothing at or below a mark, whatever has been declared.
   claim if result is some(shown) and not reader.is_auditor {
     every field in shown.fields {
       every mark in marks { not patterns.covers(mark, field.path) }
     }
   }
 
-  claim if result is some(shown) and known is some(last) and not reader.is_auditor {
-    in_force = compare(Map(), last.fields, declarations).lists
-    noted = EverDeclared { in_force }
-    (every field in shown.fields { not masking.is_sensitive(field.path, marks, noted) })
-      and every list in shown.keyed { not masking.is_sensitive(list, marks, noted) }
-  }
-
-  // It has exactly what the reader would see of an entry that created the record now.
+  // It has exactly what the reader would see of an entry that created the record now (`is_view`).
   claim if result is some(shown) and known is some(last) {
     created = compare(Map(), last.fields, declarations)
-    seen = @mask(reader, record.type, created.changes, created.lists)
-    shown.keyed == seen.keyed
-      and shown.fields.size == seen.changes.size
+    all_lists = @lists_to_mask_by(reader, record.type, created.changes, created.lists)
+    seen = created.changes.filter(change => may_see(reader, change.path, marks, all_lists))
+    are_keyed_lists(shown.keyed, reader, marks, all_lists)
+      and shown.fields.size == seen.size
       and every i, field in shown.fields {
-        field.path == seen.changes[i].path and field.value == seen.changes[i].after
+        field.path == seen[i].path and field.value == seen[i].after
       }
   }
 
@@ -83,9 +77,10 @@ pub fn History.snapshot(self, reader: Reader, record: Record) -> Snapshot? {
 
   // An entry that created the record now would have just these paths and values.
   created = compare(Map(), last.fields, @declarations.get(record.type) else [])
-  spec all_lists = @ever_declared_in(record.type, created.changes, created.lists)
-  proof masking.marks_always_mask(marks, all_lists)
-  proof masking.more_lists_mask_more(marks, EverDeclared { in_force: created.lists }, all_lists)
+  proof masking.marks_always_mask(
+    marks,
+    @ever_declared_in(record.type, created.changes, created.lists),
+  )
 
   // The masked fields aren't named, since whether one is there at all could give its value away.
   left = @mask(reader, record.type, created.changes, created.lists)

@@ -33,8 +33,16 @@ pub proof fn views_hide_secrets(one: History, other: History, reader: Reader) {
       (some(a), some(b)) => identical(a, b)
         or (b == Entry { ..a, changes: b.changes, lists: b.lists }
           and one.marks.row(a.record.type) is some(marks)
-          and masking.mask(a.changes, marks, one.lists_to_mask_by(reader, a))
-            == masking.mask(b.changes, marks, other.lists_to_mask_by(reader, b)))
+          and masking.mask(
+            a.changes,
+            marks,
+            one.lists_to_mask_by(reader, a.record.type, a.changes, a.lists),
+          )
+            == masking.mask(
+              b.changes,
+              marks,
+              other.lists_to_mask_by(reader, b.record.type, b.changes, b.lists),
+            ))
       (a, b) => a is none and b is none
     }
   }

@@ -54,20 +54,13 @@ fn History.ever_declared_in(
 // sensitive field that each of the others is in, named once.
 spec fn History.is_view(self, shown: Visible, reader: Reader, id: Int, entry: Entry) -> Bool {
   marks = @marks.row(entry.record.type) else []
-  lists = @lists_to_mask_by(reader, entry)
+  lists = @lists_to_mask_by(reader, entry.record.type, entry.changes, entry.lists)
   shown.id == id
     and shown.at == entry.at
     and shown.cause == entry.cause
     and shown.record == entry.record
-    and shown.changes == entry.changes.filter(change => {
-      reader.is_auditor or not masking.is_sensitive(change.path, marks, lists)
-    })
-    and shown.keyed.strictly_sorted((a, b) => a < b)
-    and (every list: FieldPath {
-      shown.keyed.has(list)
-        == (entry.lists.shows_keys_of(list)
-          and (reader.is_auditor or not masking.is_sensitive(list, marks, lists)))
-    })
+    and shown.changes == entry.changes.filter(change => may_see(reader, change.path, marks, lists))
+    and are_keyed_lists(shown.keyed, reader, marks, lists)
     and shown.masked.strictly_sorted((a, b) => a < b)
     and every field: FieldPath {
       shown.masked.has(field)
@@ -78,20 +71,47 @@ spec fn History.is_view(self, shown: Visible, reader: Reader, id: Int, entry: En
     }
 }
 
+spec fn may_see(reader: Reader, path: FieldPath, marks: [Pattern], lists: EverDeclared) -> Bool {
+  reader.is_auditor or not masking.is_sensitive(path, marks, lists)
+}
+
+// Whether `keyed` has, once each and in order, just the lists that show keys and that the reader
+// may see.
+spec fn are_keyed_lists(
+  keyed: [FieldPath],
+  reader: Reader,
+  marks: [Pattern],
+  lists: EverDeclared,
+) -> Bool {
+  keyed.strictly_sorted((a, b) => a < b) and every list: FieldPath {
+    keyed.has(list) == (lists.in_force.shows_keys_of(list) and may_see(reader, list, marks, lists))
+  }
+}
+
 // Those that `ever_declared_in` finds, unless nothing is masked for the reader. Then there's no
-// need to look beyond the entry's own.
-spec fn History.lists_to_mask_by(self, reader: Reader, entry: Entry) -> EverDeclared {
-  if reader.is_auditor or (@marks.row(entry.record.type) else []).is_empty() {
-    EverDeclared { in_force: entry.lists }
+// need to look beyond those that were noted.
+spec fn History.lists_to_mask_by(
+  self,
+  reader: Reader,
+  record_type: Str,
+  changes: [Change],
+  noted: DeclaredLists,
+) -> EverDeclared {
+  if reader.is_auditor or (@marks.row(record_type) else []).is_empty() {
+    EverDeclared { in_force: noted }
   } else {
-    @ever_declared_in(entry.record.type, entry.changes, entry.lists)
+    @ever_declared_in(record_type, changes, noted)
   }
 }
 
 // What `view` returns, for the claims that compare two histories.
 spec fn History.masked_form(self, reader: Reader, id: Int, entry: Entry) -> Visible {
   left = if not reader.is_auditor and @marks.row(entry.record.type) is some(marks) {
-    masking.mask(entry.changes, marks, @lists_to_mask_by(reader, entry))
+    masking.mask(
+      entry.changes,
+      marks,
+      @lists_to_mask_by(reader, entry.record.type, entry.changes, entry.lists),
+    )
   } else {
     masking.mask(entry.changes, [], EverDeclared { in_force: entry.lists })
   }

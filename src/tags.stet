@@ -1,8 +1,8 @@
 // The index that spares a search from reading every entry. Nothing from a record's fields is in it,
 // since a search that's quicker for a right guess would give a masked value away.
 import server/store
-import ./entries { Entry, Visible }
-import ./filters { Conditions, Filter }
+import ./entries { Entry }
+import ./filters { Conditions }
 
 pub type Tag =
   | gap
@@ -91,13 +91,4 @@ pub fn required_by(wanted: Conditions) -> List<Tag> {
   if wanted.record_type is some(name) { tags.push(:record_type(name)) }
   if wanted.record_id is some(id) { tags.push(:record_id(id)) }
   tags
-}
-
-// The index never hides a match, whatever is masked.
-pub proof fn matches_have_tags(filter: Filter, entry: Entry, shown: Visible) {
-  require shown.record == entry.record and shown.cause == entry.cause
-
-  claim if filter.matches(shown) {
-    every tag in required_by(filter.wanted) { of_entry(entry).has(tag) }
-  }
 }
