@@ -21,11 +21,13 @@ pub data EverDeclared {
 
 pub type WhenDeclared = in_force(DeclaredList) | at_another_time
 
-// Returns none unless the path is that of one of the lists.
+// Returns none unless the path is that of one of the lists. A search asks this about each name of
+// each change, so it skips the lookups that can't succeed. A record itself is never a list.
 pub fn EverDeclared.at(self, path: [Text]) -> WhenDeclared? {
-  if path.size > max_depth { return none }
+  if path.is_empty() or path.size > max_depth { return none }
   if @in_force.by_path.get(path) is some(list) { return :in_force(list) }
-  if @at_other_times.has(path) { :at_another_time } else { none }
+  if @at_other_times.is_empty() or not @at_other_times.has(path) { return none }
+  :at_another_time
 }
 
 // Returns the list, if any, at each depth of a path. It stops where there can be no more.

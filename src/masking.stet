@@ -36,13 +36,15 @@ pub fn mask(changes: [Change], marks: [Pattern], lists: EverDeclared) -> Masked 
     lists.in_force.shows_keys_of(list) and sensitive_field(list, marks, lists) is none
   })
 
-  Masked {
-    changes: changes.filter(change => sensitive_field(change.path, marks, lists) is none),
-    masked: fields.in_order(
-      changes.filter_map(change => sensitive_field(change.path, marks, lists))
-    ),
-    keyed: fields.in_order(keyed),
+  var shown = List<Change>(), masked = List<FieldPath>()
+  for change in changes {
+    match sensitive_field(change.path, marks, lists) {
+      some(field) => masked.push(field)
+      none => shown.push(change)
+    }
   }
+
+  Masked { changes: shown, masked: fields.in_order(masked), keyed: fields.in_order(keyed) }
 }
 
 // Returns the outermost sensitive field that this path is in, if there is one.

@@ -111,6 +111,7 @@ pub proof fn secrets_are_hidden(
   prove every change in other_left.changes { one.has(change) }
   same_members_sorted(left.changes, other_left.changes, (a, b) => a.path < b.path)
   same_members_sorted(left.masked, other_left.masked, (a, b) => a < b)
+  same_members_sorted(left.keyed, other_left.keyed, (a, b) => a < b)
 }
 
 // Swapping the values of sensitive fields for any others makes no difference to what's left.
