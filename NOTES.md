@@ -72,9 +72,9 @@ README.md explains the terms, and gives the API. The spec has no open questions.
 - A mark covers a place and not a value, so a secret under `/login/1` is shown once it moves to
   `/login/0`, unless `/login` has been declared as a list.
 - Once its list has been declared, a mark on one whole item, such as `/ips/0`, masks the list whole,
-  even where it goes by index and whether or not it has that item. There `/ips/*` hides a little
-  less, since it leaves the list's `[]` and its indexes in view. `/*/password` masks every such list
-  at the top of a record, since `password` is in an item's place.
+  even where it goes by index. There `/ips/*` hides a little less, since it leaves the list's `[]`
+  and its indexes in view. `/*/password` masks every such list at the top of a record, since
+  `password` is in an item's place.
 - Once `/teams` has been declared, declaring one item's list, such as `/teams/7/tags`, counts for
   every team's tags, since an entry that goes by index can't tell which team is 7. That's for marks
   alone, and not for how lists are compared.
@@ -113,8 +113,8 @@ README.md explains the terms, and gives the API. The spec has no open questions.
   with `.`. Other names have 1 to 500 bytes, and are compared exactly.
 - A type may have 200 marks. The body that gives its marks or its declarations may have 64 KiB.
 - Each version of a record may have 10,000 fields, counting objects, lists and itself, 100 levels,
-  and 1 MiB of paths and values. Those go by the record as it was posted, whatever is declared. A
-  record that outgrows them gets 413, even for a post that deletes it, and the trail shows nothing
-  until it's posted within them again.
+  and 1 MiB of paths and values. Those go by the record as it was posted, so no declaration can get
+  a post refused. A record that outgrows them gets 413, even for a post that deletes it, and the
+  trail shows nothing until it's posted within them again.
 - A post may have 4 MiB as it's spelled. So a change to a record with 800 KB of Russian text is
   accepted as UTF-8, but gets 413 with the `\u` escapes that Python writes by default.
