@@ -4,8 +4,8 @@ import server/request_search
 import server/scenarios { TestClient }
 import server/two_worlds
 import ./scenes {
-  bearer, declare, entries, expect_settings, main_record, object, post, holder, issue_key,
-  mark_sensitive, operator, report, with_server,
+  bearer, declare, entries, expect_settings, holder, issue_key, main_record, mark_sensitive, object,
+  operator, post, report, with_server,
 }
 
 with scenarios

@@ -3,8 +3,8 @@ import json
 import tasks
 import server/scenarios { Reply, TestClient, anonymous, kill, move_clock, power_loss, start, wait }
 import ./scenes {
-  declare, entries, expect_settings, listing, object, holder, main_record, mark_sensitive,
-  members_and_ips, operator, post, report, with_server,
+  declare, entries, expect_settings, holder, listing, main_record, mark_sensitive, members_and_ips,
+  object, operator, post, report, with_server,
 }
 
 with scenarios

@@ -9,7 +9,7 @@ import ./lists {
 import ./masking { Masked, mask, masked_between }
 import ./pointers { parsed }
 import ./scenes {
-  declare, entries, expect_settings, found_by, ids_on, holder, main_record, mark_sensitive,
+  declare, entries, expect_settings, found_by, holder, ids_on, main_record, mark_sensitive,
   members_and_ips, object, post, with_server,
 }
 

@@ -1,9 +1,8 @@
 // Declared lists, from the post to the reply. item_marks.tests has what they do to marks.
 import tasks
-import server/scenarios { Reply, TestClient, power_loss, start }
+import server/scenarios { Reply, TestClient }
 import ./scenes {
-  declare, entries, found_by, post, holder, main_record, mark_sensitive, members_and_ips, operator,
-  report, with_server,
+  declare, entries, found_by, holder, mark_sensitive, members_and_ips, post, report, with_server,
 }
 
 with scenarios

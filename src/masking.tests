@@ -1,5 +1,5 @@
 import json
-import ./comparing { declared }
+import ./comparing
 import ./entries { Cause, Gap, Record, Visible }
 import ./fields { fields_of }
 import ./lists { Declaration }

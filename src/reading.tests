@@ -1,7 +1,7 @@
 import tasks
-import server/scenarios { Reply, TestClient, kill, move_clock, start }
+import server/scenarios { TestClient, kill, move_clock, start }
 import ./scenes {
-  entries, found_by, ids_on, page_through, post, holder, mark_sensitive, report, with_server,
+  entries, found_by, holder, ids_on, mark_sensitive, page_through, post, report, with_server,
 }
 
 with scenarios

@@ -1,7 +1,7 @@
 import tasks
 import server/scenarios { TestClient, power_loss, start, wait }
 import ./scenes {
-  bearer, entries, expect_settings, object, holder, issue_key, operator, report, with_server,
+  bearer, entries, expect_settings, holder, issue_key, object, operator, report, with_server,
 }
 
 with scenarios
