@@ -4,6 +4,7 @@ part masking_proofs
 
 import ./fields { Change, FieldPath, Fields }
 import ./item_marks { EverDeclared, masked_depth, masks_at }
+import ./lists { DeclaredLists, max_depth }
 import ./patterns { Pattern, covers }
 
 // What's left of some changes. Of a sensitive field, that's only the fact that it changed. The

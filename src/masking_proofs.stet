@@ -9,7 +9,7 @@ pub proof fn keys_are_hidden(
   list: FieldPath,
   key: FieldPath,
 ) {
-  require is_key_field(key, list, lists)
+  require is_key_field(key, list, lists.in_force)
   require any mark in marks { covers(mark, key) }
 
   spec left = mask(changes, marks, lists)
@@ -30,11 +30,12 @@ pub proof fn keys_are_hidden(
   }
 }
 
-// Whether a field holds the key of an item of this list, which was declared at the time.
-spec fn is_key_field(field: FieldPath, list: FieldPath, lists: EverDeclared) -> Bool {
-  lists.at(list) is some(:in_force(noted))
+// Whether a field holds the key of an item of a list that its entry notes as declared.
+spec fn is_key_field(field: FieldPath, list: FieldPath, noted: DeclaredLists) -> Bool {
+  1 <= list.size <= max_depth
+    and noted.by_path.get(list) is some(found)
     and list.is_prefix_of(field)
-    and match lists.in_force.key_names.get(noted.declaration) {
+    and match noted.key_names.get(found.declaration) {
       some(name) => field.size == list.size + 2 and field[list.size + 1] == name
       none => field.size == list.size + 1
     }
