@@ -132,10 +132,13 @@ fn Timeline.first_since(self, customer: Str, run: IdRange, time: Moment) -> Int 
 
   var before = run.first, since = run.last
   while since - before > 1 {
+    // Both ends stay in the run.
     invariant if is_run { run.first <= before < since <= run.last }
 
-    // The time always lies between the two.
+    // The time is always after one end.
     invariant @time_of(customer, before) is some(at) and at < time
+
+    // It's never after the other.
     invariant @time_of(customer, since) is some(at) and at >= time
 
     middle = before + (since - before) / 2
